@@ -1,0 +1,89 @@
+// The editor's JSON file. Points and areas are in the map's own units, which scale with the screen.
+// Labels and markers are in screen pixels, and keep their size.
+import json { Json }
+import unicode
+
+// Far beyond any screen. It keeps the geometry's products well inside an Int.
+pub const max_pixels = 1_000_000
+
+pub type Pixels = Int where 1 <= it <= max_pixels
+pub type Gap = Int where 0 <= it <= max_pixels
+
+// A browser measures text in fractions of a pixel.
+pub type Measured = F64 where 0.0 < it <= 1e6, "must be above 0, and at most 1000000"
+
+// In map units. The limit keeps scaling from overflowing.
+pub type Position = F64 where -1e12 <= it <= 1e12, "must be from -1e12 to 1e12"
+pub type Extent = F64 where 0.0 < it <= 1e12, "must be above 0, and at most 1e12"
+
+pub type Name = Text where not unicode.trim(it).is_empty(), "can't be blank"
+type Widths = List<Pixels> where not it.is_empty(), "needs at least one width"
+
+pub data MapSize { width: Extent, height: Extent }
+pub data ShortForm { text: Name, width: Measured, height: Measured }
+
+pub data Place {
+  name: Name,
+  x: Position,
+  y: Position,
+  width: Measured,
+  height: Measured,
+  short_forms: List<ShortForm> = [],
+  priority: Int = 0,
+  essential: Bool = false,
+  marker_radius: Pixels = 3,
+}
+
+pub data KeepClear { name: Name, x: Position, y: Position, width: Extent, height: Extent }
+
+pub data MapFile {
+  map: MapSize,
+  widths: Widths,
+  places: List<Place>,
+  keep_clear: List<KeepClear> = [],
+  gap: Gap = 2,
+}
+
+MapFile is Json
+
+pub data Mistake { message: Text }
+
+pub fn read(source: [u8]) -> MapFile {
+  file = json.decode_strict<MapFile>(source) catch e { fail Mistake { message: "{e}" } }
+  file.validate()
+  file
+}
+
+// The map's height on a screen of this width, or none if that's out of range.
+pub fn MapSize.height_at(self, width: Pixels) -> Pixels? {
+  (@height * F64(width) / @width).round().to_int(1, max_pixels)
+}
+
+fn MapFile.validate(self) {
+  var seen = Set<Int>()
+  for width in @widths {
+    if seen.has(width) {
+      fail Mistake { message: "the width {width} is listed twice" }
+    }
+
+    seen.add(width)
+
+    if @map.height_at(width) is none {
+      fail Mistake { message: "at width {width}, the map isn't 1 to {max_pixels} pixels tall" }
+    }
+  }
+
+  for index, place in @places {
+    if not (0.0 <= place.x <= @map.width and 0.0 <= place.y <= @map.height) {
+      fail Mistake { message: "places[{index}] ({place.name}) is outside the map" }
+    }
+  }
+
+  for index, area in @keep_clear {
+    is_across = area.x < @map.width and area.x + area.width > 0.0
+    is_down = area.y < @map.height and area.y + area.height > 0.0
+    if not (is_across and is_down) {
+      fail Mistake { message: "keep_clear[{index}] ({area.name}) is outside the map" }
+    }
+  }
+}

@@ -1,0 +1,47 @@
+const sample = `
+  {
+    "map": {"width": 800, "height": 600}, "widths": [320, 800],
+    "places": [{"name": "Port Ellen", "x": 10.5, "y": 600, "width": 61.2, "height": 14,
+      "short_forms": [{"text": "Pt. Ellen", "width": 48, "height": 14}], "priority": 3}],
+    "keep_clear": [{"name": "Spill", "x": -5, "y": 20, "width": 30, "height": 40}]
+  }
+  `
+
+// What's wrong with the sample after this change to it.
+fn mistake_with(before: Str, after: Str) -> Text {
+  _ = read(sample.replace(before, after)) catch e { return e.message }
+  "no mistake"
+}
+
+test "a file is read, with defaults for what it leaves out" {
+  file = read(sample)
+  expect file.widths == [320, 800] and file.gap == 2
+  expect file.places[0].short_forms[0].text == "Pt. Ellen"
+  expect file.places[0].marker_radius == 3 and not file.places[0].essential
+}
+
+test "a misspelled field is refused, since it may be what makes a place essential" {
+  expect mistake_with(`"priority": 3`, `"esential": true`)
+    == `"places[0]": line 4: esential isn't allowed here. Did you mean essential?`
+}
+
+test "a mistake says where it is" {
+  expect mistake_with("61.2", "0") == `"places[0].width": must be above 0, and at most 1000000`
+  expect mistake_with("Port Ellen", " ") == `"places[0].name": can't be blank`
+  expect mistake_with("[320, 800]", "[]") == `"widths": needs at least one width`
+  expect mistake_with("[320, 800]", "[0]") == `"widths[0]": must be 1 to 1000000`
+  expect mistake_with("[320, 800]", "[320 800]")
+    == "must be JSON, but has a syntax error at line 2, column 56"
+  expect mistake_with("[320, 800]", "[320, 320]") == "the width 320 is listed twice"
+  expect mistake_with("10.5", "800.5") == "places[0] (Port Ellen) is outside the map"
+  expect mistake_with("-5", "-30") == "keep_clear[0] (Spill) is outside the map"
+  expect mistake_with(`"height": 600`, `"height": 1`)
+    == "at width 320, the map isn't 1 to 1000000 pixels tall"
+}
+
+test "a damaged file is read or refused, and nothing else" (position: u16, new_byte: u8?) {
+  var source = copy sample.bytes
+  index = Int(position) % source.size
+  if new_byte is some(byte) { source[index] = byte } else { source.truncate(index) }
+  _ = read(source) catch Mistake { .. } { return }
+}

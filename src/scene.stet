@@ -1,0 +1,80 @@
+// The map at one screen width, with everything in whole pixels.
+import ./geometry { Point, Rect }
+import ./map_file { KeepClear, MapFile, Pixels, Place }
+
+// One approved way to write a name.
+pub data Form { text: Text, width: Pixels, height: Pixels }
+
+// The full name, and then its short forms in the editor's order.
+pub type Forms = List<Form> where it.size > 0
+
+// A place, as it appears at this width.
+pub data Site { center: Point, radius: Pixels, forms: Forms, priority: Int, is_essential: Bool }
+
+pub data Area { name: Text, rect: Rect }
+pub data Scene { frame: Rect, gap: Int, sites: List<Site>, areas: List<Area> }
+
+pub fn Site.name(self) -> Str { @forms[0].text }
+
+// The whole square around the dot counts as the marker.
+pub fn Site.marker(self) -> Rect {
+  Rect {
+    left: @center.x - @radius,
+    top: @center.y - @radius,
+    right: @center.x + @radius,
+    bottom: @center.y + @radius,
+  }
+}
+
+// `file` comes from map_file.read, and `width` is one of its widths.
+pub fn Scene.of(file: MapFile, width: Pixels) -> Scene {
+  height = file.map.height_at(width) else panic("the height was checked when the file was read")
+  across = Axis { units: file.map.width, pixels: width }
+  down = Axis { units: file.map.height, pixels: height }
+  Scene {
+    frame: Rect.at(0, 0, width, height),
+    gap: file.gap,
+    sites: file.places.map(place => site_of(place, across, down)),
+    areas: file.keep_clear.map(area => area_of(area, across, down)),
+  }
+}
+
+type Axis { units: F64, pixels: Pixels }
+
+fn Axis.scale(self, position: F64) -> F64 { position * F64(@pixels) / @units }
+
+// Every pixel that the stretch reaches into, as far as the frame goes.
+fn Axis.cover(self, start: F64, length: F64) -> (Int, Int) {
+  first = @scale(start).floor().to_int_clamped(0, @pixels - 1)
+  (first, @scale(start + length).ceil().to_int_clamped(first + 1, @pixels))
+}
+
+fn site_of(place: Place, across: Axis, down: Axis) -> Site {
+  var forms: List<Form> = [form_of(place.name, place.width, place.height)]
+  for short in place.short_forms { forms.push(form_of(short.text, short.width, short.height)) }
+
+  Site {
+    center: Point {
+      x: whole(across.scale(place.x).round()),
+      y: whole(down.scale(place.y).round()),
+    },
+    radius: place.marker_radius,
+    forms,
+    priority: place.priority,
+    is_essential: place.essential,
+  }
+}
+
+fn form_of(text: Str, width: F64, height: F64) -> Form {
+  Form { text, width: whole(width.ceil()), height: whole(height.ceil()) }
+}
+
+fn area_of(area: KeepClear, across: Axis, down: Axis) -> Area {
+  (left, right) = across.cover(area.x, area.width)
+  (top, bottom) = down.cover(area.y, area.height)
+  Area { name: area.name, rect: Rect { left, top, right, bottom } }
+}
+
+fn whole(pixels: F64) -> Int {
+  pixels.to_int() else panic("ranges were checked when the file was read")
+}
