@@ -8,22 +8,18 @@ pub data Form { text: Text, width: Pixels, height: Pixels }
 // The full name, and then its short forms in the editor's order.
 pub type Forms = List<Form> where it.size > 0
 
-// A place, as it appears at this width.
-pub data Site { center: Point, radius: Pixels, forms: Forms, priority: Int, is_essential: Bool }
+// A place, as it appears at this width. The whole square around its dot counts as the marker.
+pub data Site { marker: Rect, forms: Forms, priority: Int, is_essential: Bool }
 
 pub data Area { name: Text, rect: Rect }
 pub data Scene { frame: Rect, gap: Int, sites: List<Site>, areas: List<Area> }
 
 pub fn Site.name(self) -> Str { @forms[0].text }
 
-// The whole square around the dot counts as the marker.
-pub fn Site.marker(self) -> Rect {
-  Rect {
-    left: @center.x - @radius,
-    top: @center.y - @radius,
-    right: @center.x + @radius,
-    bottom: @center.y + @radius,
-  }
+pub fn Site.radius(self) -> Int { @marker.width() / 2 }
+
+pub fn Site.center(self) -> Point {
+  Point { x: @marker.left + @radius(), y: @marker.top + @radius() }
 }
 
 // `file` comes from map_file.read, and `width` is one of its widths.
@@ -53,12 +49,11 @@ fn site_of(place: Place, across: Axis, down: Axis) -> Site {
   var forms: List<Form> = [form_of(place.name, place.width, place.height)]
   for short in place.short_forms { forms.push(form_of(short.text, short.width, short.height)) }
 
+  x = whole(across.scale(place.x).round())
+  y = whole(down.scale(place.y).round())
+  radius = place.marker_radius
   Site {
-    center: Point {
-      x: whole(across.scale(place.x).round()),
-      y: whole(down.scale(place.y).round()),
-    },
-    radius: place.marker_radius,
+    marker: Rect.at(x - radius, y - radius, 2 * radius, 2 * radius),
     forms,
     priority: place.priority,
     is_essential: place.essential,

@@ -16,7 +16,7 @@ fn on_a_phone() -> Scene { Scene.of(map_file.read(sample), 320) }
 test "points scale with the screen, and labels and markers don't" {
   scene = on_a_phone()
   expect scene.frame == Rect.at(0, 0, 320, 160)
-  expect scene.sites[0].marker() == Rect.at(159, 157, 6, 6)
+  expect scene.sites[0].marker == Rect.at(159, 157, 6, 6)
   expect scene.sites[0].forms == [
     Form { text: "Bowmore", width: 51, height: 14 },
     Form { text: "Bow.", width: 25, height: 14 },
@@ -36,6 +36,6 @@ test "any point in a map of any size is inside the frame" (
   x = units * (F64(share) / 255.0)
   place = Place { name: "A", x, y: x, width: 1.0, height: 1.0 }
   map = map_file.MapSize { width: units, height: units }
-  center = Scene.of(MapFile { map, widths: [width], places: [place] }, width).sites[0].center
+  center = Scene.of(MapFile { map, widths: [width], places: [place] }, width).sites[0].center()
   expect 0 <= center.x <= width and 0 <= center.y <= width
 }

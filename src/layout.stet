@@ -1,0 +1,102 @@
+// A finished layout, and the check that stands between the search and the output. The search is
+// free to change, since whatever it proposes has to get past `Layout.of`.
+import ./geometry { Line, Rect, has_a_point_in, has_every_pixel, share_a_pixel, share_a_point }
+import ./scene { Scene, Site }
+
+// `form` is a position in the site's forms, so 0 is the full name.
+pub data Label { form: Size, rect: Rect, pointer: Line? }
+
+// Each site has an entry in `labels`, which is none if its name is omitted.
+pub type Layout { pub readonly scene: Scene, pub readonly labels: List<Label?> }
+  claim keeps_the_rules(@scene, @labels)
+
+pub spec fn keeps_the_rules(scene: Scene, labels: [Label?]) -> Bool {
+  labels.size == scene.sites.size and every i in 0..labels.size {
+    match labels[i] {
+      none => not scene.sites[i].is_essential
+      some(label) => is_approved(scene.sites[i], label)
+        and is_in_the_open(scene, label.rect)
+        and every j in 0..labels.size {
+          if j != i and labels[j] is some(other) { stays_off(label, other) }
+        }
+    }
+  }
+}
+
+spec fn is_approved(site: Site, label: Label) -> Bool {
+  label.form < site.forms.size
+    and label.rect.right - label.rect.left == site.forms[label.form].width
+    and label.rect.bottom - label.rect.top == site.forms[label.form].height
+}
+
+spec fn is_in_the_open(scene: Scene, rect: Rect) -> Bool {
+  has_every_pixel(scene.frame, rect)
+    and (every area in scene.areas { not share_a_pixel(rect, area.rect) })
+    and (every site in scene.sites { not share_a_pixel(rect, site.marker) })
+}
+
+spec fn stays_off(label: Label, other: Label) -> Bool {
+  not share_a_pixel(label.rect, other.rect)
+    and if label.pointer is some(line) {
+      not has_a_point_in(line, other.rect)
+        and if other.pointer is some(other_line) { not share_a_point(line, other_line) }
+    }
+}
+
+// Returns none if the labels break a rule.
+pub fn Layout.of(scene: Scene, labels: [Label?]) -> Layout? {
+  claim if result is some(layout) { identical(layout.scene, scene) and layout.labels == labels }
+
+  if labels.size != scene.sites.size { return none }
+  for index, entry in labels {
+    site = scene.sites[index]
+    is_allowed = match entry {
+      none => not site.is_essential
+      some(label) => has_approved_size(site, label)
+        and is_open(scene, label.rect)
+        and avoids_others(labels, index, label)
+    }
+
+    if not is_allowed { return none }
+  }
+
+  Layout { scene, labels }
+}
+
+fn has_approved_size(site: Site, label: Label) -> Bool {
+  claim result == is_approved(site, label)
+
+  form = site.forms.get(label.form) else return false
+  label.rect.width() == form.width and label.rect.height() == form.height
+}
+
+fn is_open(scene: Scene, rect: Rect) -> Bool {
+  claim result == is_in_the_open(scene, rect)
+
+  scene.frame.contains(rect)
+    and not scene.areas.any(area => rect.overlaps(area.rect))
+    and not scene.sites.any(site => rect.overlaps(site.marker))
+}
+
+fn avoids_others(labels: [Label?], own: Size, label: Label) -> Bool {
+  claim if result {
+    every j in 0..labels.size {
+      if j != own and labels[j] is some(other) { stays_off(label, other) }
+    }
+  }
+
+  for index, entry in labels {
+    if index != own and entry is some(other) and not avoids(label, other) { return false }
+  }
+
+  true
+}
+
+fn avoids(label: Label, other: Label) -> Bool {
+  claim if result { stays_off(label, other) }
+
+  if label.rect.overlaps(other.rect) { return false }
+  line = label.pointer else return true
+  if line.touches(other.rect) { return false }
+  not (other.pointer is some(other_line) and line.meets(other_line))
+}
