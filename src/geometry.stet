@@ -17,6 +17,15 @@ pub fn Rect.at(left: Int, top: Int, width: Int, height: Int) -> Rect {
 pub fn Rect.width(self) -> Int { @right - @left }
 pub fn Rect.height(self) -> Int { @bottom - @top }
 
+pub fn Rect.grown(self, margin: Int) -> Rect {
+  Rect {
+    left: @left - margin,
+    top: @top - margin,
+    right: @right + margin,
+    bottom: @bottom + margin,
+  }
+}
+
 pub fn Rect.overlaps(self, other: Rect) -> Bool {
   claim result == share_a_pixel(self, other)
 

@@ -16,6 +16,10 @@ pub data Scene { frame: Rect, gap: Int, sites: List<Site>, areas: List<Area> }
 
 pub fn Site.name(self) -> Str { @forms[0].text }
 
+pub fn Site.outranks(self, other: Site) -> Bool {
+  (@is_essential, @priority) > (other.is_essential, other.priority)
+}
+
 pub fn Site.radius(self) -> Int { @marker.width() / 2 }
 
 pub fn Site.center(self) -> Point {

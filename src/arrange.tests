@@ -1,0 +1,60 @@
+import ./geometry { Rect }
+import ./layout { Label }
+import ./samples { crowded, essential, scene_of, town, with_short_form }
+
+fn labels_of(scene: Scene) -> List<Label?> {
+  :placed(layout) = arrange(scene) else panic("the width failed")
+  layout.labels
+}
+
+fn shown(scene: Scene) -> List<Bool> { labels_of(scene).map(label => label is not none) }
+
+test "a name goes to the right of its marker, or else moves" {
+  expect labels_of(scene_of(100, 50, [town(58, 25)]))[0]?.rect == Rect.at(60, 20, 40, 10)
+  expect labels_of(scene_of(100, 50, [town(59, 25)]))[0]?.rect == Rect.at(17, 20, 40, 10)
+}
+
+test "a name is shortened only when it doesn't fit" {
+  site = with_short_form(town(2, 5), 20)
+  expect labels_of(scene_of(44, 10, [site]))[0]?.form == 0
+  expect labels_of(scene_of(43, 10, [site]))[0]?.form == 1
+}
+
+test "the only space goes to an essential place, a higher priority, and then the first listed" {
+  expect shown(scene_of(48, 10, [town(2, 5, 9), essential(town(46, 5, -9))])) == [false, true]
+  expect shown(scene_of(48, 10, [town(2, 5, 1), town(46, 5, 2)])) == [false, true]
+  expect shown(scene_of(48, 10, [town(2, 5), town(46, 5)])) == [true, false]
+}
+
+test "a width fails if it can't hold every essential place" {
+  expect arrange(scene_of(43, 10, [essential(town(2, 5))])) is :failed
+  expect arrange(scene_of(48, 10, [essential(town(2, 5)), essential(town(46, 5))])) is :failed
+}
+
+test "a map may have no places" { expect shown(scene_of(1, 1, [])) == [] }
+
+fn pixels_of(rect: Rect, margin: Int) -> List<(Int, Int)> {
+  var pixels = List<(Int, Int)>()
+  for y in rect.top - margin..rect.bottom + margin {
+    for x in rect.left - margin..rect.right + margin { pixels.push((x, y)) }
+  }
+
+  pixels
+}
+
+test "painted pixel by pixel, labels land on empty map and keep their gap" (seed: u64) {
+  scene = crowded(seed)
+  :placed(layout) = arrange(scene) else return
+  var taken = Set<(Int, Int)>()
+  for area in scene.areas { taken.extend(pixels_of(area.rect, 0)) }
+  for site in scene.sites { taken.extend(pixels_of(site.marker, scene.gap)) }
+
+  for entry in layout.labels {
+    label = entry else continue
+    for (x, y) in pixels_of(label.rect, 0) {
+      expect 0 <= x < scene.frame.right and 0 <= y < scene.frame.bottom and not taken.has((x, y))
+    }
+
+    taken.extend(pixels_of(label.rect, scene.gap))
+  }
+}
