@@ -1,17 +1,52 @@
 // Arranges one width: the search proposes, and the layout's check decides.
+import ./board { Board, Obstacle }
 import ./layout { Layout }
 import ./scene { Scene }
 import ./search
+import ./spots
 
-pub type Outcome = placed(Layout) | failed
+// A name that isn't on the map. Each position around its marker is ruled out by a blocker.
+pub data Omission { site: Size, blockers: List<Obstacle> }
+
+// A failed width has no layout, and lists the essential names that found no room.
+pub type Outcome = placed(Layout, List<Omission>) | failed(List<Omission>)
 
 pub fn arrange(scene: Scene) -> Outcome {
-  claim if result is :placed(layout) { identical(layout.scene, scene) }
-
-  labels = search.run(scene).chosen.map(spot => spot?.label)
-  for index, site in scene.sites {
-    if site.is_essential and labels[index] is none { return :failed }
+  claim match result {
+    :placed(layout, omitted) => identical(layout.scene, scene)
+      and every site in 0..scene.sites.size {
+        (layout.labels[site] is none) == omitted.any(omission => omission.site == site)
+      }
+    :failed(unplaced) => unplaced.size > 0 and every omission in unplaced {
+      omission.site < scene.sites.size and scene.sites[omission.site].is_essential
+    }
   }
 
-  :placed(Layout.of(scene, labels) else panic("the search broke a rule of the layout"))
+  board = search.run(scene)
+  labels = board.chosen.map(spot => spot?.label)
+  var omitted = List<Omission>()
+  for site, label in labels {
+    if label is none {
+      omitted.push(Omission { site, blockers: blockers_of(board, site) })
+    }
+  }
+
+  unplaced = omitted.filter(omission => scene.sites[omission.site].is_essential)
+  if not unplaced.is_empty() { return :failed(unplaced) }
+
+  layout = Layout.of(scene, labels) else panic("the search broke a rule of the layout")
+  :placed(layout, omitted)
+}
+
+// Other names come first, since they hold the positions that this one could have used. After that,
+// whatever rules out more positions comes earlier.
+fn blockers_of(board: Board, site: Size) -> List<Obstacle> {
+  var counts = Map<Obstacle, Int>()
+  for spot in spots.around(board.scene.sites[site], board.scene.gap) {
+    counts.increment(board.obstacle(spot.label) else panic("the search left a free spot unused"))
+  }
+
+  counts.entry_list()
+    .sorted_by(entry => (entry.key.is_fixed(), -entry.value))
+    .map(entry => entry.key)
 }

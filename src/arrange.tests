@@ -3,7 +3,7 @@ import ./layout { Label }
 import ./samples { crowded, essential, scene_of, town, with_short_form }
 
 fn labels_of(scene: Scene) -> List<Label?> {
-  :placed(layout) = arrange(scene) else panic("the width failed")
+  :placed(layout, _) = arrange(scene) else panic("the width failed")
   layout.labels
 }
 
@@ -27,8 +27,24 @@ test "the only space goes to an essential place, a higher priority, and then the
 }
 
 test "a width fails if it can't hold every essential place" {
-  expect arrange(scene_of(43, 10, [essential(town(2, 5))])) is :failed
-  expect arrange(scene_of(48, 10, [essential(town(2, 5)), essential(town(46, 5))])) is :failed
+  expect arrange(scene_of(43, 10, [essential(town(2, 5))]))
+    is :failed([Omission { site: 0, blockers: [:frame] }])
+  expect arrange(scene_of(48, 10, [essential(town(2, 5)), essential(town(46, 5))]))
+    is :failed([Omission { site: 1, blockers: [:label(0), :frame] }])
+}
+
+fn omissions_of(scene: Scene) -> List<Omission> {
+  :placed(_, omitted) = arrange(scene) else panic("the width failed")
+  omitted
+}
+
+test "an omitted name lists the label, marker or area that took its place" {
+  expect omissions_of(scene_of(48, 10, [town(2, 5, 1), town(46, 5, 2)]))
+    == [Omission { site: 0, blockers: [:label(1), :frame] }]
+  expect omissions_of(scene_of(72, 10, [town(2, 5), town(30, 5)]))
+    == [Omission { site: 0, blockers: [:frame, :marker(1)] }]
+  expect omissions_of(scene_of(48, 10, [town(2, 5)], [Rect.at(43, 9, 1, 1)]))
+    == [Omission { site: 0, blockers: [:frame, :area(0)] }]
 }
 
 test "a map may have no places" { expect shown(scene_of(1, 1, [])) == [] }
@@ -44,7 +60,7 @@ fn pixels_of(rect: Rect, margin: Int) -> List<(Int, Int)> {
 
 test "painted pixel by pixel, labels land on empty map and keep their gap" (seed: u64) {
   scene = crowded(seed)
-  :placed(layout) = arrange(scene) else return
+  :placed(layout, _) = arrange(scene) else return
   var taken = Set<(Int, Int)>()
   for area in scene.areas { taken.extend(pixels_of(area.rect, 0)) }
   for site in scene.sites { taken.extend(pixels_of(site.marker, scene.gap)) }
@@ -56,5 +72,27 @@ test "painted pixel by pixel, labels land on empty map and keep their gap" (seed
     }
 
     taken.extend(pixels_of(label.rect, scene.gap))
+  }
+}
+
+fn is_in_the_way(obstacle: Obstacle, label: Label, layout: Layout) -> Bool {
+  scene = layout.scene
+  padded = label.rect.grown(scene.gap)
+  match obstacle {
+    :frame => not scene.frame.contains(label.rect)
+    :area(area) => label.rect.overlaps(scene.areas[area].rect)
+    :marker(site) => padded.overlaps(scene.sites[site].marker)
+    :label(site) => layout.labels[site] is some(other) and padded.overlaps(other.rect)
+  }
+}
+
+test "every blocker is in a name's way, and together they leave it nowhere to go" (seed: u64) {
+  scene = crowded(seed)
+  :placed(layout, omitted) = arrange(scene) else return
+  for omission in omitted {
+    tried = spots.around(scene.sites[omission.site], scene.gap).map(spot => spot.label)
+    blockers = omission.blockers
+    expect blockers.all(blocker => tried.any(label => is_in_the_way(blocker, label, layout)))
+    expect tried.all(label => blockers.any(blocker => is_in_the_way(blocker, label, layout)))
   }
 }

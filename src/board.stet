@@ -7,6 +7,8 @@ import ./spots { Spot }
 // Each number is a position in the scene's areas or sites.
 pub type Obstacle = frame | area(Size) | marker(Size) | label(Size)
 
+pub fn Obstacle.is_fixed(self) -> Bool { self is :frame | :area(_) | :marker(_) }
+
 pub type Board {
   pub readonly scene: read Scene,
   pub readonly chosen: List<Spot?>,
@@ -49,4 +51,9 @@ pub fn Board.first_rival(self, label: Label) -> Size? {
 fn Board.clash(self, label: Label, other: Size) -> Obstacle? {
   theirs = (try @chosen[other]).label
   if label.rect.grown(@scene.gap).overlaps(theirs.rect) { :label(other) } else { none }
+}
+
+// What rules this label out as things stand. Another name is blamed only if nothing fixed is there.
+pub fn Board.obstacle(self, label: Label) -> Obstacle? {
+  @fixed_obstacle(label) else @clash(label, try @first_rival(label))
 }
