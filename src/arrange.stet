@@ -9,7 +9,14 @@ import ./spots
 pub data Omission { site: Size, blockers: List<Obstacle> }
 
 // A failed width has no layout, and lists the essential names that found no room.
-pub type Outcome = placed(Layout, List<Omission>) | failed(List<Omission>)
+pub type Outcome = placed(Layout, List<Omission>) | failed(Scene, List<Omission>)
+
+pub fn Outcome.scene(self) -> read Scene {
+  match self {
+    :placed(layout, _) => layout.scene
+    :failed(scene, _) => scene
+  }
+}
 
 pub fn arrange(scene: Scene) -> Outcome {
   claim match result {
@@ -17,7 +24,7 @@ pub fn arrange(scene: Scene) -> Outcome {
       and every site in 0..scene.sites.size {
         (layout.labels[site] is none) == omitted.any(omission => omission.site == site)
       }
-    :failed(unplaced) => unplaced.size > 0 and every omission in unplaced {
+    :failed(_, unplaced) => unplaced.size > 0 and every omission in unplaced {
       omission.site < scene.sites.size and scene.sites[omission.site].is_essential
     }
   }
@@ -32,7 +39,7 @@ pub fn arrange(scene: Scene) -> Outcome {
   }
 
   unplaced = omitted.filter(omission => scene.sites[omission.site].is_essential)
-  if not unplaced.is_empty() { return :failed(unplaced) }
+  if not unplaced.is_empty() { return :failed(scene, unplaced) }
 
   layout = Layout.of(scene, labels) else panic("the search broke a rule of the layout")
   :placed(layout, omitted)

@@ -28,9 +28,9 @@ test "the only space goes to an essential place, a higher priority, and then the
 
 test "a width fails if it can't hold every essential place" {
   expect arrange(scene_of(43, 10, [essential(town(2, 5))]))
-    is :failed([Omission { site: 0, blockers: [:frame] }])
+    is :failed(_, [Omission { site: 0, blockers: [:frame] }])
   expect arrange(scene_of(48, 10, [essential(town(2, 5)), essential(town(46, 5))]))
-    is :failed([Omission { site: 1, blockers: [:label(0), :frame] }])
+    is :failed(_, [Omission { site: 1, blockers: [:label(0), :frame] }])
 }
 
 fn omissions_of(scene: Scene) -> List<Omission> {

@@ -1,0 +1,54 @@
+// What the editor reads in the terminal: how each width went, and what's missing from it.
+import printf
+import ./arrange { Omission, Outcome }
+import ./board { Obstacle }
+import ./scene { Scene }
+
+// layout.json has all of them.
+const blockers_shown = 3
+
+pub fn of(outcome: Outcome) -> Text {
+  var lines: List<Text> = [headline(outcome)]
+  match outcome {
+    :placed(layout, omitted) => for omission in omitted {
+      lines.push("  omitted {explain(layout.scene, omission)}")
+    }
+    :failed(scene, unplaced) => for omission in unplaced {
+      lines.push("  no room for {explain(scene, omission)}")
+    }
+  }
+
+  lines.map(line => printf.replace_control_chars(line) + "\n").join("")
+}
+
+pub fn headline(outcome: Outcome) -> Text {
+  result = match outcome {
+    :placed(layout, omitted) => {
+      total = layout.labels.size
+      shortened = layout.labels.count(entry => entry is some(label) and label.form > 0)
+      "{total - omitted.size} of {total.with_noun("name", "names")} shown, {shortened} shortened"
+    }
+    :failed(_, unplaced) => {
+      "FAILED, no room found for {unplaced.size.with_noun("essential name", "essential names")}"
+    }
+  }
+
+  "{outcome.scene().frame.width()} px: {result}"
+}
+
+fn explain(scene: Scene, omission: Omission) -> Text {
+  blockers =
+    omission.blockers.first_items(blockers_shown).map(obstacle => describe(scene, obstacle))
+  others = omission.blockers.size - blockers.size
+  rest = if others > 0 { " and {others} more" } else { "" }
+  "{scene.sites[omission.site].name()}: blocked by {blockers.join(", ")}{rest}"
+}
+
+fn describe(scene: Scene, obstacle: Obstacle) -> Text {
+  match obstacle {
+    :frame => "the frame"
+    :area(area) => "the area {scene.areas[area].name}"
+    :marker(site) => "the marker of {scene.sites[site].name()}"
+    :label(site) => "the label of {scene.sites[site].name()}"
+  }
+}
