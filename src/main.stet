@@ -1,13 +1,14 @@
 // maplabels MAP OUT
 //
-// Arranges the names in the file MAP at each of its widths, and saves the results in the folder
-// OUT.
+// Arranges the names in the file MAP at each of its widths, and saves layout.json and preview.svg
+// in the folder OUT.
 import cli
 import io
 import system
 import ./arrange { Outcome, arrange }
 import ./coordinates
 import ./map_file { MapFile }
+import ./preview
 import ./scene { Scene }
 import ./summary
 
@@ -31,12 +32,16 @@ fn read_map(options: Options) -> MapFile {
 fn write_results(outcomes: [Outcome], options: Options) {
   folder = options.out.path()
   layout_path: Path = "{folder}/layout.json"
-  if io.exists(layout_path) and io.is_same_file(options.map.path(), layout_path) {
-    fail Failure.bad_input("the results would overwrite {options.map.text()}")
+  preview_path: Path = "{folder}/preview.svg"
+  for path in [layout_path, preview_path] {
+    if io.exists(path) and io.is_same_file(options.map.path(), path) {
+      fail Failure.bad_input("the results would overwrite {options.map.text()}")
+    }
   }
 
   io.make_folders(folder)
   io.save(layout_path, coordinates.encode(outcomes))
+  io.save(preview_path, preview.draw(outcomes))
   io.write_stdout(outcomes.map(summary.of).join(""))
 }
 

@@ -56,6 +56,26 @@ test "a failed width has no coordinates, exits with 1 and spares the others" wit
   })
 }
 
+test "the preview draws each width, and marks one that failed" with scenarios {
+  with_map(strip.replace("[100]", "[100, 50]"), () => {
+    _ = run_command("map.json out")
+    picture = saved("out/preview.svg")
+    expect picture.contains(`<rect class="box" x="4" y="0" width="70" height="10">`)
+    expect picture.contains(`>Ard.</text>`) and picture.count(`class="box"`) == 1
+    expect picture.contains(`<circle class="omitted" cx="98" cy="5" r="2">`)
+    expect picture.contains("50 px: FAILED") and picture.contains(`<circle class="unplaced" cx="1"`)
+  })
+}
+
+test "the preview escapes a name, and keeps its line breaks" with scenarios {
+  with_map(strip.replace("Ard.", `<A> & \u0001\uffff\nB`), () => {
+    _ = run_command("map.json out")
+    picture = saved("out/preview.svg")
+    expect picture.contains(">&lt;A&gt; &amp; \u{fffd}\u{fffd}</text>")
+      and picture.contains(">B</text>")
+  })
+}
+
 test "a name can't send commands to the terminal" with scenarios {
   with_map(strip.replace("Kintra", `Kin\u001b[2Jtra`), () => {
     expect run_command("map.json out").stdout.contains("omitted Kin\u{fffd}[2Jtra:")
