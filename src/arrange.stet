@@ -50,7 +50,9 @@ pub fn arrange(scene: Scene) -> Outcome {
 fn blockers_of(board: Board, site: Size) -> List<Obstacle> {
   var counts = Map<Obstacle, Int>()
   for spot in spots.around(board.scene.sites[site], board.scene.gap) {
-    counts.increment(board.obstacle(spot.label) else panic("the search left a free spot unused"))
+    counts.increment(
+      board.obstacle(site, spot.label) else panic("the search left a free spot unused")
+    )
   }
 
   counts.entry_list()

@@ -1,4 +1,4 @@
-import ./geometry { Rect }
+import ./geometry { Point, Rect }
 import ./layout { Label }
 import ./samples { crowded, essential, scene_of, town, with_short_form }
 
@@ -18,6 +18,18 @@ test "a name is shortened only when it doesn't fit" {
   site = with_short_form(town(2, 5), 20)
   expect labels_of(scene_of(44, 10, [site]))[0]?.form == 0
   expect labels_of(scene_of(43, 10, [site]))[0]?.form == 1
+}
+
+test "a short form beside the marker comes before the full name on a line" {
+  sites = [with_short_form(town(2, 5), 5)]
+  post = Rect.at(10, 0, 1, 1)
+  expect labels_of(scene_of(60, 10, sites, [post]))[0] is some(Label { form: 1, pointer: none, .. })
+  expect labels_of(scene_of(60, 10, [town(2, 5)], [post]))[0]?.rect == Rect.at(14, 0, 40, 10)
+}
+
+test "a line may leave the area that its place is in, but not cross another" {
+  expect shown(scene_of(60, 10, [town(2, 5)], [Rect.at(0, 0, 11, 10)])) == [true]
+  expect shown(scene_of(60, 10, [town(2, 5)], [Rect.at(10, 0, 1, 10)])) == [false]
 }
 
 test "the only space goes to an essential place, a higher priority, and then the first listed" {
@@ -75,14 +87,20 @@ test "painted pixel by pixel, labels land on empty map and keep their gap" (seed
   }
 }
 
+fn runs_into(label: Label, gap: Int, rect: Rect) -> Bool {
+  label.rect.grown(gap).overlaps(rect) or (label.pointer is some(line) and line.touches(rect))
+}
+
 fn is_in_the_way(obstacle: Obstacle, label: Label, layout: Layout) -> Bool {
   scene = layout.scene
-  padded = label.rect.grown(scene.gap)
   match obstacle {
     :frame => not scene.frame.contains(label.rect)
-    :area(area) => label.rect.overlaps(scene.areas[area].rect)
-    :marker(site) => padded.overlaps(scene.sites[site].marker)
-    :label(site) => layout.labels[site] is some(other) and padded.overlaps(other.rect)
+    :area(area) => runs_into(label, 0, scene.areas[area].rect)
+    :marker(site) => label.rect.grown(scene.gap).overlaps(scene.sites[site].marker)
+    :label(site) => layout.labels[site] is some(other) and runs_into(label, scene.gap, other.rect)
+    :pointer(site) => layout.labels[site] is some(other)
+      and other.pointer is some(theirs)
+      and (theirs.touches(label.rect) or (label.pointer is some(line) and line.meets(theirs)))
   }
 }
 
@@ -94,5 +112,24 @@ test "every blocker is in a name's way, and together they leave it nowhere to go
     blockers = omission.blockers
     expect blockers.all(blocker => tried.any(label => is_in_the_way(blocker, label, layout)))
     expect tried.all(label => blockers.any(blocker => is_in_the_way(blocker, label, layout)))
+  }
+}
+
+fn is_in_or_on(point: Point, rect: Rect) -> Bool {
+  rect.left <= point.x <= rect.right and rect.top <= point.y <= rect.bottom
+}
+
+test "a label is beside its own marker, or joined to it" (seed: u64) {
+  scene = crowded(seed)
+  :placed(layout, _) = arrange(scene) else return
+  for index, site in scene.sites {
+    label = layout.labels[index] else continue
+    match label.pointer {
+      none => expect label.rect.grown(scene.gap + 1).overlaps(site.marker)
+      some(line) => {
+        expect is_in_or_on(line.from, site.marker) and is_in_or_on(line.from, scene.frame)
+        expect is_in_or_on(line.to, label.rect) and not line.touches(label.rect.grown(-1))
+      }
+    }
   }
 }

@@ -2,6 +2,7 @@
 import json { Json }
 import ./arrange { Omission, Outcome }
 import ./board { Obstacle }
+import ./geometry { Line }
 import ./layout { Label, Layout }
 import ./scene { Scene }
 
@@ -20,10 +21,27 @@ data Failed { width: Int, height: Int, unplaced: List<Missing> }
 
 // `place` and `area` are positions in the editor's lists, since names needn't be unique.
 data Marker { place: Int, name: Text, x: Int, y: Int, radius: Int }
-data Written { place: Int, name: Text, text: Text, x: Int, y: Int, width: Int, height: Int }
+
+data Written {
+  place: Int,
+  name: Text,
+  text: Text,
+  x: Int,
+  y: Int,
+  width: Int,
+  height: Int,
+  pointer: Line?,
+}
+
 data Missing { place: Int, name: Text, blocked_by: List<Blocker> }
 
-type Blocker = frame | keep_clear(NamedArea) | marker(NamedPlace) | label(NamedPlace)
+type Blocker =
+  | frame
+  | keep_clear(NamedArea)
+  | marker(NamedPlace)
+  | label(NamedPlace)
+  | pointer(NamedPlace)
+
 data NamedArea { area: Int, name: Text }
 data NamedPlace { place: Int, name: Text }
 
@@ -76,6 +94,7 @@ fn labels_of(layout: Layout) -> List<Written> {
       y: label.rect.top,
       width: label.rect.width(),
       height: label.rect.height(),
+      pointer: label.pointer,
     })
   }
 
@@ -95,6 +114,7 @@ fn blocker_of(scene: Scene, obstacle: Obstacle) -> Blocker {
     :frame => :frame
     :area(area) => :keep_clear(NamedArea { area, name: scene.areas[area].name })
     :marker(place) => :marker(NamedPlace { place, name: scene.sites[place].name() })
+    :pointer(place) => :pointer(NamedPlace { place, name: scene.sites[place].name() })
     :label(place) => :label(NamedPlace { place, name: scene.sites[place].name() })
   }
 }

@@ -26,6 +26,15 @@ pub fn Rect.grown(self, margin: Int) -> Rect {
   }
 }
 
+pub fn Rect.extended_to(self, point: Point) -> Rect {
+  Rect {
+    left: min(@left, point.x),
+    top: min(@top, point.y),
+    right: max(@right, point.x),
+    bottom: max(@bottom, point.y),
+  }
+}
+
 pub fn Rect.overlaps(self, other: Rect) -> Bool {
   claim result == share_a_pixel(self, other)
 

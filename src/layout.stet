@@ -6,6 +6,12 @@ import ./scene { Scene, Site }
 // `form` is a position in the site's forms, so 0 is the full name.
 pub data Label { form: Size, rect: Rect, pointer: Line? }
 
+// The smallest rectangle around the label and its pointer.
+pub fn Label.bounds(self) -> Rect {
+  line = @pointer else return @rect
+  @rect.extended_to(line.from).extended_to(line.to)
+}
+
 // Each site has an entry in `labels`, which is none if its name is omitted.
 pub type Layout { pub readonly scene: Scene, pub readonly labels: List<Label?> }
   claim keeps_the_rules(@scene, @labels)

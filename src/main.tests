@@ -26,8 +26,8 @@ fn saved_layout() -> Text { saved("out/layout.json").words().list().join("") }
 test "a run saves the coordinates, and prints what's omitted" with scenarios {
   with_map(strip, () => {
     expect run_command("map.json out") == CommandResult {
-      stdout: "100 px: 1 of 2 names shown, 1 shortened\n"
-        + "  omitted Kintra: blocked by the frame, the area Scale\n",
+      stdout: "100 px: 1 of 2 names shown, 1 shortened, 0 on a line\n"
+        + "  omitted Kintra: blocked by the label of Ardbeg, the frame, the area Scale\n",
     }
 
     expect saved_layout()
@@ -35,8 +35,21 @@ test "a run saves the coordinates, and prints what's omitted" with scenarios {
         + `{"place":0,"name":"Ardbeg","x":2,"y":5,"radius":2},`
         + `{"place":1,"name":"Kintra","x":98,"y":5,"radius":2}],"labels":[`
         + `{"place":0,"name":"Ardbeg","text":"Ard.","x":4,"y":0,"width":70,"height":10}],"omitted":[`
-        + `{"place":1,"name":"Kintra","blocked_by":[{"kind":"frame"},`
+        + `{"place":1,"name":"Kintra","blocked_by":[`
+        + `{"kind":"label","place":0,"name":"Ardbeg"},{"kind":"frame"},`
         + `{"kind":"keep_clear","area":0,"name":"Scale"}]}]}]}`
+  })
+}
+
+test "a pointer line is saved and drawn" with scenarios {
+  source =
+    strip.replace(`"x": 170, "y": 18`, `"x": 8, "y": 6`).replace(`"width": 90`, `"width": 99`)
+  with_map(source, () => {
+    expect run_command("map.json out").stdout.contains("1 shortened, 1 on a line")
+    expect saved_layout().contains(
+      `"x":14,"y":0,"width":70,"height":10,"pointer":{"from":{"x":4,"y":5},"to":{"x":14,"y":5}}}`
+    )
+    expect saved("out/preview.svg").contains(`<line class="pointer" x1="4" y1="5" x2="14" y2="5"/>`)
   })
 }
 
@@ -46,7 +59,7 @@ test "a failed width has no coordinates, exits with 1 and spares the others" wit
       exit_code: 1,
       stdout: "50 px: FAILED, no room found for 1 essential name\n"
         + "  no room for Ardbeg: blocked by the frame\n"
-        + "400 px: 2 of 2 names shown, 0 shortened\n",
+        + "400 px: 2 of 2 names shown, 0 shortened, 0 on a line\n",
     }
 
     expect saved_layout().starts_with(

@@ -2,7 +2,7 @@
 import markup
 import printf
 import ./arrange { Outcome }
-import ./geometry { Rect }
+import ./geometry { Line, Rect }
 import ./layout { Label }
 import ./scene { Scene, Site }
 import ./summary
@@ -18,6 +18,7 @@ const style: Html = """
     .frame \{ fill: #f4f1ea; stroke: #b5b0a3 }
     .area \{ fill: #7aa6c7; fill-opacity: 0.35 }
     .box \{ fill: #ffffff; fill-opacity: 0.75 }
+    .pointer \{ stroke: #333333 }
     .marker \{ fill: #333333 }
     .essential \{ fill: #c4271b }
     .omitted \{ fill: #aaa59a }
@@ -93,6 +94,13 @@ fn marker(site: Site, is_named: Bool) -> Html {
 
 fn ring(site: Site) -> Html { circle("unplaced", site, site.radius() + 5) }
 
+fn pointer(line: Line) -> Html {
+  """
+    <line class="pointer" x1="{line.from.x}" y1="{line.from.y}" x2="{line.to.x}" y2="{line.to.y}"/>
+
+    """
+}
+
 // The editor's font isn't known, so the text is sized to fill the box that was measured for it.
 fn name(site: Site, label: Label) -> Html {
   rect = label.rect
@@ -101,6 +109,7 @@ fn name(site: Site, label: Label) -> Html {
   line_height = F64(rect.height()) / F64(lines.size)
   size = (line_height * 0.85).to_fixed(1)
   var parts: List<Html> = [rectangle("box", rect, site.name())]
+  if label.pointer is some(line) { parts.push(pointer(line)) }
   for index, line in lines {
     baseline = (F64(rect.top) + line_height * (F64(index) + 0.8)).to_fixed(1)
     length = (rect.width() * line.char_count()).ceil_div(longest)

@@ -9,8 +9,9 @@ type Search { board: Board, options: List<List<Spot>> }
 // Returns the board as the search left it, which may lack an essential name.
 pub fn run(scene: Scene) -> Board {
   board = Board.new(scene)
-  options = scene.sites.map(site => {
-    spots.around(site, scene.gap).filter(spot => board.fixed_obstacle(spot.label) is none)
+  options = List.filled_by(scene.sites.size, site => {
+    spots.around(scene.sites[site], scene.gap)
+      .filter(spot => board.fixed_obstacle(site, spot.label) is none)
   })
 
   var search = Search { board, options }

@@ -1,15 +1,19 @@
 // The positions that a name may take, and how much worse each reads than the ideal one.
-import ./geometry { Rect }
+import ./geometry { Line, Point, Rect }
 import ./layout { Label }
 import ./scene { Site }
 
 pub data Spot { label: Label, cost: Int }
 
-// The costs put the remedies in order: move a name before shortening it.
+// The costs put the remedies in order: move a name, then shorten it, then connect it by a line.
 const slide_cost = 3
 const corner_cost = 12
 const short_form_cost = 30
 const later_form_cost = 10
+const pointer_cost = 70  // Each pixel of the line adds 1.
+const slant_cost = 4
+
+const pointer_lengths = [10, 20, 32, 48]
 
 table Side | cost: Int {
   right    | 0
@@ -18,10 +22,27 @@ table Side | cost: Int {
   below    | 5
 }
 
+// A way for a pointer to lead, in hundredths, and how many quarters of the label lie to the left of
+// the pointer's tip and above it.
+data Heading { x: Int, y: Int, quarters_left: Int, quarters_above: Int }
+
+// From level to upright, down and to the right. The other headings mirror these.
+const headings = [
+  Heading { x: 100, y: 0, quarters_left: 0, quarters_above: 2 },
+  Heading { x: 92, y: 38, quarters_left: 0, quarters_above: 2 },
+  Heading { x: 71, y: 71, quarters_left: 0, quarters_above: 0 },
+  Heading { x: 38, y: 92, quarters_left: 1, quarters_above: 0 },
+  Heading { x: 0, y: 100, quarters_left: 2, quarters_above: 0 },
+]
+
 // The positions around the marker for each form of the name, cheapest first.
 pub fn around(site: Site, gap: Int) -> List<Spot> {
   var spots = List<Spot>()
-  for form in 0..site.forms.size { spots.append(beside_marker(site, form, gap)) }
+  for form in 0..site.forms.size {
+    spots.append(beside_marker(site, form, gap))
+    spots.append(on_pointers(site, form, gap))
+  }
+
   spots.sort_by_int(spot => spot.cost)
   spots
 }
@@ -61,4 +82,60 @@ fn beside_marker(site: Site, form: Size, gap: Int) -> List<Spot> {
     label: Label { form, rect: Rect.at(left, top, width, height), pointer: none },
     cost: cost + form_cost(form),
   })
+}
+
+fn all_headings() -> List<Heading> {
+  var all = List<Heading>()
+  for heading in headings {
+    left = Heading { ..heading, x: -heading.x, quarters_left: 4 - heading.quarters_left }
+    for level in [heading, left] {
+      all.push_unique(Heading { ..level, y: -level.y, quarters_above: 4 - level.quarters_above })
+      all.push_unique(level)
+    }
+  }
+
+  all
+}
+
+const compass: List<Heading> = all_headings()
+
+// Positions in 16 directions, at each length of pointer.
+fn on_pointers(site: Site, form: Size, gap: Int) -> List<Spot> {
+  width = site.forms[form].width
+  height = site.forms[form].height
+  center = site.center()
+  var spots = List<Spot>()
+  for heading in compass {
+    for length in pointer_lengths {
+      distance = site.radius() + gap + length
+      tip = Point {
+        x: center.x + heading.x * distance / 100,
+        y: center.y + heading.y * distance / 100,
+      }
+
+      left = tip.x - width * heading.quarters_left / 4
+      top = tip.y - height * heading.quarters_above / 4
+      spots.push(pointed_at(site, form, Rect.at(left, top, width, height), tip))
+    }
+  }
+
+  spots
+}
+
+// The line starts on the dot's rim, so that places which share a pixel can each have one.
+fn pointed_at(site: Site, form: Size, rect: Rect, tip: Point) -> Spot {
+  center = site.center()
+  across = tip.x - center.x
+  down = tip.y - center.y
+  length = (across * across + down * down).isqrt()
+  from = Point {
+    x: center.x + across * site.radius() / length,
+    y: center.y + down * site.radius() / length,
+  }
+
+  slant = if across != 0 and down != 0 { slant_cost } else { 0 }
+  Spot {
+    label: Label { form, rect, pointer: Line { from, to: tip } },
+    cost: form_cost(form) + pointer_cost + length + slant,
+  }
 }

@@ -26,7 +26,8 @@ pub fn headline(outcome: Outcome) -> Text {
     :placed(layout, omitted) => {
       total = layout.labels.size
       shortened = layout.labels.count(entry => entry is some(label) and label.form > 0)
-      "{total - omitted.size} of {total.with_noun("name", "names")} shown, {shortened} shortened"
+      pointed = layout.labels.count(entry => entry is some(label) and label.pointer is not none)
+      "{total - omitted.size} of {total.with_noun("name", "names")} shown, {shortened} shortened, {pointed} on a line"
     }
     :failed(_, unplaced) => {
       "FAILED, no room found for {unplaced.size.with_noun("essential name", "essential names")}"
@@ -50,5 +51,6 @@ fn describe(scene: Scene, obstacle: Obstacle) -> Text {
     :area(area) => "the area {scene.areas[area].name}"
     :marker(site) => "the marker of {scene.sites[site].name()}"
     :label(site) => "the label of {scene.sites[site].name()}"
+    :pointer(site) => "the line of {scene.sites[site].name()}"
   }
 }
