@@ -32,6 +32,30 @@ test "a line may leave the area that its place is in, but not cross another" {
   expect shown(scene_of(60, 10, [town(2, 5)], [Rect.at(10, 0, 1, 10)])) == [false]
 }
 
+test "places on the same pixel fan out" {
+  expect shown(scene_of(300, 200, List.filled(7, town(150, 100)))).all(is_shown => is_shown)
+}
+
+test "names move along a row to make room for a lesser one" {
+  sites = [town(42, 5, 3), town(86, 5, 2), town(130, 5, 1)]
+  expect labels_of(scene_of(132, 10, sites)).map(label => label?.rect.left) == [0, 44, 88]
+}
+
+test "an important name is shortened if that saves another" {
+  sites = [with_short_form(town(2, 5, 9), 20), town(66, 5)]
+  expect labels_of(scene_of(68, 10, sites)).map(label => label?.form) == [1, 0]
+}
+
+test "of two names that can't both be full, the lesser is shortened" (is_first_lesser: Bool) {
+  priority = if is_first_lesser { -1 } else { 1 }
+  sites = [with_short_form(town(2, 5, priority), 20), with_short_form(town(66, 5), 20)]
+  expect labels_of(scene_of(68, 10, sites))[0]?.form == Int(is_first_lesser)
+}
+
+test "a name keeps away from another place's marker if it can" {
+  expect labels_of(scene_of(160, 10, [town(50, 5), town(95, 5)]))[0]?.rect.left == 8
+}
+
 test "the only space goes to an essential place, a higher priority, and then the first listed" {
   expect shown(scene_of(48, 10, [town(2, 5, 9), essential(town(46, 5, -9))])) == [false, true]
   expect shown(scene_of(48, 10, [town(2, 5, 1), town(46, 5, 2)])) == [false, true]
@@ -130,6 +154,24 @@ test "a label is beside its own marker, or joined to it" (seed: u64) {
         expect is_in_or_on(line.from, site.marker) and is_in_or_on(line.from, scene.frame)
         expect is_in_or_on(line.to, label.rect) and not line.touches(label.rect.grown(-1))
       }
+    }
+  }
+}
+
+test "an omitted name wouldn't fit even if every lesser name were dropped" (seed: u64) {
+  scene = crowded(seed)
+  :placed(layout, omitted) = arrange(scene) else return
+  for omission in omitted {
+    site = scene.sites[omission.site]
+    var equals_or_betters = omission.blockers.filter(blocker => blocker.is_fixed())
+    for index, other in scene.sites {
+      if other.is_essential or other.priority >= site.priority {
+        equals_or_betters.extend([:label(index), :pointer(index)])
+      }
+    }
+
+    for spot in spots.around(site, scene.gap) {
+      expect equals_or_betters.any(obstacle => is_in_the_way(obstacle, spot.label, layout))
     }
   }
 }

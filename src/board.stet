@@ -4,6 +4,10 @@ import ./layout { Label }
 import ./scene { Scene }
 import ./spots { Spot }
 
+const close_distance = 4
+const close_marker_cost = 14
+const line_over_marker_cost = 80
+
 // Each number is a position in the scene's areas or sites.
 pub type Obstacle = frame | area(Size) | marker(Size) | label(Size) | pointer(Size)
 
@@ -49,9 +53,46 @@ pub fn Board.fixed_obstacle(self, site: Size, label: Label) -> Obstacle? {
   :marker(try @markers.find_near(padded, other => padded.overlaps(@scene.sites[other].marker)))
 }
 
-// A site whose label is in the way of this one.
-pub fn Board.first_rival(self, label: Label) -> Size? {
-  @labels.find_near(label.bounds().grown(@scene.gap), other => @clash(label, other) is not none)
+// The spots that no fixed obstacle rules out, cheapest first.
+pub fn Board.usable(self, site: Size, candidates: [Spot]) -> List<Spot> {
+  var usable = candidates.filter(spot => @fixed_obstacle(site, spot.label) is none)
+  for edit spot in usable { spot.cost += @confusion(site, spot.label) }
+  usable.sort_by_int(spot => spot.cost)
+  usable
+}
+
+// The cost of a reader taking this label for another marker's.
+fn Board.confusion(self, site: Size, label: Label) -> Int {
+  sites = @scene.sites
+  if label.pointer is some(line) {
+    crossed = @markers.find_near(label.bounds(), other => {
+      line.touches(sites[other].marker) and not sites[other].marker.overlaps(sites[site].marker)
+    })
+
+    return if crossed is none { 0 } else { line_over_marker_cost }
+  }
+
+  close = label.rect.grown(@scene.gap + close_distance)
+  neighbor =
+    @markers.find_near(close, other => other != site and close.overlaps(sites[other].marker))
+  if neighbor is none { 0 } else { close_marker_cost }
+}
+
+// The sites whose labels are in the way of this one, or none if there are more than `most`.
+pub fn Board.rivals(self, label: Label, most: Size) -> List<Size>? {
+  var rivals = List<Size>()
+  one_too_many = @labels.find_near(label.bounds().grown(@scene.gap), other => {
+    if rivals.has(other) or @clash(label, other) is none { return false }
+    if rivals.size == most { return true }
+    rivals.push(other)
+    false
+  })
+
+  if one_too_many is none { rivals } else { none }
+}
+
+pub fn Board.all_rivals(self, label: Label) -> List<Size> {
+  @rivals(label, @chosen.size) else panic("there can't be more rivals than sites")
 }
 
 // The part of the other site's label that's in the way of this one.
@@ -68,5 +109,5 @@ fn Board.clash(self, label: Label, other: Size) -> Obstacle? {
 
 // What rules this label out as things stand. Another name is blamed only if nothing fixed is there.
 pub fn Board.obstacle(self, site: Size, label: Label) -> Obstacle? {
-  @fixed_obstacle(site, label) else @clash(label, try @first_rival(label))
+  @fixed_obstacle(site, label) else @clash(label, try @all_rivals(label).first())
 }

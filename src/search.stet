@@ -1,31 +1,158 @@
-// Chooses a spot for as many names as it can, the most important first.
+// Chooses a spot for as many names as it can, the most important first, and moves names that are
+// already placed to make room. Its effort is counted and not timed, so a map always comes out the
+// same.
 import ./board { Board }
 import ./scene { Scene }
 import ./spots { Spot }
 
-// `options` has the spots that no fixed obstacle rules out for each site, cheapest first.
-type Search { board: Board, options: List<List<Spot>> }
+// One attempt to place a name may move this many others out of one spot, each of which may move
+// others in turn, and looks at no more than this many spots in all.
+const most_rivals = 2
+const spots_per_attempt = 10_000
+
+// How long a chain of moves may be, in each pass over all the names.
+const pass_depths = [2, 2, 1]
+
+type Search {
+  board: Board,
+  // For each site, the spots that nothing fixed rules out, cheapest first
+  options: List<List<Spot>>,
+  order: List<Size>,   // The sites, most important first
+  weights: List<Int>,  // How much the cost of each site's spot matters
+  total_cost: Int = 0,
+  moves: List<Move> = [],  // The moves of the current attempt, so that they can be undone
+  spots_left: Int = 0,     // How many more spots the current attempt may look at
+}
+
+data Move { site: Size, before: Spot? }
 
 // Returns the board as the search left it, which may lack an essential name.
 pub fn run(scene: Scene) -> Board {
-  board = Board.new(scene)
-  options = List.filled_by(scene.sites.size, site => {
-    spots.around(scene.sites[site], scene.gap)
-      .filter(spot => board.fixed_obstacle(site, spot.label) is none)
-  })
+  var search = Search.new(scene)
+  for depth in pass_depths { _ = search.pass(depth) }
 
-  var search = Search { board, options }
-  for site in by_rank(scene) { search.board.set(site, search.free_spot(site)) }
+  // Moves open gaps, so go on until none can be used. This ends, since each change either shows a
+  // name at the expense of lesser ones only, or lowers the total cost.
+  while search.pass(0) {}
   search.board
 }
 
-// The sites' positions, most important first. Equals keep the editor's order.
-fn by_rank(scene: Scene) -> List<Size> {
+fn Search.new(scene: Scene) -> Search {
+  board = Board.new(scene)
+  options = List.filled_by(scene.sites.size, site => {
+    board.usable(site, spots.around(scene.sites[site], scene.gap))
+  })
+
+  // The sort is stable, so equals keep the editor's order.
   var order: List<Size> = List.filled_by(scene.sites.size, site => site)
   order.sort_with((a, b) => scene.sites[a].outranks(scene.sites[b]))
-  order
+
+  // From 10 for the least important names to nearly 40 for the most.
+  weights = scene.sites.map(site => {
+    lesser = order.size - order.partition_point(other => not site.outranks(scene.sites[other]))
+    10 + 30 * lesser / order.size
+  })
+
+  Search { board, options, order, weights }
 }
 
-fn Search.free_spot(self, site: Size) -> Spot? {
-  @options[site].first_where(spot => @board.first_rival(spot.label) is none)
+// Tries to show each omitted name, and then to give each shown one a better spot. Returns whether
+// anything changed.
+fn Search.pass(edit self, depth: Size) -> Bool {
+  var has_changed = false
+  for site in copy @order {
+    if @board.chosen[site] is none and (@attempt(site, depth, none) or @displace_lesser(site)) {
+      has_changed = true
+    }
+  }
+
+  for site in copy @order {
+    if @board.chosen[site] is not none and @attempt(site, depth, @total_cost - 1) {
+      has_changed = true
+    }
+  }
+
+  has_changed
+}
+
+// Finds the site a spot without dropping any name, by the shortest chain of moves that keeps the
+// total cost within the ceiling. If there's none, this changes nothing.
+fn Search.attempt(edit self, site: Size, max_depth: Size, ceiling: Int?) -> Bool {
+  @moves.clear()
+  @spots_left = spots_per_attempt
+  @move(site, none)
+  for depth in 0..=max_depth {
+    if @fit(site, depth, ceiling) { return true }
+  }
+
+  @undo_to(0)
+  false
+}
+
+fn Search.fit(edit self, site: Size, depth: Size, ceiling: Int?) -> Bool {
+  for index in 0..@options[site].size {
+    spot = @options[site][index]
+    if ceiling is some(limit) and @total_cost + @weigh(site, spot) > limit { break }
+
+    // Looking for a free spot is never cut short, so that none is left unused.
+    if depth > 0 and @spots_left <= 0 { break }
+    @spots_left -= 1
+
+    rivals = @board.rivals(spot.label, if depth > 0 { most_rivals } else { 0 }) else continue
+    if rivals.any(rival => @moves.any(move => move.site == rival)) { continue }
+    if @take_spot(site, spot, rivals, depth, ceiling) { return true }
+  }
+
+  false
+}
+
+// Takes the spot if all of its rivals can go elsewhere.
+fn Search.take_spot(
+  edit self,
+  site: Size,
+  spot: Spot,
+  rivals: [Size],
+  depth: Size,
+  ceiling: Int?,
+) -> Bool {
+  start = @moves.size
+  for rival in rivals { @move(rival, none) }
+  @move(site, spot)
+
+  for rival in rivals {
+    if not (@fit(rival, 0, ceiling) or (depth > 1 and @fit(rival, depth - 1, ceiling))) {
+      @undo_to(start)
+      return false
+    }
+  }
+
+  true
+}
+
+// Takes the best spot that only less important names are in the way of, and drops those.
+fn Search.displace_lesser(edit self, site: Size) -> Bool {
+  sites = @board.scene.sites
+  spot = @options[site].first_where(option => {
+    @board.all_rivals(option.label).all(rival => sites[site].outranks(sites[rival]))
+  }) else return false
+
+  for rival in @board.all_rivals(spot.label) { @set(rival, none) }
+  @set(site, spot)
+  true
+}
+
+fn Search.weigh(self, site: Size, spot: Spot?) -> Int { @weights[site] * (spot?.cost else 0) }
+
+fn Search.set(edit self, site: Size, spot: Spot?) {
+  @total_cost += @weigh(site, spot) - @weigh(site, @board.chosen[site])
+  @board.set(site, spot)
+}
+
+fn Search.move(edit self, site: Size, spot: Spot?) {
+  @moves.push(Move { site, before: @board.chosen[site] })
+  @set(site, spot)
+}
+
+fn Search.undo_to(edit self, move_count: Size) {
+  while @moves.size > move_count and @moves.pop() is some(move) { @set(move.site, move.before) }
 }
