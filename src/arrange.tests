@@ -32,6 +32,11 @@ test "a line may leave the area that its place is in, but not cross another" {
   expect shown(scene_of(60, 10, [town(2, 5)], [Rect.at(10, 0, 1, 10)])) == [false]
 }
 
+test "only an essential name's line may pass over another marker" {
+  expect shown(scene_of(54, 10, [town(2, 5, 9), town(8, 5)])) == [false, true]
+  expect shown(scene_of(54, 10, [essential(town(2, 5)), town(8, 5)])) == [true, false]
+}
+
 test "places on the same pixel fan out" {
   expect shown(scene_of(300, 200, List.filled(7, town(150, 100)))).all(is_shown => is_shown)
 }
@@ -120,7 +125,7 @@ fn is_in_the_way(obstacle: Obstacle, label: Label, layout: Layout) -> Bool {
   match obstacle {
     :frame => not scene.frame.contains(label.rect)
     :area(area) => runs_into(label, 0, scene.areas[area].rect)
-    :marker(site) => label.rect.grown(scene.gap).overlaps(scene.sites[site].marker)
+    :marker(site) => runs_into(label, scene.gap, scene.sites[site].marker)
     :label(site) => layout.labels[site] is some(other) and runs_into(label, scene.gap, other.rect)
     :pointer(site) => layout.labels[site] is some(other)
       and other.pointer is some(theirs)

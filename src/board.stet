@@ -50,7 +50,22 @@ pub fn Board.fixed_obstacle(self, site: Size, label: Label) -> Obstacle? {
   }
 
   padded = label.rect.grown(@scene.gap)
-  :marker(try @markers.find_near(padded, other => padded.overlaps(@scene.sites[other].marker)))
+  covered = @markers.find_near(padded, other => padded.overlaps(@scene.sites[other].marker))
+  if covered is some(other) { return :marker(other) }
+
+  // A line over another marker could mislead, which is a risk to take only for an essential name.
+  if @scene.sites[site].is_essential { return none }
+  :marker(try @marker_under_pointer(site, label))
+}
+
+// Markers that overlap the site's own don't count, since its line has to start among them.
+fn Board.marker_under_pointer(self, site: Size, label: Label) -> Size? {
+  line = try label.pointer
+  own = @scene.sites[site].marker
+  @markers.find_near(label.bounds(), other => {
+    marker = @scene.sites[other].marker
+    line.touches(marker) and not marker.overlaps(own)
+  })
 }
 
 // The spots that no fixed obstacle rules out, cheapest first.
@@ -64,12 +79,8 @@ pub fn Board.usable(self, site: Size, candidates: [Spot]) -> List<Spot> {
 // The cost of a reader taking this label for another marker's.
 fn Board.confusion(self, site: Size, label: Label) -> Int {
   sites = @scene.sites
-  if label.pointer is some(line) {
-    crossed = @markers.find_near(label.bounds(), other => {
-      line.touches(sites[other].marker) and not sites[other].marker.overlaps(sites[site].marker)
-    })
-
-    return if crossed is none { 0 } else { line_over_marker_cost }
+  if label.pointer is not none {
+    return if @marker_under_pointer(site, label) is none { 0 } else { line_over_marker_cost }
   }
 
   close = label.rect.grown(@scene.gap + close_distance)
