@@ -31,18 +31,20 @@ pub fn arrange(scene: Scene) -> Outcome {
 
   board = search.run(scene)
   labels = board.chosen.map(spot => spot?.label)
-  var omitted = List<Omission>()
+  var missing = List<Size>()
   for site, label in labels {
-    if label is none {
-      omitted.push(Omission { site, blockers: blockers_of(board, site) })
-    }
+    if label is none { missing.push(site) }
   }
 
-  unplaced = omitted.filter(omission => scene.sites[omission.site].is_essential)
-  if not unplaced.is_empty() { return :failed(scene, unplaced) }
+  unplaced = missing.filter(site => scene.sites[site].is_essential)
+  if not unplaced.is_empty() { return :failed(scene, explain(board, unplaced)) }
 
   layout = Layout.of(scene, labels) else panic("the search broke a rule of the layout")
-  :placed(layout, omitted)
+  :placed(layout, explain(board, missing))
+}
+
+fn explain(board: Board, sites: [Size]) -> List<Omission> {
+  sites.map(site => Omission { site, blockers: blockers_of(board, site) })
 }
 
 // Other names come first, since they hold the positions that this one could have used. After that,

@@ -1,6 +1,6 @@
 import ./geometry { Point, Rect }
 import ./layout { Label }
-import ./samples { crowded, essential, scene_of, town, with_short_form }
+import ./samples { crowded, essential, scene_of, solvable, town, with_short_form }
 
 fn labels_of(scene: Scene) -> List<Label?> {
   :placed(layout, _) = arrange(scene) else panic("the width failed")
@@ -72,6 +72,28 @@ test "a width fails if it can't hold every essential place" {
     is :failed(_, [Omission { site: 0, blockers: [:frame] }])
   expect arrange(scene_of(48, 10, [essential(town(2, 5)), essential(town(46, 5))]))
     is :failed(_, [Omission { site: 1, blockers: [:label(0), :frame] }])
+}
+
+test "an essential name finds a far gap that it fills exactly, and a lesser one doesn't" {
+  walls = [
+    Rect.at(0, 0, 201, 100),
+    Rect.at(0, 0, 300, 63),
+    Rect.at(241, 0, 59, 100),
+    Rect.at(201, 73, 40, 27),
+  ]
+  expect labels_of(scene_of(300, 100, [essential(town(10, 10))], walls))[0]?.rect
+    == Rect.at(201, 63, 40, 10)
+  expect shown(scene_of(300, 100, [town(10, 10)], walls)) == [false]
+}
+
+test "a long row of essential names all shift to make room for the last" {
+  sites = List.filled_by(12, index => essential(town(42 + 44 * index, 5)))
+  expect labels_of(scene_of(44 * 12, 10, sites)).map(label => label?.rect.left)
+    == List.filled_by(12, index => some(44 * index))
+}
+
+test "a packed map that's known to hold its essential names doesn't fail" {
+  expect arrange(solvable(u64(each(0..20)), 200, 100)) is :placed(_, [])
 }
 
 fn omissions_of(scene: Scene) -> List<Omission> {

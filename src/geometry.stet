@@ -35,6 +35,10 @@ pub fn Rect.extended_to(self, point: Point) -> Rect {
   }
 }
 
+pub fn Rect.nearest_to(self, point: Point) -> Point {
+  Point { x: point.x.clamp(@left, @right), y: point.y.clamp(@top, @bottom) }
+}
+
 pub fn Rect.overlaps(self, other: Rect) -> Bool {
   claim result == share_a_pixel(self, other)
 

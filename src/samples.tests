@@ -24,6 +24,34 @@ pub fn scene_of(width: Int, height: Int, sites: [Site], areas: [Rect] = []) -> S
   }
 }
 
+// A map that's known to hold all of its places, which are all essential: labels are scattered until
+// no more fit, each with its marker somewhere along one of its sides.
+pub fn solvable(seed: u64, width: Int, height: Int) -> Scene {
+  var rng = random.new(seed), sites = List<Site>(), labels = List<Rect>()
+  frame = Rect.at(0, 0, width, height)
+  for _ in 0..width * height / 20 {
+    label = Rect.at(rng.below(width), rng.below(height), 20 + rng.below(40), 10)
+    marker = match rng.below(4) {
+      0 => Rect.at(label.left - 4, label.top - 2 + rng.below(11), 4, 4)
+      1 => Rect.at(label.right, label.top - 2 + rng.below(11), 4, 4)
+      2 => Rect.at(label.left - 2 + rng.below(label.width()), label.top - 4, 4, 4)
+      else => Rect.at(label.left - 2 + rng.below(label.width()), label.bottom, 4, 4)
+    }
+
+    fits = frame.contains(label)
+      and frame.contains(marker)
+      and not labels.any(other => other.overlaps(label) or other.overlaps(marker))
+      and not sites.any(other => other.marker.overlaps(label))
+    if fits {
+      labels.push(label)
+      forms: List<Form> = [Form { text: "Town", width: label.width(), height: 10 }]
+      sites.push(Site { marker, forms, priority: 0, is_essential: true })
+    }
+  }
+
+  scene_of(width, height, sites)
+}
+
 // A small frame with up to 16 places, some of which share a point or lie on the frame's edge.
 pub fn crowded(seed: u64) -> Scene {
   var rng = random.new(seed), sites = List<Site>()

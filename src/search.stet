@@ -1,7 +1,11 @@
 // Chooses a spot for as many names as it can, the most important first, and moves names that are
 // already placed to make room. Its effort is counted and not timed, so a map always comes out the
 // same.
+part search_essentials
+
+import random
 import ./board { Board }
+import ./geometry { Rect }
 import ./scene { Scene }
 import ./spots { Spot }
 
@@ -11,7 +15,8 @@ const most_rivals = 2
 const spots_per_attempt = 10_000
 
 // How long a chain of moves may be, in each pass over all the names.
-const pass_depths = [2, 2, 1]
+const longest_chain = 2
+const pass_depths = [longest_chain, longest_chain, 1]
 
 type Search {
   board: Board,
@@ -26,9 +31,10 @@ type Search {
 
 data Move { site: Size, before: Spot? }
 
-// Returns the board as the search left it, which may lack an essential name.
+// If an essential name finds no room, this stops there, and the board has no lesser names.
 pub fn run(scene: Scene) -> Board {
   var search = Search.new(scene)
+  if not search.place_essentials() { return search.board }
   for depth in pass_depths { _ = search.pass(depth) }
 
   // Moves open gaps, so go on until none can be used. This ends, since each change either shows a
@@ -66,13 +72,19 @@ fn Search.pass(edit self, depth: Size) -> Bool {
     }
   }
 
-  for site in copy @order {
+  @improve(copy @order, depth) or has_changed
+}
+
+// Tries to move each of these names so as to lower the total cost. Returns whether any moved.
+fn Search.improve(edit self, sites: [Size], depth: Size) -> Bool {
+  var has_moved = false
+  for site in sites {
     if @board.chosen[site] is not none and @attempt(site, depth, @total_cost - 1) {
-      has_changed = true
+      has_moved = true
     }
   }
 
-  has_changed
+  has_moved
 }
 
 // Finds the site a spot without dropping any name, by the shortest chain of moves that keeps the

@@ -1,7 +1,8 @@
 // The positions that a name may take, and how much worse each reads than the ideal one.
 import ./geometry { Line, Point, Rect }
 import ./layout { Label }
-import ./scene { Site }
+import ./open_space
+import ./scene { Scene, Site }
 
 pub data Spot { label: Label, cost: Int }
 
@@ -44,6 +45,28 @@ pub fn around(site: Site, gap: Int) -> List<Spot> {
   }
 
   spots.sort_by_int(spot => spot.cost)
+  spots
+}
+
+// Positions throughout the frame that overlap none of the obstacles, which include the marker.
+pub fn anywhere(site: Site, scene: Scene, obstacles: [Rect]) -> List<Spot> {
+  center = site.center()
+  var spots = List<Spot>()
+  for form, size in site.forms {
+    centered =
+      Rect.at(center.x - size.width / 2, center.y - size.height / 2, size.width, size.height)
+    for rect in open_space.find(scene.frame, obstacles, centered) {
+      if rect.grown(scene.gap + 1).overlaps(site.marker) {
+        spots.push(Spot {
+          label: Label { form, rect, pointer: none },
+          cost: form_cost(form) + corner_cost,
+        })
+      } else {
+        spots.push(pointed_at(site, form, rect, rect.nearest_to(center)))
+      }
+    }
+  }
+
   spots
 }
 

@@ -1,0 +1,119 @@
+// Essential names are placed before any other. They can't be dropped, so the search tries much
+// harder for them before it lets a width fail.
+part of search
+
+// How far from its marker a name may go, and how many turns without progress end the trying.
+table Reach | patience: Int {
+  near      | 3000
+  anywhere  | 1000
+}
+
+// How many spots a name gains when it may go anywhere.
+const far_spots_kept = 100
+
+// One turn in this many takes any spot at all, to get out of a rut.
+const random_turn_odds = 20
+
+// Returns whether every essential name is on the board.
+fn Search.place_essentials(edit self) -> Bool {
+  essentials = @order.filter(site => @board.scene.sites[site].is_essential)
+  for site in essentials { _ = @attempt(site, longest_chain, none) }
+
+  near_options = essentials.map(site => @options[site])
+  has_room = @jostle(essentials, :near) or @jostle(essentials, :anywhere)
+  if not has_room {
+    // Use any spot that's still free, so that each name that's reported really is blocked.
+    for site in essentials {
+      if @board.chosen[site] is none { _ = @attempt(site, 0, none) }
+    }
+
+    return essentials.all(site => @board.chosen[site] is not none)
+  }
+
+  while @improve(essentials, 1) {}
+
+  // Forget the unused far spots, or lesser names could push an essential one across the map.
+  for index, site in essentials {
+    edit options = @options[site]
+    options = near_options[index]
+    if @board.chosen[site] is some(spot) { options.push_unique(spot) }
+    options.sort_by_int(option => option.cost)
+  }
+
+  true
+}
+
+// Names with no spot take turns to grab one, and those that they push out join the line. A name
+// that has needed many turns gets harder to push out, so the pressure spreads to those with room to
+// give. This leaves the fullest board that it saw, and returns whether that has all the sites.
+fn Search.jostle(edit self, sites: [Size], reach: Reach) -> Bool {
+  var waiting = Deque<Size>(), turns = List.filled(@order.size, 0), rng = random.new(1)
+  for site in sites {
+    if @board.chosen[site] is none { waiting.push_back(site) }
+  }
+
+  var best = sites.map(site => @board.chosen[site]), fewest = waiting.size, wasted_turns = 0
+  while wasted_turns < reach.patience and waiting.pop_front() is some(site) {
+    if reach is :anywhere { @look_farther(site, is_first_turn: turns[site] == 0) }
+    turns[site] += 1
+    wasted_turns += 1
+
+    // A name that has no spots at all leaves the line, and the others carry on.
+    spot = @easiest_spot(site, turns, edit rng) else {
+      fewest -= 1
+      continue
+    }
+
+    for rival in @board.all_rivals(spot.label) {
+      @set(rival, none)
+      waiting.push_back(rival)
+    }
+
+    @set(site, spot)
+    if waiting.size < fewest {
+      (best, fewest, wasted_turns) = (sites.map(other => @board.chosen[other]), waiting.size, 0)
+    }
+  }
+
+  for index, site in sites { @set(site, best[index]) }
+  best.all(spot => spot is not none)
+}
+
+// The spot whose rivals are easiest to push out. Chance settles ties, so that turns don't repeat.
+fn Search.easiest_spot(self, site: Size, turns: [Int], edit rng: random.Rng) -> Spot? {
+  if rng.below(random_turn_odds) == 0 { return rng.choice(@options[site]) }
+
+  var easiest = List<Spot>(), least = Int.max_value()
+  for spot in @options[site] {
+    resistance = @board.all_rivals(spot.label).sum(rival => 1 + turns[rival])
+    if resistance < least { (easiest, least) = ([], resistance) }
+    if resistance == least { easiest.push(spot) }
+  }
+
+  rng.choice(easiest)
+}
+
+// Gives the site more spots: on its first turn the nearest that nothing fixed rules out, and on
+// every turn the nearest that's free among the labels as they stand.
+fn Search.look_farther(edit self, site: Size, is_first_turn: Bool) {
+  var found = List<Spot>()
+  if is_first_turn {
+    found.extend(@board.usable(site, @far_spots(site, [])).first_items(far_spots_kept))
+  }
+
+  gap = @board.scene.gap
+  labels = @board.chosen.filter_map(spot => spot.map(chosen => chosen.label.rect.grown(gap)))
+  free = @far_spots(site, labels).filter(spot => @board.rivals(spot.label, 0) is not none)
+  found.extend(@board.usable(site, free).first_items(1))
+
+  for spot in found { @options[site].push_unique(spot) }
+  @options[site].sort_by_int(spot => spot.cost)
+}
+
+fn Search.far_spots(self, site: Size, labels: [Rect]) -> List<Spot> {
+  scene = @board.scene
+  obstacles = scene.sites.map(other => other.marker.grown(scene.gap))
+    + scene.areas.map(area => area.rect)
+    + labels
+  spots.anywhere(scene.sites[site], scene, obstacles)
+}
