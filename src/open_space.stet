@@ -10,12 +10,19 @@ pub fn find(frame: Rect, obstacles: [Rect], ideal: Rect) -> List<Rect> {
   var tops = Set.of([ideal.top, frame.top, frame.bottom - height])
   for obstacle in obstacles { tops.extend([obstacle.bottom, obstacle.top - height]) }
 
-  from_left = obstacles.sorted_by(obstacle => obstacle.left)
+  // Going down the frame, obstacles join the row as it reaches them and leave as it passes them.
+  var below = obstacles.sorted_by(obstacle => -obstacle.top), in_row = List<Rect>()
   var found = List<Rect>()
-  for top in tops {
+  for top in tops.keys().sorted() {
     if top < frame.top or top + height > frame.bottom { continue }
 
-    for (start, end) in stretches(frame, from_left, top, top + height) {
+    while below.last() is some(next) and next.top < top + height {
+      in_row.insert(in_row.partition_point(obstacle => obstacle.left <= next.left), next)
+      _ = below.pop()
+    }
+
+    in_row.retain(obstacle => obstacle.bottom > top)
+    for (start, end) in stretches(frame, in_row) {
       if end - start < width { continue }
       var lefts: List<Int> = [start, ideal.left.clamp(start, end - width), end - width]
       lefts.dedup()
@@ -26,11 +33,10 @@ pub fn find(frame: Rect, obstacles: [Rect], ideal: Rect) -> List<Rect> {
   found
 }
 
-// Where each open stretch starts and ends, in the row from top to bottom.
-fn stretches(frame: Rect, from_left: [Rect], top: Int, bottom: Int) -> List<(Int, Int)> {
+// Where each open stretch starts and ends, in a row whose obstacles are listed from the left.
+fn stretches(frame: Rect, in_row: [Rect]) -> List<(Int, Int)> {
   var open = List<(Int, Int)>(), start = frame.left
-  for obstacle in from_left {
-    if obstacle.bottom <= top or obstacle.top >= bottom { continue }
+  for obstacle in in_row {
     end = min(obstacle.left, frame.right)
     if start < end { open.push((start, end)) }
     start = max(start, obstacle.right)
