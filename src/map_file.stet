@@ -34,7 +34,23 @@ pub data Place {
   marker_radius: Pixels = 3,
 }
 
-pub data KeepClear { name: Name, x: Position, y: Position, width: Extent, height: Extent }
+pub table Corner | is_right: Bool | is_bottom: Bool {
+  top_left       | false          | false
+  top_right      | true           | false
+  bottom_left    | false          | true
+  bottom_right   | true           | true
+}
+
+// An area with a corner, such as a legend, doesn't scale. Its numbers are screen pixels, and x and
+// y are measured inward from that corner of the frame.
+pub data KeepClear {
+  name: Name,
+  x: Position,
+  y: Position,
+  width: Extent,
+  height: Extent,
+  corner: Corner? = none,
+}
 
 pub data MapFile {
   map: MapSize,
@@ -80,10 +96,19 @@ fn MapFile.validate(self) {
   }
 
   for index, area in @keep_clear {
-    is_across = area.x < @map.width and area.x + area.width > 0.0
-    is_down = area.y < @map.height and area.y + area.height > 0.0
-    if not (is_across and is_down) {
+    if not area.is_on(@map) {
       fail Mistake { message: "keep_clear[{index}] ({area.name}) is outside the map" }
     }
   }
+}
+
+// An area that scales may hang over the map's edge, so long as some of it is on the map.
+fn KeepClear.is_on(self, map: MapSize) -> Bool {
+  right = @x + @width
+  bottom = @y + @height
+  if @corner is none {
+    return @x < map.width and right > 0.0 and @y < map.height and bottom > 0.0
+  }
+
+  @x >= 0.0 and @y >= 0.0 and right <= F64(max_pixels) and bottom <= F64(max_pixels)
 }

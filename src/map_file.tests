@@ -34,6 +34,8 @@ test "a mistake says where it is" {
     == "must be JSON, but has a syntax error at line 2, column 56"
   expect mistake_with("[320, 800]", "[320, 320]") == "the width 320 is listed twice"
   expect mistake_with("10.5", "800.5") == "places[0] (Port Ellen) is outside the map"
+  expect mistake_with("-5", `-5, "corner": "top_left"`)
+    == "keep_clear[0] (Spill) is outside the map"
   expect mistake_with("-5", "-30") == "keep_clear[0] (Spill) is outside the map"
   expect mistake_with(`"height": 600`, `"height": 1`)
     == "at width 320, the map isn't 1 to 1000000 pixels tall"

@@ -49,6 +49,13 @@ fn Axis.cover(self, start: F64, length: F64) -> (Int, Int) {
   (first, @scale(start + length).ceil().to_int_clamped(first + 1, @pixels))
 }
 
+// The same for a stretch that's given in pixels from an edge, and may run past the other one.
+fn Axis.pin(self, offset: F64, length: F64, from_far_edge: Bool) -> (Int, Int) {
+  near = whole(offset.floor())
+  far = max(near + 1, whole((offset + length).ceil()))
+  if from_far_edge { (@pixels - far, @pixels - near) } else { (near, far) }
+}
+
 fn site_of(place: Place, across: Axis, down: Axis) -> Site {
   var forms: List<Form> = [form_of(place.name, place.width, place.height)]
   for short in place.short_forms { forms.push(form_of(short.text, short.width, short.height)) }
@@ -69,8 +76,14 @@ fn form_of(text: Str, width: F64, height: F64) -> Form {
 }
 
 fn area_of(area: KeepClear, across: Axis, down: Axis) -> Area {
-  (left, right) = across.cover(area.x, area.width)
-  (top, bottom) = down.cover(area.y, area.height)
+  ((left, right), (top, bottom)) = match area.corner {
+    none => (across.cover(area.x, area.width), down.cover(area.y, area.height))
+    some(corner) => (
+      across.pin(area.x, area.width, from_far_edge: corner.is_right),
+      down.pin(area.y, area.height, from_far_edge: corner.is_bottom),
+    )
+  }
+
   Area { name: area.name, rect: Rect { left, top, right, bottom } }
 }
 

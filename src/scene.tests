@@ -28,6 +28,19 @@ test "an area takes every pixel that it reaches into, up to the frame" {
     == [Rect.at(32, 31, 33, 2), Rect.at(288, 0, 32, 160)]
 }
 
+fn legend_at(corner: Str, width: Pixels) -> Rect {
+  legend = `"x": 4, "y": 6.5, "width": 100, "height": 20, "corner": "` + corner + `"`
+  source = sample.replace(`"x": 101, "y": 100, "width": 100, "height": 1`, legend)
+  Scene.of(map_file.read(source), width).areas[0].rect
+}
+
+test "an area with a corner keeps its size, and its distance from that corner" {
+  expect legend_at("top_left", each(320, 1000)) == Rect.at(4, 6, 100, 21)
+  expect legend_at("top_right", 320) == Rect.at(216, 6, 100, 21)
+  expect legend_at("bottom_left", 320) == Rect.at(4, 133, 100, 21)
+  expect legend_at("bottom_right", 1000) == Rect.at(896, 474, 100, 21)
+}
+
 test "any point in a map of any size is inside the frame" (
   units: map_file.Extent,
   share: u8,
