@@ -33,6 +33,10 @@ pub fn arrange(scene: Scene) -> Outcome {
   labels = board.chosen.map(spot => spot?.label)
   var missing = List<Size>()
   for site, label in labels {
+    invariant every done in 0..labels.size {
+      missing.has(done) == (done < site and labels[done] is none)
+    }
+
     if label is none { missing.push(site) }
   }
 
@@ -44,6 +48,8 @@ pub fn arrange(scene: Scene) -> Outcome {
 }
 
 fn explain(board: Board, sites: [Size]) -> List<Omission> {
+  claim result.size == sites.size and every i in 0..sites.size { result[i].site == sites[i] }
+
   sites.map(site => Omission { site, blockers: blockers_of(board, site) })
 }
 
