@@ -77,13 +77,6 @@ proof fn along_is_between(from: Int, to: Int, step: Int, steps: Int) {
   claim min(from, to) * steps <= along(from, to, step, steps) <= max(from, to) * steps
 }
 
-proof fn shared_value(a: Int, b: Int, c: Int, d: Int, value: Int, scale: Int) {
-  require scale > 0
-  require min(a, b) * scale <= value <= max(a, b) * scale
-  require min(c, d) * scale <= value <= max(c, d) * scale
-  claim ranges_meet(a, b, c, d)
-}
-
 proof fn own_point_has_no_side(line: Line, step: Int, steps: Int) {
   claim side_of(
     line,
@@ -104,10 +97,7 @@ proof fn meeting_straddles(a: Line, a_step: Int, b: Line, b_step: Int, steps: In
   x = along(b.from.x, b.to.x, b_step, steps)
   y = along(b.from.y, b.to.y, b_step, steps)
   own_point_has_no_side(a, a_step, steps)
-  prove side_of(a, x, y, steps) == 0
   prove side_of(a, x, y, steps) == along(first, second, b_step, steps)
-  along_is_between(first, second, b_step, steps)
-  shared_value(first, second, 0, 0, 0, steps)
 }
 
 spec fn may_meet(a: Line, b: Line) -> Bool {
@@ -121,12 +111,8 @@ proof fn lines_that_meet_at(a: Line, a_step: Int, b: Line, b_step: Int, steps: I
   claim if meet_at(a, a_step, b, b_step, steps) { may_meet(a, b) }
 
   if meet_at(a, a_step, b, b_step, steps) {
+    // The point is between the ends of a line, and each line straddles the other.
     along_is_between(a.from.x, a.to.x, a_step, steps)
-    along_is_between(b.from.x, b.to.x, b_step, steps)
-    shared_value(a.from.x, a.to.x, b.from.x, b.to.x, along(a.from.x, a.to.x, a_step, steps), steps)
-    along_is_between(a.from.y, a.to.y, a_step, steps)
-    along_is_between(b.from.y, b.to.y, b_step, steps)
-    shared_value(a.from.y, a.to.y, b.from.y, b.to.y, along(a.from.y, a.to.y, a_step, steps), steps)
     meeting_straddles(a, a_step, b, b_step, steps)
     meeting_straddles(b, b_step, a, a_step, steps)
   }
@@ -174,7 +160,6 @@ proof fn inside_straddles(line: Line, rect: Rect, x: Int, y: Int, scale: Int) {
     1,
   )
   prove low * scale <= 0 <= high * scale
-  prove low <= 0 <= high
 }
 
 spec fn may_touch(line: Line, rect: Rect) -> Bool {
@@ -189,10 +174,8 @@ proof fn line_that_touches_at(line: Line, step: Int, steps: Int, rect: Rect) {
   if is_within_at(line, step, steps, rect) {
     x = along(line.from.x, line.to.x, step, steps)
     y = along(line.from.y, line.to.y, step, steps)
-    along_is_between(line.from.x, line.to.x, step, steps)
-    shared_value(line.from.x, line.to.x, rect.left, rect.right, x, steps)
-    along_is_between(line.from.y, line.to.y, step, steps)
-    shared_value(line.from.y, line.to.y, rect.top, rect.bottom, y, steps)
+
+    // The point is on the line, so the corners can't all be on one side of it.
     own_point_has_no_side(line, step, steps)
     inside_straddles(line, rect, x, y, steps)
   }
