@@ -1,5 +1,6 @@
 import ./geometry { Point, Rect }
 import ./layout { Label }
+import ./scene { Form, Site }
 import ./samples { crowded, essential, scene_of, solvable, town, with_short_form }
 
 fn labels_of(scene: Scene) -> List<Label?> {
@@ -84,6 +85,13 @@ test "an essential name finds a far gap that it fills exactly, and a lesser one 
   expect labels_of(scene_of(300, 100, [essential(town(10, 10))], walls))[0]?.rect
     == Rect.at(201, 63, 40, 10)
   expect shown(scene_of(300, 100, [town(10, 10)], walls)) == [false]
+}
+
+test "an essential name gives up its spot to one that has no other, however far away" {
+  walls = [Rect.at(0, 0, 150, 30), Rect.at(0, 10, 300, 10), Rect.at(190, 0, 110, 30)]
+  narrow = Site { ..essential(town(148, 8)), forms: [Form { text: "Inn", width: 30, height: 10 }] }
+  scene = scene_of(300, 30, [narrow, essential(town(10, 5))], walls + [Rect.at(180, 20, 10, 10)])
+  expect labels_of(scene).map(label => label?.rect.top) == [20, 0]
 }
 
 test "a long row of essential names all shift to make room for the last" {

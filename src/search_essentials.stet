@@ -27,7 +27,7 @@ fn Search.place_essentials(edit self) -> Bool {
       if @board.chosen[site] is none { _ = @attempt(site, 0, none) }
     }
 
-    return essentials.all(site => @board.chosen[site] is not none)
+    if essentials.any(site => @board.chosen[site] is none) { return false }
   }
 
   while @improve(essentials, 1) {}
