@@ -25,7 +25,7 @@ test "a short form beside the marker comes before the full name on a line" {
   sites = [with_short_form(town(2, 5), 5)]
   post = Rect.at(10, 0, 1, 1)
   expect labels_of(scene_of(60, 10, sites, [post]))[0] is some(Label { form: 1, pointer: none, .. })
-  expect labels_of(scene_of(60, 10, [town(2, 5)], [post]))[0]?.rect == Rect.at(14, 0, 40, 10)
+  expect labels_of(scene_of(60, 10, [town(2, 5)], [post]))[0]?.rect == Rect.at(11, 0, 40, 10)
 }
 
 test "a line may leave the area that its place is in, but not cross another" {
@@ -36,6 +36,17 @@ test "a line may leave the area that its place is in, but not cross another" {
 test "only an essential name's line may pass over another marker" {
   expect shown(scene_of(54, 10, [town(2, 5, 9), town(8, 5)])) == [false, true]
   expect shown(scene_of(54, 10, [essential(town(2, 5)), town(8, 5)])) == [true, false]
+}
+
+test "a name uses a gap nearby that none of the regular positions fits" {
+  walls = [
+    Rect.at(0, 0, 100, 27),
+    Rect.at(0, 37, 100, 63),
+    Rect.at(0, 0, 23, 100),
+    Rect.at(63, 0, 37, 100),
+  ]
+  expect labels_of(scene_of(100, 100, [town(50, 39)], walls))[0]
+    == Label { form: 0, rect: Rect.at(23, 27, 40, 10), pointer: none }
 }
 
 test "places on the same pixel fan out" {

@@ -1,4 +1,5 @@
 // A layout in progress, which can say quickly what's in the way of a label.
+import ./geometry { Rect }
 import ./grid { Grid }
 import ./layout { Label }
 import ./scene { Scene }
@@ -66,6 +67,13 @@ fn Board.marker_under_pointer(self, site: Size, label: Label) -> Size? {
     marker = @scene.sites[other].marker
     line.touches(marker) and not marker.overlaps(own)
   })
+}
+
+// The markers, with their gap, and the areas that a label within these bounds has to stay off.
+pub fn Board.fixed_rects(self, bounds: Rect) -> List<Rect> {
+  rects =
+    @scene.sites.map(site => site.marker.grown(@scene.gap)) + @scene.areas.map(area => area.rect)
+  rects.filter(rect => rect.overlaps(bounds))
 }
 
 // The spots that no fixed obstacle rules out, cheapest first.

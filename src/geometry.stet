@@ -35,6 +35,16 @@ pub fn Rect.extended_to(self, point: Point) -> Rect {
   }
 }
 
+// The two have to overlap.
+pub fn Rect.intersection(self, other: Rect) -> Rect {
+  Rect {
+    left: max(@left, other.left),
+    top: max(@top, other.top),
+    right: min(@right, other.right),
+    bottom: min(@bottom, other.bottom),
+  }
+}
+
 pub fn Rect.nearest_to(self, point: Point) -> Point {
   Point { x: point.x.clamp(@left, @right), y: point.y.clamp(@top, @bottom) }
 }

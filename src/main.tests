@@ -47,9 +47,9 @@ test "a pointer line is saved and drawn" with scenarios {
   with_map(source, () => {
     expect run_command("map.json out").stdout.contains("1 shortened, 1 on a line")
     expect saved_layout().contains(
-      `"x":14,"y":0,"width":70,"height":10,"pointer":{"from":{"x":4,"y":5},"to":{"x":14,"y":5}}}`
+      `"x":5,"y":0,"width":70,"height":10,"pointer":{"from":{"x":4,"y":5},"to":{"x":5,"y":5}}}`
     )
-    expect saved("out/preview.svg").contains(`<line class="pointer" x1="4" y1="5" x2="14" y2="5"/>`)
+    expect saved("out/preview.svg").contains(`<line class="pointer" x1="4" y1="5" x2="5" y2="5"/>`)
   })
 }
 

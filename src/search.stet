@@ -18,6 +18,8 @@ const spots_per_attempt = 10_000
 const longest_chain = 2
 const pass_depths = [longest_chain, longest_chain, 1]
 
+const enough_options = 24
+
 type Search {
   board: Board,
   // For each site, the spots that nothing fixed rules out, cheapest first
@@ -45,9 +47,7 @@ pub fn run(scene: Scene) -> Board {
 
 fn Search.new(scene: Scene) -> Search {
   board = Board.new(scene)
-  options = List.filled_by(scene.sites.size, site => {
-    board.usable(site, spots.around(scene.sites[site], scene.gap))
-  })
+  options = List.filled_by(scene.sites.size, site => options_for(board, site))
 
   // The sort is stable, so equals keep the editor's order.
   var order: List<Size> = List.filled_by(scene.sites.size, site => site)
@@ -60,6 +60,22 @@ fn Search.new(scene: Scene) -> Search {
   })
 
   Search { board, options, order, weights }
+}
+
+// Where the regular spots are mostly ruled out, gaps between the markers nearby may still do.
+fn options_for(board: Board, index: Size) -> List<Spot> {
+  scene = board.scene
+  site = scene.sites[index]
+  regular = board.usable(index, spots.around(site, scene.gap))
+  if regular.size >= enough_options { return regular }
+
+  reach = spots.reach(site, scene.gap)
+  longest =
+    site.forms.map(form => max(form.width, form.height)).max() else panic("a site has a name")
+  bounds = reach.grown(longest).intersection(scene.frame)
+  in_gaps = spots.between(site, scene.gap, bounds, board.fixed_rects(bounds))
+    .filter(spot => spot.label.rect.overlaps(reach))
+  (regular + board.usable(index, in_gaps).first_items(enough_options)).sorted_by(spot => spot.cost)
 }
 
 // Tries to show each omitted name, and then to give each shown one a better spot. Returns whether

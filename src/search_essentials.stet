@@ -112,8 +112,6 @@ fn Search.look_farther(edit self, site: Size, is_first_turn: Bool) {
 
 fn Search.far_spots(self, site: Size, labels: [Rect]) -> List<Spot> {
   scene = @board.scene
-  obstacles = scene.sites.map(other => other.marker.grown(scene.gap))
-    + scene.areas.map(area => area.rect)
-    + labels
-  spots.anywhere(scene.sites[site], scene, obstacles)
+  obstacles = @board.fixed_rects(scene.frame)
+  spots.between(scene.sites[site], scene.gap, scene.frame, obstacles + labels)
 }

@@ -2,7 +2,7 @@
 import ./geometry { Line, Point, Rect }
 import ./layout { Label }
 import ./open_space
-import ./scene { Scene, Site }
+import ./scene { Site }
 
 pub data Spot { label: Label, cost: Int }
 
@@ -14,7 +14,8 @@ const later_form_cost = 10
 const pointer_cost = 70  // Each pixel of the line adds 1.
 const slant_cost = 4
 
-const pointer_lengths = [10, 20, 32, 48]
+const longest_pointer = 48
+const pointer_lengths = [10, 20, 32, longest_pointer]
 
 table Side | cost: Int {
   right    | 0
@@ -48,15 +49,15 @@ pub fn around(site: Site, gap: Int) -> List<Spot> {
   spots
 }
 
-// Positions throughout the frame that overlap none of the obstacles, which include the marker.
-pub fn anywhere(site: Site, scene: Scene, obstacles: [Rect]) -> List<Spot> {
+// Positions within the bounds that overlap none of the obstacles, which include the marker.
+pub fn between(site: Site, gap: Int, bounds: Rect, obstacles: [Rect]) -> List<Spot> {
   center = site.center()
   var spots = List<Spot>()
   for form, size in site.forms {
     centered =
       Rect.at(center.x - size.width / 2, center.y - size.height / 2, size.width, size.height)
-    for rect in open_space.find(scene.frame, obstacles, centered) {
-      if rect.grown(scene.gap + 1).overlaps(site.marker) {
+    for rect in open_space.find(bounds, obstacles, centered) {
+      if rect.grown(gap + 1).overlaps(site.marker) {
         spots.push(Spot {
           label: Label { form, rect, pointer: none },
           cost: form_cost(form) + corner_cost,
@@ -69,6 +70,9 @@ pub fn anywhere(site: Site, scene: Scene, obstacles: [Rect]) -> List<Spot> {
 
   spots
 }
+
+// A label that overlaps this is close enough to the marker for an ordinary pointer.
+pub fn reach(site: Site, gap: Int) -> Rect { site.marker.grown(gap + longest_pointer) }
 
 fn form_cost(form: Size) -> Int {
   if form == 0 { 0 } else { short_form_cost + (form - 1) * later_form_cost }
