@@ -1,11 +1,10 @@
 // Arranges one width: the search proposes, and the layout's check decides.
-import ./board { Board, Obstacle }
+import ./board { Obstacle }
 import ./layout { Layout }
 import ./scene { Scene }
-import ./search
-import ./spots
+import ./search { Search }
 
-// A name that isn't on the map. Each position around its marker is ruled out by a blocker.
+// A name that isn't on the map. Each position that was tried is ruled out by a blocker.
 pub data Omission { site: Size, blockers: List<Obstacle> }
 
 // A failed width has no layout, and lists the essential names that found no room.
@@ -29,8 +28,8 @@ pub fn arrange(scene: Scene) -> Outcome {
     }
   }
 
-  board = search.run(scene)
-  labels = board.chosen.map(spot => spot?.label)
+  finished = search.run(scene)
+  labels = finished.board.chosen.map(spot => spot?.label)
   var missing = List<Size>()
   for site, label in labels {
     invariant every done in 0..labels.size {
@@ -41,25 +40,25 @@ pub fn arrange(scene: Scene) -> Outcome {
   }
 
   unplaced = missing.filter(site => scene.sites[site].is_essential)
-  if not unplaced.is_empty() { return :failed(scene, explain(board, unplaced)) }
+  if not unplaced.is_empty() { return :failed(scene, explain(finished, unplaced)) }
 
   layout = Layout.of(scene, labels) else panic("the search broke a rule of the layout")
-  :placed(layout, explain(board, missing))
+  :placed(layout, explain(finished, missing))
 }
 
-fn explain(board: Board, sites: [Size]) -> List<Omission> {
+fn explain(finished: Search, sites: [Size]) -> List<Omission> {
   claim result.size == sites.size and every i in 0..sites.size { result[i].site == sites[i] }
 
-  sites.map(site => Omission { site, blockers: blockers_of(board, site) })
+  sites.map(site => Omission { site, blockers: blockers_of(finished, site) })
 }
 
 // Other names come first, since they hold the positions that this one could have used. After that,
 // whatever rules out more positions comes earlier.
-fn blockers_of(board: Board, site: Size) -> List<Obstacle> {
+fn blockers_of(finished: Search, site: Size) -> List<Obstacle> {
   var counts = Map<Obstacle, Int>()
-  for spot in spots.around(board.scene.sites[site], board.scene.gap) {
+  for label in finished.tried(site) {
     counts.increment(
-      board.obstacle(site, spot.label) else panic("the search left a free spot unused")
+      finished.board.obstacle(site, label) else panic("the search left a free spot unused")
     )
   }
 

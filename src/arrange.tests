@@ -1,6 +1,7 @@
 import ./geometry { Point, Rect }
 import ./layout { Label }
 import ./scene { Form, Site }
+import ./spots
 import ./samples { crowded, essential, scene_of, solvable, town, with_short_form }
 
 fn labels_of(scene: Scene) -> List<Label?> {
@@ -157,6 +158,20 @@ test "painted pixel by pixel, labels land on empty map and keep their gap" (seed
   }
 }
 
+test "a label that holds the only gap is named, though it's in none of the regular positions" {
+  walls = [
+    Rect.at(0, 0, 100, 27),
+    Rect.at(0, 37, 100, 63),
+    Rect.at(0, 0, 23, 100),
+    Rect.at(63, 0, 37, 100),
+  ]
+  [omission] = omissions_of(scene_of(100, 100, [town(50, 39), town(56, 39)], walls)) else {
+    panic("one name should be omitted")
+  }
+
+  expect omission.blockers[0] == :label(0)
+}
+
 fn runs_into(label: Label, gap: Int, rect: Rect) -> Bool {
   label.rect.grown(gap).overlaps(rect) or (label.pointer is some(line) and line.touches(rect))
 }
@@ -177,8 +192,10 @@ fn is_in_the_way(obstacle: Obstacle, label: Label, layout: Layout) -> Bool {
 test "every blocker is in a name's way, and together they leave it nowhere to go" (seed: u64) {
   scene = crowded(seed)
   :placed(layout, omitted) = arrange(scene) else return
+  finished = search.run(scene)
   for omission in omitted {
-    tried = spots.around(scene.sites[omission.site], scene.gap).map(spot => spot.label)
+    tried = finished.tried(omission.site)
+    expect spots.around(scene.sites[omission.site], scene.gap).all(spot => tried.has(spot.label))
     blockers = omission.blockers
     expect blockers.all(blocker => tried.any(label => is_in_the_way(blocker, label, layout)))
     expect tried.all(label => blockers.any(blocker => is_in_the_way(blocker, label, layout)))

@@ -6,6 +6,7 @@ part search_essentials
 import random
 import ./board { Board }
 import ./geometry { Rect }
+import ./layout { Label }
 import ./scene { Scene }
 import ./spots { Spot }
 
@@ -20,8 +21,8 @@ const pass_depths = [longest_chain, longest_chain, 1]
 
 const enough_options = 24
 
-type Search {
-  board: Board,
+pub type Search {
+  pub readonly board: Board,
   // For each site, the spots that nothing fixed rules out, cheapest first
   options: List<List<Spot>>,
   order: List<Size>,   // The sites, most important first
@@ -34,15 +35,22 @@ type Search {
 data Move { site: Size, before: Spot? }
 
 // If an essential name finds no room, this stops there, and the board has no lesser names.
-pub fn run(scene: Scene) -> Board {
+pub fn run(scene: Scene) -> Search {
   var search = Search.new(scene)
-  if not search.place_essentials() { return search.board }
+  if not search.place_essentials() { return search }
   for depth in pass_depths { _ = search.pass(depth) }
 
   // Moves open gaps, so go on until none can be used. This ends, since each change either shows a
   // name at the expense of lesser ones only, or lowers the total cost.
   while search.pass(0) {}
-  search.board
+  search
+}
+
+// Every position that was considered for the site's name.
+pub fn Search.tried(self, site: Size) -> List<Label> {
+  var labels = spots.around(@board.scene.sites[site], @board.scene.gap).map(spot => spot.label)
+  for spot in @options[site] { labels.push_unique(spot.label) }
+  labels
 }
 
 fn Search.new(scene: Scene) -> Search {
