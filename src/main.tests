@@ -41,6 +41,16 @@ test "a run saves the coordinates, and prints what's omitted" with scenarios {
   })
 }
 
+test "the most important omitted name is printed first" with scenarios {
+  source = strip.replace("[100]", "[50]").replace(`"essential": true`, `"priority": -1`)
+  with_map(source, () => {
+    expect run_command("map.json out").stdout
+      == "50 px: 0 of 2 names shown, 0 shortened, 0 on a line\n"
+        + "  omitted Kintra: blocked by the frame\n"
+        + "  omitted Ardbeg: blocked by the frame\n"
+  })
+}
+
 test "a pointer line is saved and drawn" with scenarios {
   source =
     strip.replace(`"x": 170, "y": 18`, `"x": 8, "y": 6`).replace(`"width": 90`, `"width": 99`)

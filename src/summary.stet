@@ -10,7 +10,7 @@ const blockers_shown = 3
 pub fn of(outcome: Outcome) -> Text {
   var lines: List<Text> = [headline(outcome)]
   match outcome {
-    :placed(layout, omitted) => for omission in omitted {
+    :placed(layout, omitted) => for omission in by_priority(layout.scene, omitted) {
       lines.push("  omitted {explain(layout.scene, omission)}")
     }
     :failed(scene, unplaced) => for omission in unplaced {
@@ -27,7 +27,8 @@ pub fn headline(outcome: Outcome) -> Text {
       total = layout.labels.size
       shortened = layout.labels.count(entry => entry is some(label) and label.form > 0)
       pointed = layout.labels.count(entry => entry is some(label) and label.pointer is not none)
-      "{total - omitted.size} of {total.with_noun("name", "names")} shown, {shortened} shortened, {pointed} on a line"
+      "{(total - omitted.size).with_commas()} of {total.with_noun("name", "names")} shown, "
+        + "{shortened.with_commas()} shortened, {pointed.with_commas()} on a line"
     }
     :failed(_, unplaced) => {
       "FAILED, no room found for {unplaced.size.with_noun("essential name", "essential names")}"
@@ -35,6 +36,12 @@ pub fn headline(outcome: Outcome) -> Text {
   }
 
   "{outcome.scene().frame.width()} px: {result}"
+}
+
+fn by_priority(scene: Scene, omitted: [Omission]) -> List<Omission> {
+  var sorted = copy omitted
+  sorted.sort_with((a, b) => scene.sites[a.site].outranks(scene.sites[b.site]))
+  sorted
 }
 
 fn explain(scene: Scene, omission: Omission) -> Text {
