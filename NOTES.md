@@ -5,6 +5,8 @@
   every marker stays, and no label may cover it.
 - **Is one important name worth more than several lesser ones?** Taken as yes: priorities are ranks,
   and aren't added up.
+- **How hard must it try before a width "can't hold" an essential place?** The search is bounded, so
+  a width fails when no arrangement was found, even though one might exist.
 
 ## Rules that must always hold
 1. No label overlaps another, covers a marker or an area to keep clear, or leaves the frame, by even
@@ -14,3 +16,18 @@
 4. A place is shown only by its name or by a short form that I approved, at the size that I gave.
 5. Every name is either on the map or in the omitted list, with what blocked it.
 6. A name is never left out just so that less important ones can stay.
+
+## Other rules
+- An essential place outranks any priority. Among equals, the one listed first is placed first.
+- A name that's already placed may be moved, shortened or put on a line to save a lesser one.
+- A short form beside the marker is preferred to the full name on a line.
+- A marker is the whole square around its dot. It may hang over the frame or overlap other markers.
+- Label sizes round up, points round to the nearest pixel, and areas round outward.
+- A label stays within about 48 pixels of its marker, beyond the gap. An essential one may go
+  anywhere in the frame, if the width would otherwise fail.
+- A line doesn't cross an area to keep clear, unless its own marker is in that area or touches it.
+- A line doesn't pass over another marker, unless that overlaps its own or its name is essential.
+- A name may have line breaks, and two places may have the same name.
+- An unknown field, a repeated width, and a place or a scaling area that's off the map are refused.
+  So are sizes above 1,000,000 pixels and map coordinates beyond 1e12.
+- The same file always gives the same results. Each width is arranged on its own.

@@ -1,6 +1,6 @@
 {
   "map": {"width": 1000, "height": 800},
-  "widths": [320, 480, 760],
+  "widths": [300, 480, 760],
   "keep_clear": [
     {"name": "Bridge closure", "x": 470, "y": 405, "width": 90, "height": 45},
     {"name": "Legend", "corner": "bottom_left", "x": 4, "y": 4, "width": 90, "height": 44}

@@ -19,6 +19,7 @@ const spots_per_attempt = 10_000
 const longest_chain = 2
 const pass_depths = [longest_chain, longest_chain, 1]
 
+// A name with fewer regular spots than this gains up to as many again in the gaps nearby.
 const enough_options = 24
 
 pub type Search {
