@@ -138,3 +138,109 @@ test "results that can't be saved exit with 3" with scenarios {
     expect result.exit_code == 3 and result.stdout == ""
   })
 }
+
+// A map that's one label tall. Each town is a name, its x, its label's width and its priority.
+fn row_of(width: Int, towns: [(Str, Int, Int, Int)]) -> Text {
+  places = towns.map(((name, x, label_width, priority)) => {
+    `{"marker_radius": 5, "y": 5, "height": 10, `
+      + "\"name\": \"{name}\", \"x\": {x}, \"width\": {label_width}, \"priority\": {priority}}"
+  })
+
+  `{"gap": 0, "map": {"height": 10, "width": `
+    + "{width}}, \"widths\": [{width}], \"places\": [{places.join(", ")}]}"
+}
+
+fn six_towns(bude_width: Int = 30, bude_priority: Int = 1, fife_priority: Int = 2) -> Text {
+  row_of(270, [
+    ("Ayr", 5, 30, 3),
+    ("Bude", 55, bude_width, bude_priority),
+    ("Cork", 105, 40, 3),
+    ("Deal", 155, 30, 2),
+    ("Ely", 215, 30, 2),
+    ("Fife", 255, 20, fife_priority),
+  ])
+}
+
+fn expect_printed(source: Str, lines: [Str]) {
+  with_map(source, () => {
+    expect run_command("map.json out") == CommandResult { stdout: lines.join("\n") + "\n" }
+  })
+}
+
+test "a lesser name doesn't keep the room that a row needs to shift" with scenarios {
+  expect_printed(six_towns(), [
+    "270 px: 5 of 6 names shown, 0 shortened, 0 on a line",
+    "  omitted Bude: blocked by the label of Cork, the label of Ayr, the frame and 2 more",
+  ])
+}
+
+test "a row shifts past a name that's too wide to show" with scenarios {
+  expect_printed(six_towns(bude_width: 999), [
+    "270 px: 5 of 6 names shown, 0 shortened, 0 on a line",
+    "  omitted Bude: blocked by the frame",
+  ])
+}
+
+test "a row doesn't shift if that would cost a more important name" with scenarios {
+  expect_printed(six_towns(bude_priority: 3, fife_priority: 1), [
+    "270 px: 5 of 6 names shown, 0 shortened, 0 on a line",
+    "  omitted Fife: blocked by the label of Ely, the frame, the marker of Ely",
+  ])
+}
+
+test "a name is shortened to save a lesser one, after the row has shifted" with scenarios {
+  short_form = `"Ayr", "short_forms": [{"text": "A.", "width": 10, "height": 10}]`
+  expect_printed(six_towns().replace(`"Ayr"`, short_form), [
+    "270 px: 6 of 6 names shown, 1 shortened, 0 on a line",
+  ])
+}
+
+test "the least important name goes, in whatever order a row is listed" with scenarios {
+  source = row_of(320, [
+    ("Deal", 165, 40, 2),
+    ("Ely", 215, 30, 3),
+    ("Goole", 305, 10, 3),
+    ("Bude", 45, 40, 1),
+    ("Cork", 105, 20, 3),
+    ("Ayr", 5, 30, 3),
+    ("Fife", 265, 40, 2),
+  ])
+  expect_printed(source, [
+    "320 px: 6 of 7 names shown, 0 shortened, 0 on a line",
+    "  omitted Bude: blocked by the label of Cork, the frame, the marker of Cork and 1 more",
+  ])
+}
+
+test "lesser names find room after a row has shifted" with scenarios {
+  source = row_of(320, [
+    ("Deal", 195, 30, 2),
+    ("Ayr", 45, 10, 1),
+    ("Bude", 85, 30, 1),
+    ("Ely", 255, 40, 2),
+    ("Cork", 145, 30, 3),
+    ("Fife", 305, 40, 2),
+  ])
+  expect_printed(source, ["320 px: 6 of 6 names shown, 0 shortened, 0 on a line"])
+}
+
+test "a row shifts again to make room for its least important name" with scenarios {
+  source = row_of(330, [
+    ("Bude", 85, 30, 1),
+    ("Cork", 125, 30, 2),
+    ("Ayr", 45, 10, 3),
+    ("Ely", 215, 30, 3),
+    ("Deal", 165, 20, 2),
+    ("Fife", 255, 30, 2),
+    ("Goole", 285, 20, 2),
+  ])
+  expect_printed(source, ["330 px: 7 of 7 names shown, 0 shortened, 0 on a line"])
+}
+
+const quake: Str = embed "../examples/quake.json"
+
+test "the earthquake map keeps Emeryville ahead of names with no priority" with scenarios {
+  with_map(quake.replace("[300, 480, 760]", "[305]"), () => {
+    expect run_command("map.json out").exit_code == 0
+    expect saved_layout().contains(`"text":"Emeryville"`)
+  })
+}
