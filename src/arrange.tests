@@ -2,7 +2,7 @@ import ./geometry { Point, Rect }
 import ./layout { Label }
 import ./scene { Form, Site }
 import ./spots
-import ./samples { crowded, essential, scene_of, solvable, town, with_short_form }
+import ./samples { clustered, crowded, essential, row, scene_of, solvable, town, with_short_form }
 
 fn labels_of(scene: Scene) -> List<Label?> {
   :placed(layout, _) = arrange(scene) else panic("the width failed")
@@ -237,4 +237,50 @@ test "an omitted name wouldn't fit even if every lesser name were dropped" (seed
       expect equals_or_betters.any(obstacle => is_in_the_way(obstacle, spot.label, layout))
     }
   }
+}
+
+fn is_above(site: Site, other: Site) -> Bool {
+  not other.is_essential and (site.is_essential or site.priority > other.priority)
+}
+
+// The same map, except that every name below this priority is too wide to show in any form.
+fn without_names_below(priority: Int, scene: Scene) -> Scene {
+  too_wide = scene.frame.width() + 1
+  sites = scene.sites.map(site => {
+    if site.is_essential or site.priority >= priority { return site }
+    Site { ..site, forms: site.forms.map(form => Form { ..form, width: too_wide }) }
+  })
+
+  Scene { ..scene, sites }
+}
+
+// Each name that's shown without the lesser ones is shown with them too, unless it gave way. That
+// takes a more important name which is shown only with them.
+fn expect_lesser_names_cost_nothing(scene: Scene) {
+  :placed(layout, _) = arrange(scene) else return
+  sites = scene.sites
+  for priority in Set.of(sites.map(site => site.priority)) {
+    was_shown = shown(without_names_below(priority, scene))
+    var lost = List<Site>(), gained = List<Site>()
+    for index, site in sites {
+      is_shown = layout.labels[index] is not none
+      if was_shown[index] and not is_shown { lost.push(site) }
+      if is_shown and not was_shown[index] { gained.push(site) }
+    }
+
+    expect lost.all(site => gained.any(other => is_above(other, site)))
+  }
+}
+
+test "less important names never cost a more important one, in a row" (seed: u64) {
+  for index in 0..20 { expect_lesser_names_cost_nothing(row(seed *% 20 +% u64(index))) }
+}
+
+test "less important names never cost a more important one, around a city" (seed: u64) {
+  set_time_limit(120s)
+  expect_lesser_names_cost_nothing(clustered(seed))
+}
+
+test "less important names never cost a more important one, on an odd little map" (seed: u64) {
+  expect_lesser_names_cost_nothing(crowded(seed))
 }

@@ -75,3 +75,33 @@ pub fn crowded(seed: u64) -> Scene {
 
   Scene { ..scene_of(width, height, sites, areas), gap: rng.below(3) }
 }
+
+// Up to 12 places in a frame that's one label tall, where a name often fits only if others shift.
+pub fn row(seed: u64) -> Scene {
+  var rng = random.new(seed), sites = List<Site>(), x = 2
+  for _ in 0..6 + rng.below(7) {
+    forms: List<Form> = [Form { text: "Town", width: 20 + 10 * rng.below(3), height: 10 }]
+    site = Site { ..town(x, 5, rng.below(4)), forms, is_essential: rng.below(20) == 0 }
+    sites.push(if rng.below(6) == 0 { with_short_form(site, 10) } else { site })
+    x += 34 + 10 * rng.below(3)
+  }
+
+  rng.shuffle(edit sites)
+  scene_of(x - 30, 10, sites)
+}
+
+// A city and its suburbs, with more names than there's room for. There may be just two priorities,
+// or about one for each place.
+pub fn clustered(seed: u64) -> Scene {
+  var rng = random.new(seed), sites = List<Site>()
+  priorities = 2 + rng.below(12)
+  for _ in 0..12 + rng.below(12) {
+    x = 20 + rng.below(50) + rng.below(50)
+    y = 5 + rng.below(35) + rng.below(35)
+    forms: List<Form> = [Form { text: "Town", width: 25 + rng.below(30), height: 10 }]
+    site = Site { ..town(x, y, rng.below(priorities)), forms, is_essential: rng.below(20) == 0 }
+    sites.push(if rng.below(4) == 0 { with_short_form(site, 20) } else { site })
+  }
+
+  Scene { ..scene_of(140, 80, sites), gap: rng.below(3) }
+}
