@@ -273,7 +273,9 @@ fn expect_lesser_names_cost_nothing(scene: Scene) {
 }
 
 test "less important names never cost a more important one, in a row" (seed: u64) {
-  for index in 0..20 { expect_lesser_names_cost_nothing(row(seed *% 20 +% u64(index))) }
+  for index in 0..20 {
+    expect_lesser_names_cost_nothing(row(seed *% 20 +% u64(index)))
+  }
 }
 
 test "less important names never cost a more important one, around a city" (seed: u64) {
@@ -283,4 +285,16 @@ test "less important names never cost a more important one, around a city" (seed
 
 test "less important names never cost a more important one, on an odd little map" (seed: u64) {
   expect_lesser_names_cost_nothing(crowded(seed))
+}
+
+fn names_shown(scene: Scene) -> Int {
+  :placed(layout, _) = arrange(scene) else return 0
+  layout.labels.count(label => label is not none)
+}
+
+// The rule above could be met by trying less hard. The floor is 1% below the 1,374 names that these
+// maps showed when it was set.
+test "crowded maps keep most of their names" {
+  set_time_limit(120s)
+  expect List.filled_by(100, seed => names_shown(clustered(u64(seed)))).sum() >= 1360
 }
