@@ -1,12 +1,7 @@
 # Notes
 
 ## Open questions
-- **Does a place's marker go when its name is dropped?** SPEC.md speaks of omitted names only, so
-  every marker stays, and no label may cover it.
-- **Is one important name worth more than several lesser ones?** Taken as yes: priorities are ranks,
-  and aren't added up.
-- **How hard must it try before a width "can't hold" an essential place?** The search is bounded, so
-  a width fails when no arrangement was found, even though one might exist.
+None.
 
 ## Rules that must always hold
 1. No label overlaps another, covers a marker or an area to keep clear, or leaves the frame, by even
@@ -16,9 +11,14 @@
 4. A place is shown only by its name or by a short form that I approved, at the size that I gave.
 5. Every name is either on the map or in the omitted list, with what blocked it.
 6. A name is never left out just so that less important ones can stay.
+7. Less important names never cost a more important one. Take any width and any priority, and make
+   every less important name too wide to show, with all markers kept. Each name that's shown then is
+   also shown on the real map, unless it gave way there to a more important name.
 
 ## Other rules
 - An essential place outranks any priority. Among equals, the one listed first is placed first.
+- Priorities are ranks, and aren't added up: one name is worth more than any number of lesser ones.
+- A dropped name's marker stays, and no label may cover it.
 - A name that's already placed may be moved, shortened or put on a line to save a lesser one.
 - A short form beside the marker is preferred to the full name on a line.
 - A marker is the whole square around its dot. It may hang over the frame or overlap other markers.

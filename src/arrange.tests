@@ -222,7 +222,7 @@ test "a label is beside its own marker, or joined to it" (seed: u64) {
 }
 
 test "an omitted name wouldn't fit even if every lesser name were dropped" (seed: u64) {
-  scene = crowded(seed)
+  scene = each(crowded(seed), clustered(seed))
   :placed(layout, omitted) = arrange(scene) else return
   for omission in omitted {
     site = scene.sites[omission.site]

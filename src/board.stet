@@ -116,7 +116,15 @@ pub fn Board.all_rivals(self, label: Label) -> List<Size> {
 
 // The part of the other site's label that's in the way of this one.
 fn Board.clash(self, label: Label, other: Size) -> Obstacle? {
-  theirs = (try @chosen[other]).label
+  @clash_with(label, other, (try @chosen[other]).label)
+}
+
+// Whether the other site was in the way of this label when it had the label `left`, and isn't now.
+pub fn Board.has_made_way(self, label: Label, other: Size, left: Label) -> Bool {
+  @clash_with(label, other, left) is not none and @clash(label, other) is none
+}
+
+fn Board.clash_with(self, label: Label, other: Size, theirs: Label) -> Obstacle? {
   if label.rect.grown(@scene.gap).overlaps(theirs.rect) { return :label(other) }
   if label.pointer is some(line) and line.touches(theirs.rect) { return :label(other) }
 

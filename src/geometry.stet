@@ -35,6 +35,12 @@ pub fn Rect.extended_to(self, point: Point) -> Rect {
   }
 }
 
+// The smallest rectangle around both.
+pub fn Rect.union(self, other: Rect) -> Rect {
+  @extended_to(Point { x: other.left, y: other.top })
+    .extended_to(Point { x: other.right, y: other.bottom })
+}
+
 // The two have to overlap.
 pub fn Rect.intersection(self, other: Rect) -> Rect {
   Rect {

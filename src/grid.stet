@@ -55,3 +55,14 @@ pub fn Grid.find_near(self, bounds: Rect, is_wanted: fn(Size) -> Bool) -> Size? 
 
   none
 }
+
+// Every id whose bounds overlap or touch these, and some that are merely close.
+pub fn Grid.all_near(self, bounds: Rect) -> Set<Size> {
+  var found = Set<Size>()
+  _ = @find_near(bounds, id => {
+    found.add(id)
+    false
+  })
+
+  found
+}

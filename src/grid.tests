@@ -12,6 +12,7 @@ test "whatever touches the bounds is found, until it's removed" (things: List<Dr
   for id, thing in things {
     if thing.rect().overlaps(near.rect().grown(1)) {
       expect grid.find_near(near.rect(), found => found == id) == id
+      expect grid.all_near(near.rect()).has(id)
     }
 
     grid.remove(id, thing.rect())

@@ -1,11 +1,12 @@
 // Chooses a spot for as many names as it can, the most important first, and moves names that are
 // already placed to make room. Its effort is counted and not timed, so a map always comes out the
 // same.
-part search_essentials
+part search_essentials, search_priorities
 
 import random
 import ./board { Board }
 import ./geometry { Rect }
+import ./grid { Grid }
 import ./layout { Label }
 import ./scene { Scene }
 import ./spots { Spot }
@@ -15,7 +16,7 @@ import ./spots { Spot }
 const most_rivals = 2
 const spots_per_attempt = 10_000
 
-// How long a chain of moves may be, in each pass over all the names.
+// How long a chain of moves may be, in each pass over a priority's names.
 const longest_chain = 2
 const pass_depths = [longest_chain, longest_chain, 1]
 
@@ -28,6 +29,8 @@ pub type Search {
   options: List<List<Spot>>,
   order: List<Size>,   // The sites, most important first
   weights: List<Int>,  // How much the cost of each site's spot matters
+  is_due: List<Bool>,  // Whether each site is worth another try
+  territories: Grid,   // Where each site's spots lie, once its priority has been reached
   total_cost: Int = 0,
   moves: List<Move> = [],  // The moves of the current attempt, so that they can be undone
   spots_left: Int = 0,     // How many more spots the current attempt may look at
@@ -39,11 +42,11 @@ data Move { site: Size, before: Spot? }
 pub fn run(scene: Scene) -> Search {
   var search = Search.new(scene)
   if not search.place_essentials() { return search }
-  for depth in pass_depths { _ = search.pass(depth) }
+  search.place_by_priority()
 
-  // Moves open gaps, so go on until none can be used. This ends, since each change either shows a
-  // name at the expense of lesser ones only, or lowers the total cost.
-  while search.pass(0) {}
+  // Where several labels are in a name's way, the board tends to blame the one that was set first,
+  // so set them all again in order of importance.
+  for site in copy search.order { search.set(site, search.board.chosen[site]) }
   search
 }
 
@@ -68,7 +71,8 @@ fn Search.new(scene: Scene) -> Search {
     10 + 30 * lesser / order.size
   })
 
-  Search { board, options, order, weights }
+  is_due = List.filled(order.size, false)
+  Search { board, options, order, weights, is_due, territories: Grid.new(scene.frame) }
 }
 
 // Where the regular spots are mostly ruled out, gaps between the markers nearby may still do.
@@ -87,19 +91,6 @@ fn options_for(board: Board, index: Size) -> List<Spot> {
   (regular + board.usable(index, in_gaps).first_items(enough_options)).sorted_by(spot => spot.cost)
 }
 
-// Tries to show each omitted name, and then to give each shown one a better spot. Returns whether
-// anything changed.
-fn Search.pass(edit self, depth: Size) -> Bool {
-  var has_changed = false
-  for site in copy @order {
-    if @board.chosen[site] is none and (@attempt(site, depth, none) or @displace_lesser(site)) {
-      has_changed = true
-    }
-  }
-
-  @improve(copy @order, depth) or has_changed
-}
-
 // Tries to move each of these names so as to lower the total cost. Returns whether any moved.
 fn Search.improve(edit self, sites: [Size], depth: Size) -> Bool {
   var has_moved = false
@@ -115,11 +106,13 @@ fn Search.improve(edit self, sites: [Size], depth: Size) -> Bool {
 // Finds the site a spot without dropping any name, by the shortest chain of moves that keeps the
 // total cost within the ceiling. If there's none, this changes nothing.
 fn Search.attempt(edit self, site: Size, max_depth: Size, ceiling: Int?) -> Bool {
-  @moves.clear()
   @spots_left = spots_per_attempt
   @move(site, none)
   for depth in 0..=max_depth {
-    if @fit(site, depth, ceiling) { return true }
+    if @fit(site, depth, ceiling) {
+      @keep_moves()
+      return true
+    }
   }
 
   @undo_to(0)
@@ -173,8 +166,9 @@ fn Search.displace_lesser(edit self, site: Size) -> Bool {
     @board.all_rivals(option.label).all(rival => sites[site].outranks(sites[rival]))
   }) else return false
 
-  for rival in @board.all_rivals(spot.label) { @set(rival, none) }
-  @set(site, spot)
+  for rival in @board.all_rivals(spot.label) { @move(rival, none) }
+  @move(site, spot)
+  @keep_moves()
   true
 }
 

@@ -108,6 +108,13 @@ assert len(phone["labels"]) >= 25 and phone["omitted"] and not desktop["omitted"
 [poster] = run(scattered(10_000, 20, [4000]), exit_code=0)
 assert len(poster["labels"]) >= 8000
 
+# Each place has a priority of its own, as when they're ranked by population.
+ranked = scattered(10_000, 20, [4000])
+for index, place in enumerate(ranked["places"]):
+    place["priority"] = index
+[poster] = run(ranked, exit_code=0)
+assert len(poster["labels"]) >= 8000
+
 results = run(scattered(300, 300, [1, 320, 1_000_000]), exit_code=1)
 assert [result["status"] for result in results] == ["failed", "failed", "placed"]
 

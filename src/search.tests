@@ -1,0 +1,38 @@
+import ./samples { clustered, crowded, row }
+
+fn sample(seed: u64) -> Scene {
+  match seed % 3 {
+    0 => clustered(seed)
+    1 => crowded(seed)
+    else => row(seed)
+  }
+}
+
+fn Search.has_failed(self) -> Bool {
+  @order.any(site => @board.scene.sites[site].is_essential and @board.chosen[site] is none)
+}
+
+test "trying only the names that are due leaves no name a better spot to take" (seed: u64) {
+  scene = sample(seed)
+  var search = run(scene)
+  if search.has_failed() { return }
+
+  expect not search.is_due.has(true)
+  search.is_due = List.filled(scene.sites.size, true)
+  expect not search.pass(copy search.order, 0)
+}
+
+test "which label is blamed doesn't depend on the order of the search's moves" (seed: u64) {
+  scene = sample(seed)
+  search = run(scene)
+  if search.has_failed() { return }
+
+  var fresh = Board.new(scene)
+  for site in search.order { fresh.set(site, search.board.chosen[site]) }
+  for site in search.order {
+    if search.board.chosen[site] is not none { continue }
+    for label in search.tried(site) {
+      expect search.board.obstacle(site, label) == fresh.obstacle(site, label)
+    }
+  }
+}

@@ -1,0 +1,90 @@
+// Names join the map one priority at a time, and each priority is finished before the next is
+// looked at. So lesser names have no say in whether a name finds room. Later work may move it, but
+// drops it only for a more important name.
+part of search
+
+// Don't follow this with more passes over the whole map. What they could still win for an important
+// name would depend on which lesser names were there.
+fn Search.place_by_priority(edit self) {
+  order = copy @order
+  sites = @board.scene.sites
+  var start = 0
+  for end in 1..=order.size {
+    // Essential names have their room already, and go with the highest priority.
+    last = sites[order[end - 1]]
+    if end == order.size or (not last.is_essential and last.outranks(sites[order[end]])) {
+      @settle(order[..end], first_new: start)
+      start = end
+    }
+  }
+}
+
+// Adds the sites from `first_new` on to those before them. This leaves none of them due, so adding
+// names that fit nowhere changes nothing.
+fn Search.settle(edit self, sites: [Size], first_new: Size) {
+  newcomers = sites[first_new..]
+  for site in newcomers {
+    if @territory(site) is some(territory) { @territories.add(site, territory) }
+  }
+
+  for depth in pass_depths {
+    for site in newcomers { @is_due[site] = true }
+    _ = @pass(sites, depth)
+  }
+
+  // Moves open gaps, so go on until none can be used. This ends, since each change either shows a
+  // name at the expense of lesser ones only, or lowers the total cost.
+  while @pass(sites, 0) {}
+}
+
+// Of the sites that are due, tries to show each omitted name, and then to give each shown one a
+// better spot. Returns whether anything changed.
+fn Search.pass(edit self, sites: [Size], depth: Size) -> Bool {
+  var has_changed = false
+  for site in sites {
+    if not @is_due[site] or @board.chosen[site] is not none { continue }
+    @is_due[site] = false
+    if @attempt(site, depth, none) or @displace_lesser(site) { has_changed = true }
+  }
+
+  for site in sites {
+    if not @is_due[site] or @board.chosen[site] is none { continue }
+    @is_due[site] = false
+    if @improve([site], depth) { has_changed = true }
+  }
+
+  has_changed
+}
+
+// Any label that's in the way of one of the site's spots overlaps or touches this.
+fn Search.territory(self, site: Size) -> Rect? {
+  var bounds = (try @options[site].first()).label.bounds()
+  for spot in @options[site] { bounds = bounds.union(spot.label.bounds()) }
+  bounds.grown(@board.scene.gap)
+}
+
+// Makes the moves final. The names that moved become due, and so do those that could use the room
+// that they left. Trying only these keeps a map fast when every place has a priority of its own.
+fn Search.keep_moves(edit self) {
+  for move in replace(edit @moves, []) {
+    @is_due[move.site] = true
+    left = move.before else continue
+    for site in @territories.all_near(left.label.bounds()) {
+      if not @is_due[site] and @could_gain(site, move.site, left.label) { @is_due[site] = true }
+    }
+  }
+}
+
+// Whether the mover, by leaving that label, got out of the way of a spot that the site would
+// prefer.
+fn Search.could_gain(self, site: Size, mover: Size, left: Label) -> Bool {
+  // An omitted name may drop any number of lesser rivals, so for it they aren't counted.
+  current = @board.chosen[site]
+    else return @options[site].any(spot => @board.has_made_way(spot.label, mover, left))
+
+  @options[site].any(spot => {
+    spot.cost < current.cost
+      and @board.has_made_way(spot.label, mover, left)
+      and @board.rivals(spot.label, most_rivals) is not none
+  })
+}
