@@ -8,7 +8,7 @@ connects it by a line, and drops it only if none of those works.
 
 That saves `layout.json` and `preview.svg` in tmp/quake, and prints what was omitted:
 
-    300 px: 35 of 38 names shown, 5 shortened, 9 on a line
+    300 px: 35 of 38 names shown, 5 shortened, 7 on a line
       omitted San Bruno: blocked by the label of South San Francisco, the label of San Mateo, the label of Daly City and 17 more
       …
 
@@ -45,6 +45,10 @@ saved), 2 for a mistake in the input, and 3 if the results couldn't be written.
 | `keep_clear` | Rectangles in the map's units. One with a `corner` (`top_left`, `top_right`, `bottom_left` or `bottom_right`) is in pixels, measured inward from that corner. Optional. |
 | `gap` | The pixels that a label keeps from markers and other labels. The default is 2. |
 
+Less important names never cost you a more important one. A name that would be shown if all the
+lesser ones were too wide to show is shown with them too, unless it gave way to a more important
+name. It may still be moved, shortened or put on a line to save a lesser one.
+
 ## The results
 
 `layout.json` has an entry in `widths` for each width, in whole pixels from the frame's top left.
@@ -74,9 +78,9 @@ these rules, the program would stop with an error and save nothing.
 failed width names at least one place, and only essential ones.
 
 **Only tested.** Reading the file, scaling it to pixels and writing the results; the gap; that a
-label is beside its marker or joined to it; the lists of blockers; that a name isn't dropped for
-lesser ones; and that the search finds room. The search isn't exhaustive, so a very tight width
-could fail although some arrangement exists. It solves all of the tests' packed maps that are built
-to have one.
+label is beside its marker or joined to it; the lists of blockers; that less important names
+never cost a more important one; and that the search finds room. The search isn't exhaustive, so a
+very tight width could fail although some arrangement exists. It solves all of the tests' packed
+maps that are built to have one.
 
-A map of a hundred places takes under a second for each width, and one of 10,000 up to about 15.
+A map of a hundred places takes under a second for each width, and one of 10,000 up to about 30.
