@@ -66,6 +66,15 @@ pub fn Rect.overlaps(self, other: Rect) -> Bool {
   overlap
 }
 
+pub fn Rect.is_closer_than(self, space: Size, other: Rect) -> Bool {
+  claim result == (space_between(self, other) < space)
+
+  @left - space < other.right
+    and other.left < @right + space
+    and @top - space < other.bottom
+    and other.top < @bottom + space
+}
+
 pub fn Rect.contains(self, inner: Rect) -> Bool {
   claim result == has_every_pixel(self, inner)
 

@@ -16,6 +16,11 @@ pub spec fn has_every_pixel(outer: Rect, inner: Rect) -> Bool {
   }
 }
 
+// The empty columns or rows between the two, whichever are more. It's negative if they overlap.
+pub spec fn space_between(a: Rect, b: Rect) -> Int {
+  max(max(b.left - a.right, a.left - b.right), max(b.top - a.bottom, a.top - b.bottom))
+}
+
 // A coordinate that's `step` steps of `steps` along the way from `from` to `to`, times `steps`.
 // Lines with whole ends can meet only at such a fraction of their lengths.
 pub spec fn along(from: Int, to: Int, step: Int, steps: Int) -> Int {

@@ -1,6 +1,9 @@
 // A finished layout, and the check that stands between the search and the output. The search is
 // free to change, since whatever it proposes has to get past `Layout.of`.
-import ./geometry { Line, Rect, has_a_point_in, has_every_pixel, share_a_pixel, share_a_point }
+import ./geometry {
+  Line, Rect, has_a_point_in, has_every_pixel, share_a_pixel, share_a_point, space_between,
+}
+import ./map_file { Gap }
 import ./scene { Scene, Site }
 
 // `form` is a position in the site's forms, so 0 is the full name.
@@ -23,7 +26,7 @@ pub spec fn keeps_the_rules(scene: Scene, labels: [Label?]) -> Bool {
       some(label) => is_approved(scene.sites[i], label)
         and is_in_the_open(scene, label.rect)
         and every j in 0..labels.size {
-          if j != i and labels[j] is some(other) { stays_off(label, other) }
+          if j != i and labels[j] is some(other) { stays_off(label, other, scene.gap) }
         }
     }
   }
@@ -39,10 +42,12 @@ spec fn is_in_the_open(scene: Scene, rect: Rect) -> Bool {
   has_every_pixel(scene.frame, rect)
     and (every area in scene.areas { not share_a_pixel(rect, area.rect) })
     and (every site in scene.sites { not share_a_pixel(rect, site.marker) })
+    and (every site in scene.sites { space_between(rect, site.marker) >= scene.gap })
 }
 
-spec fn stays_off(label: Label, other: Label) -> Bool {
+spec fn stays_off(label: Label, other: Label, gap: Int) -> Bool {
   not share_a_pixel(label.rect, other.rect)
+    and space_between(label.rect, other.rect) >= gap
     and if label.pointer is some(line) {
       not has_a_point_in(line, other.rect)
         and if other.pointer is some(other_line) { not share_a_point(line, other_line) }
@@ -60,7 +65,7 @@ pub fn Layout.of(scene: Scene, labels: [Label?]) -> Layout? {
       none => not site.is_essential
       some(label) => has_approved_size(site, label)
         and is_open(scene, label.rect)
-        and avoids_others(labels, index, label)
+        and avoids_others(labels, index, label, scene.gap)
     }
 
     if not is_allowed { return none }
@@ -81,27 +86,27 @@ fn is_open(scene: Scene, rect: Rect) -> Bool {
 
   scene.frame.contains(rect)
     and not scene.areas.any(area => rect.overlaps(area.rect))
-    and not scene.sites.any(site => rect.overlaps(site.marker))
+    and not scene.sites.any(site => rect.is_closer_than(scene.gap, site.marker))
 }
 
-fn avoids_others(labels: [Label?], own: Size, label: Label) -> Bool {
+fn avoids_others(labels: [Label?], own: Size, label: Label, gap: Gap) -> Bool {
   claim if result {
     every j in 0..labels.size {
-      if j != own and labels[j] is some(other) { stays_off(label, other) }
+      if j != own and labels[j] is some(other) { stays_off(label, other, gap) }
     }
   }
 
   for index, entry in labels {
-    if index != own and entry is some(other) and not avoids(label, other) { return false }
+    if index != own and entry is some(other) and not avoids(label, other, gap) { return false }
   }
 
   true
 }
 
-fn avoids(label: Label, other: Label) -> Bool {
-  claim if result { stays_off(label, other) }
+fn avoids(label: Label, other: Label, gap: Gap) -> Bool {
+  claim if result { stays_off(label, other, gap) }
 
-  if label.rect.overlaps(other.rect) { return false }
+  if label.rect.is_closer_than(gap, other.rect) { return false }
   line = label.pointer else return true
   if line.touches(other.rect) { return false }
   not (other.pointer is some(other_line) and line.meets(other_line))

@@ -9,10 +9,10 @@ fn site_at(x: Int, is_essential: Bool) -> Site {
   Site { marker: Rect.at(x - 2, 48, 4, 4), forms, priority: 0, is_essential }
 }
 
-fn is_accepted(first: Label?, second: Label?) -> Bool {
+fn is_accepted(first: Label?, second: Label?, gap: Gap = 0) -> Bool {
   scene = Scene {
     frame: Rect.at(0, 0, 100, 100),
-    gap: 0,
+    gap,
     sites: [site_at(30, true), site_at(60, false)],
     areas: [Area { name: "Legend", rect: Rect.at(0, 90, 20, 10) }],
   }
@@ -42,6 +42,14 @@ test "one pixel decides whether a label is allowed" {
 test "a label may not cover its own marker, or that of an omitted place" {
   expect is_accepted(at(32, 45), none) and not is_accepted(at(31, 45), none)
   expect is_accepted(at(38, 45), none) and not is_accepted(at(39, 45), none)
+}
+
+test "a label keeps the gap from markers and labels, but not from the frame or an area" {
+  expect is_accepted(at(35, 45), none, gap: 3) and not is_accepted(at(34, 45), none, gap: 3)
+  expect not is_accepted(at(36, 45), none, gap: 3)
+  expect is_accepted(at(0, 0), each(at(23, 0), at(0, 13)), gap: 3)
+  expect not is_accepted(at(0, 0), each(at(22, 0), at(0, 12), at(22, 12)), gap: 3)
+  expect is_accepted(at(20, 90), none, gap: 3)
 }
 
 test "an essential place can't be left out" { expect not is_accepted(none, at(0, 0)) }

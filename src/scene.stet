@@ -1,6 +1,6 @@
 // The map at one screen width, with everything in whole pixels.
 import ./geometry { Point, Rect }
-import ./map_file { KeepClear, MapFile, Pixels, Place }
+import ./map_file { Gap, KeepClear, MapFile, Pixels, Place }
 
 // One approved way to write a name.
 pub data Form { text: Text, width: Pixels, height: Pixels }
@@ -12,7 +12,7 @@ pub type Forms = List<Form> where it.size > 0
 pub data Site { marker: Rect, forms: Forms, priority: Int, is_essential: Bool }
 
 pub data Area { name: Text, rect: Rect }
-pub data Scene { frame: Rect, gap: Int, sites: List<Site>, areas: List<Area> }
+pub data Scene { frame: Rect, gap: Gap, sites: List<Site>, areas: List<Area> }
 
 pub fn Site.name(self) -> Str { @forms[0].text }
 
