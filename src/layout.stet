@@ -1,7 +1,9 @@
 // A finished layout, and the check that stands between the search and the output. The search is
 // free to change, since whatever it proposes has to get past `Layout.of`.
+part layout_attachment
+
 import ./geometry {
-  Line, Rect, has_a_point_in, has_every_pixel, share_a_pixel, share_a_point, space_between,
+  Point, Line, Rect, has_a_point_in, has_every_pixel, share_a_pixel, share_a_point, space_between,
 }
 import ./map_file { Gap }
 import ./scene { Scene, Site }
@@ -25,6 +27,7 @@ pub spec fn keeps_the_rules(scene: Scene, labels: [Label?]) -> Bool {
       none => not scene.sites[i].is_essential
       some(label) => is_approved(scene.sites[i], label)
         and is_in_the_open(scene, label.rect)
+        and belongs_to(scene, scene.sites[i], label)
         and every j in 0..labels.size {
           if j != i and labels[j] is some(other) { stays_off(label, other, scene.gap) }
         }
@@ -65,6 +68,7 @@ pub fn Layout.of(scene: Scene, labels: [Label?]) -> Layout? {
       none => not site.is_essential
       some(label) => has_approved_size(site, label)
         and is_open(scene, label.rect)
+        and is_attached(scene, site, label)
         and avoids_others(labels, index, label, scene.gap)
     }
 
