@@ -5,7 +5,8 @@ import ./scene { Scene }
 import ./search { Search }
 
 // A name that isn't on the map. Each position that was tried is ruled out by a blocker.
-pub data Omission { site: Size, blockers: List<Obstacle> }
+pub type Omission { pub readonly site: Size, pub readonly blockers: List<Obstacle> }
+  claim @blockers.size > 0
 
 // A failed width has no layout, and lists the essential names that found no room.
 pub type Outcome = placed(Layout, List<Omission>) | failed(Scene, List<Omission>)
@@ -55,6 +56,8 @@ fn explain(finished: Search, sites: [Size]) -> List<Omission> {
 // Other names come first, since they hold the positions that this one could have used. After that,
 // whatever rules out more positions comes earlier.
 fn blockers_of(finished: Search, site: Size) -> List<Obstacle> {
+  claim result.size > 0
+
   var counts = Map<Obstacle, Int>()
   for label in finished.tried(site) {
     counts.increment(

@@ -176,30 +176,41 @@ fn runs_into(label: Label, gap: Int, rect: Rect) -> Bool {
   label.rect.grown(gap).overlaps(rect) or (label.pointer is some(line) and line.touches(rect))
 }
 
-fn is_in_the_way(obstacle: Obstacle, label: Label, layout: Layout) -> Bool {
-  scene = layout.scene
+fn is_in_the_way(obstacle: Obstacle, label: Label, scene: Scene, labels: [Label?]) -> Bool {
   match obstacle {
     :frame => not scene.frame.contains(label.rect)
     :area(area) => runs_into(label, 0, scene.areas[area].rect)
     :marker(site) => runs_into(label, scene.gap, scene.sites[site].marker)
-    :label(site) => layout.labels[site] is some(other) and runs_into(label, scene.gap, other.rect)
-    :pointer(site) => layout.labels[site] is some(other)
+    :label(site) => labels[site] is some(other) and runs_into(label, scene.gap, other.rect)
+    :pointer(site) => labels[site] is some(other)
       and other.pointer is some(theirs)
       and (theirs.touches(label.rect) or (label.pointer is some(line) and line.meets(theirs)))
   }
 }
 
-test "every blocker is in a name's way, and together they leave it nowhere to go" (seed: u64) {
-  scene = crowded(seed)
-  :placed(layout, omitted) = arrange(scene) else return
+fn expect_true_blockers(scene: Scene, missing: [Omission]) {
   finished = search.run(scene)
-  for omission in omitted {
+  labels = finished.board.chosen.map(spot => spot?.label)
+  for omission in missing {
     tried = finished.tried(omission.site)
     expect spots.around(scene.sites[omission.site], scene.gap).all(spot => tried.has(spot.label))
     blockers = omission.blockers
-    expect blockers.all(blocker => tried.any(label => is_in_the_way(blocker, label, layout)))
-    expect tried.all(label => blockers.any(blocker => is_in_the_way(blocker, label, layout)))
+    expect blockers.all(blocker => tried.any(label => is_in_the_way(blocker, label, scene, labels)))
+    expect tried.all(label => blockers.any(blocker => is_in_the_way(blocker, label, scene, labels)))
   }
+}
+
+test "every blocker is in a name's way, and together they leave it nowhere to go" (seed: u64) {
+  scene = crowded(seed)
+  :placed(_, omitted) = arrange(scene) else return
+  expect_true_blockers(scene, omitted)
+}
+
+test "on a failed width too, every blocker is in a name's way" {
+  crowd = row(u64(each(0..10)))
+  too_many = Scene { ..crowd, sites: (crowd.sites + crowd.sites + crowd.sites).map(essential) }
+  :failed(_, unplaced) = arrange(too_many) else panic("the row can't hold them all")
+  expect_true_blockers(too_many, unplaced)
 }
 
 fn is_in_or_on(point: Point, rect: Rect) -> Bool {
@@ -234,7 +245,9 @@ test "an omitted name wouldn't fit even if every lesser name were dropped" (seed
     }
 
     for spot in spots.around(site, scene.gap) {
-      expect equals_or_betters.any(obstacle => is_in_the_way(obstacle, spot.label, layout))
+      expect equals_or_betters.any(
+        obstacle => is_in_the_way(obstacle, spot.label, scene, layout.labels)
+      )
     }
   }
 }

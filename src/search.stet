@@ -52,6 +52,8 @@ pub fn run(scene: Scene) -> Search {
 
 // Every position that was considered for the site's name.
 pub fn Search.tried(self, site: Size) -> List<Label> {
+  claim result.size > 0
+
   var labels = spots.around(@board.scene.sites[site], @board.scene.gap).map(spot => spot.label)
   for spot in @options[site] { labels.push_unique(spot.label) }
   labels

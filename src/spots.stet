@@ -39,6 +39,8 @@ const headings = [
 
 // The positions around the marker for each form of the name, cheapest first.
 pub fn around(site: Site, gap: Int) -> List<Spot> {
+  claim result.size > 0
+
   var spots = List<Spot>()
   for form in 0..site.forms.size {
     spots.append(beside_marker(site, form, gap))
