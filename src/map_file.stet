@@ -72,6 +72,8 @@ pub fn read(source: [u8]) -> MapFile {
 
 // The map's height on a screen of this width, or none if that's out of range.
 pub fn MapSize.height_at(self, width: Pixels) -> Pixels? {
+  claim if result is some(height) { F64(height) == (@height * F64(width) / @width).round() }
+
   (@height * F64(width) / @width).round().to_int(1, max_pixels)
 }
 

@@ -1,6 +1,8 @@
 // The map at one screen width, with everything in whole pixels.
+part scene_spec
+
 import ./geometry { Point, Rect }
-import ./map_file { Gap, KeepClear, MapFile, Pixels, Place }
+import ./map_file { Extent, Gap, KeepClear, MapFile, MapSize, Measured, Pixels, Place, Position }
 
 // One approved way to write a name.
 pub data Form { text: Text, width: Pixels, height: Pixels }
@@ -28,6 +30,8 @@ pub fn Site.center(self) -> Point {
 
 // `file` comes from map_file.read, and `width` is one of its widths.
 pub fn Scene.of(file: MapFile, width: Pixels) -> Scene {
+  claim is_scaled(file, width, result)
+
   height = file.map.height_at(width) else panic("the height was checked when the file was read")
   across = Axis { units: file.map.width, pixels: width }
   down = Axis { units: file.map.height, pixels: height }
@@ -39,29 +43,47 @@ pub fn Scene.of(file: MapFile, width: Pixels) -> Scene {
   }
 }
 
-type Axis { units: F64, pixels: Pixels }
+type Axis { units: Extent, pixels: Pixels }
 
 fn Axis.scale(self, position: F64) -> F64 { position * F64(@pixels) / @units }
 
 // Every pixel that the stretch reaches into, as far as the frame goes.
-fn Axis.cover(self, start: F64, length: F64) -> (Int, Int) {
+fn Axis.cover(self, start: Position, length: Extent) -> (Int, Int) {
+  claim covers_scaled(result.0, result.1, start, length, @units, @pixels)
+
   first = @scale(start).floor().to_int_clamped(0, @pixels - 1)
   (first, @scale(start + length).ceil().to_int_clamped(first + 1, @pixels))
 }
 
 // The same for a stretch that's given in pixels from an edge, and may run past the other one.
-fn Axis.pin(self, offset: F64, length: F64, from_far_edge: Bool) -> (Int, Int) {
+fn Axis.pin(self, offset: Position, length: Extent, from_far_edge: Bool) -> (Int, Int) {
+  claim if from_far_edge {
+    covers(@pixels - result.1, @pixels - result.0, offset, length)
+  } else {
+    covers(result.0, result.1, offset, length)
+  }
+
   near = whole(offset.floor())
   far = max(near + 1, whole((offset + length).ceil()))
   if from_far_edge { (@pixels - far, @pixels - near) } else { (near, far) }
 }
 
 fn site_of(place: Place, across: Axis, down: Axis) -> Site {
+  claim has_details_of(place, result)
+  claim is_nearest(
+    result.marker.left + place.marker_radius,
+    scaled(place.x, across.units, across.pixels),
+  )
+  claim is_nearest(
+    result.marker.top + place.marker_radius,
+    scaled(place.y, down.units, down.pixels),
+  )
+
   var forms: List<Form> = [form_of(place.name, place.width, place.height)]
   for short in place.short_forms { forms.push(form_of(short.text, short.width, short.height)) }
 
-  x = whole(across.scale(place.x).round())
-  y = whole(down.scale(place.y).round())
+  x = nearest(across.scale(place.x))
+  y = nearest(down.scale(place.y))
   radius = place.marker_radius
   Site {
     marker: Rect.at(x - radius, y - radius, 2 * radius, 2 * radius),
@@ -71,7 +93,9 @@ fn site_of(place: Place, across: Axis, down: Axis) -> Site {
   }
 }
 
-fn form_of(text: Str, width: F64, height: F64) -> Form {
+fn form_of(text: Str, width: Measured, height: Measured) -> Form {
+  claim is_form_for(text, width, height, result)
+
   Form { text, width: whole(width.ceil()), height: whole(height.ceil()) }
 }
 
@@ -85,6 +109,12 @@ fn area_of(area: KeepClear, across: Axis, down: Axis) -> Area {
   }
 
   Area { name: area.name, rect: Rect { left, top, right, bottom } }
+}
+
+fn nearest(pixels: F64) -> Int {
+  claim is_nearest(result, pixels)
+
+  whole(pixels.round())
 }
 
 fn whole(pixels: F64) -> Int {
