@@ -1,8 +1,10 @@
 // Writes layout.json, which a page or a drawing script reads.
+part coordinates_spec
+
 import json { Json }
 import ./arrange { Omission, Outcome }
 import ./board { Obstacle }
-import ./geometry { Line }
+import ./geometry { Line, Rect, has_pixel, share_a_point, space_between }
 import ./layout { Label, Layout }
 import ./scene { Scene }
 
@@ -50,21 +52,31 @@ Width is Json { tag = :member("status") }
 Blocker is Json { tag = :member("kind") }
 
 pub fn encode(outcomes: [Outcome]) -> Text {
+  claim reports(result.bytes, outcomes)
+
   json.pretty(json.encode(Document { widths: outcomes.map(width_of) })) + "\n"
 }
 
 fn width_of(outcome: Outcome) -> Width {
+  claim records(result, outcome)
+  claim if result is :placed(placed) { is_safe_to_draw(placed) }
+
   scene = outcome.scene()
   width = scene.frame.width()
   height = scene.frame.height()
   match outcome {
-    :placed(layout, omitted) => :placed(Placed {
-      width,
-      height,
-      markers: markers_of(scene),
-      labels: labels_of(layout),
-      omitted: omitted.map(omission => missing_of(scene, omission)),
-    })
+    :placed(layout, omitted) => {
+      placed = Placed {
+        width,
+        height,
+        markers: markers_of(scene),
+        labels: labels_of(layout),
+        omitted: omitted.map(omission => missing_of(scene, omission)),
+      }
+
+      proof record_is_safe(placed, layout)
+      :placed(placed)
+    }
     :failed(_, unplaced) => :failed(Failed {
       width,
       height,
@@ -74,6 +86,8 @@ fn width_of(outcome: Outcome) -> Width {
 }
 
 fn markers_of(scene: Scene) -> List<Marker> {
+  claim records_markers(result, scene)
+
   List.filled_by(scene.sites.size, place => {
     site = scene.sites[place]
     center = site.center()
@@ -82,6 +96,8 @@ fn markers_of(scene: Scene) -> List<Marker> {
 }
 
 fn labels_of(layout: Layout) -> List<Written> {
+  claim records_labels(result, layout)
+
   var labels = List<Written>()
   for place, entry in layout.labels {
     label = entry else continue
@@ -102,6 +118,8 @@ fn labels_of(layout: Layout) -> List<Written> {
 }
 
 fn missing_of(scene: Scene, omission: Omission) -> Missing {
+  claim records_omission(result, scene, omission)
+
   Missing {
     place: omission.site,
     name: scene.sites[omission.site].name(),
@@ -110,6 +128,8 @@ fn missing_of(scene: Scene, omission: Omission) -> Missing {
 }
 
 fn blocker_of(scene: Scene, obstacle: Obstacle) -> Blocker {
+  claim records_blocker(result, scene, obstacle)
+
   match obstacle {
     :frame => :frame
     :area(area) => :keep_clear(NamedArea { area, name: scene.areas[area].name })

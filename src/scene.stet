@@ -10,11 +10,16 @@ pub data Form { text: Text, width: Pixels, height: Pixels }
 // The full name, and then its short forms in the editor's order.
 pub type Forms = List<Form> where it.size > 0
 
+// Its center is a whole point, so a center and a radius say exactly where it is.
+pub type Square = Rect
+  where it.right - it.left == it.bottom - it.top and (it.right - it.left) % 2 == 0
+
 // A place, as it appears at this width. The whole square around its dot counts as the marker.
-pub data Site { marker: Rect, forms: Forms, priority: Int, is_essential: Bool }
+pub data Site { marker: Square, forms: Forms, priority: Int, is_essential: Bool }
 
 pub data Area { name: Text, rect: Rect }
-pub data Scene { frame: Rect, gap: Gap, sites: List<Site>, areas: List<Area> }
+pub type Frame = Rect where it.left == 0 and it.top == 0
+pub data Scene { frame: Frame, gap: Gap, sites: List<Site>, areas: List<Area> }
 
 pub fn Site.name(self) -> Str { @forms[0].text }
 
