@@ -18,16 +18,23 @@ pub fn Outcome.scene(self) -> read Scene {
   }
 }
 
-pub fn arrange(scene: Scene) -> Outcome {
-  claim match result {
+// A layout keeps its own rules, so this only has to tie it to the scene and the omitted list.
+pub spec fn accounts_for(outcome: Outcome, scene: Scene) -> Bool {
+  match outcome {
     :placed(layout, omitted) => identical(layout.scene, scene)
       and every site in 0..scene.sites.size {
         (layout.labels[site] is none) == omitted.any(omission => omission.site == site)
       }
-    :failed(_, unplaced) => unplaced.size > 0 and every omission in unplaced {
-      omission.site < scene.sites.size and scene.sites[omission.site].is_essential
-    }
+    :failed(tried, unplaced) => identical(tried, scene)
+      and unplaced.size > 0
+      and every omission in unplaced {
+        omission.site < scene.sites.size and scene.sites[omission.site].is_essential
+      }
   }
+}
+
+pub fn arrange(scene: Scene) -> Outcome {
+  claim accounts_for(result, scene)
 
   finished = search.run(scene)
   labels = finished.board.chosen.map(spot => spot?.label)

@@ -5,11 +5,11 @@
 import cli
 import io
 import system
-import ./arrange { Outcome, arrange }
+import ./arrange { Outcome, accounts_for, arrange }
 import ./coordinates
 import ./map_file { MapFile }
 import ./preview
-import ./scene { Scene }
+import ./scene { Scene, is_scaled }
 import ./summary
 
 // Arranges place names on a map at several screen widths. Exits with 1 if a width can't hold every
@@ -24,10 +24,39 @@ Options is cli.Cli { map as "MAP", out as "OUT" }
 // Each holds the message for the user.
 type Failure = bad_input(Text) | write_failed(Text)
 
+// Whatever is saved as the layout answers the map that was read, at each of its widths.
+claim before save_layout(_, outcomes) {
+  any map_file.read(_) returned file { answers(outcomes, file) }
+}
+
+claim never uses io.save except [save_layout, save_preview]
+claim never uses files except [io.read, io.exists, io.is_same_file, io.make_folders, io.save]
+
+spec fn answers(outcomes: [Outcome], file: MapFile) -> Bool {
+  outcomes.size == file.widths.size and every i in 0..outcomes.size {
+    scene = outcomes[i].scene()
+    is_scaled(file, file.widths[i], scene) and accounts_for(outcomes[i], scene)
+  }
+}
+
+fn arrange_all(file: MapFile) -> List<Outcome> {
+  claim answers(result, file)
+
+  file.widths.map(width => arrange(Scene.of(file, width)))
+}
+
 fn read_map(options: Options) -> MapFile {
   source = io.read(options.map.path()) catch e { fail Failure.bad_input("{e}") }
   map_file.read(source) catch e { fail Failure.bad_input("{options.map.text()}: {e.message}") }
 }
+
+fn save_layout(path: Path, outcomes: [Outcome]) {
+  claim before io.save(_, contents, _) { coordinates.reports(contents, outcomes) }
+
+  io.save(path, coordinates.encode(outcomes))
+}
+
+fn save_preview(path: Path, outcomes: [Outcome]) { io.save(path, preview.draw(outcomes)) }
 
 fn write_results(outcomes: [Outcome], options: Options) {
   folder = options.out.path()
@@ -40,15 +69,21 @@ fn write_results(outcomes: [Outcome], options: Options) {
   }
 
   io.make_folders(folder)
-  io.save(layout_path, coordinates.encode(outcomes))
-  io.save(preview_path, preview.draw(outcomes))
+  save_layout(layout_path, outcomes)
+  save_preview(preview_path, outcomes)
   io.write_stdout(outcomes.map(summary.of).join(""))
 }
 
 // Returns whether every width holds its essential places.
 fn run(options: Options) -> Bool {
+  claim if succeeds {
+    any save_layout(_, saved) returned _ {
+      result == not saved.any(width => width is :failed(_, _))
+    }
+  }
+
   file = read_map(options)
-  outcomes = file.widths.map(width => arrange(Scene.of(file, width)))
+  outcomes = arrange_all(file)
   write_results(outcomes, options) catch io.Error(e) { fail Failure.write_failed("{e}") }
   outcomes.all(outcome => outcome is :placed(_, _))
 }
