@@ -267,22 +267,78 @@ fn without_names_below(priority: Int, scene: Scene) -> Scene {
   Scene { ..scene, sites }
 }
 
-// Each name that's shown without the lesser ones is shown with them too, unless it gave way. That
-// takes a more important name which is shown only with them.
+fn is_name_in_the_way(site: Size, label: Label, scene: Scene, labels: [Label?]) -> Bool {
+  is_in_the_way(:label(site), label, scene, labels)
+    or is_in_the_way(:pointer(site), label, scene, labels)
+}
+
+// Whether a name that's shown `before` and not `after` gave way to a more important one. That has
+// to be newly shown, and hold a position that the lost name could use, or else have pushed a more
+// important name into one.
+fn has_given_way(lost: Size, scene: Scene, before: [Label?], after: [Label?]) -> Bool {
+  var betters = List<Size>()
+  for index, site in scene.sites {
+    if is_above(site, scene.sites[lost]) and after[index] is not none { betters.push(index) }
+  }
+
+  var intruders = betters.filter(site => before[site] is none)
+  loop {
+    pushed = betters.first_where(site => {
+      not intruders.has(site)
+        and before[site] is some(had)
+        and intruders.any(other => is_name_in_the_way(other, had, scene, after))
+    }) else break
+
+    intruders.push(pushed)
+  }
+
+  finished = search.run(scene)
+  finished.tried(lost).any(label => {
+    finished.board.fixed_obstacle(lost, label) is none
+      and intruders.any(site => is_name_in_the_way(site, label, scene, after))
+  })
+}
+
+fn label_at(left: Int) -> Label? {
+  Label { form: 0, rect: Rect.at(left, 0, 40, 10), pointer: none }
+}
+
+test "a lost name is excused only by a more important one that came into its way" {
+  // The first two share the room from 4 to 44. The third is far from both.
+  scene = scene_of(300, 10, [town(2, 5, 1), town(46, 5, 2), town(250, 5, 3)])
+  before = [label_at(4), none, none]
+  expect has_given_way(0, scene, before, [none, label_at(4), none])
+  expect not has_given_way(0, scene, before, [none, none, label_at(252)])
+
+  // A name that only moved into its way is no excuse, unless a newly shown one pushed it there.
+  both = [label_at(4), label_at(48), none]
+  expect not has_given_way(0, scene, both, [none, label_at(4), label_at(252)])
+  neighbors = scene_of(92, 10, [town(2, 5, 1), town(46, 5, 2), town(90, 5, 3)])
+  expect has_given_way(0, neighbors, both, [none, label_at(4), label_at(48)])
+
+  equals = scene_of(300, 10, [town(2, 5, 1), town(46, 5, 1), town(250, 5, 3)])
+  expect not has_given_way(0, equals, before, [none, label_at(4), label_at(252)])
+}
+
+// Each name that's shown without the lesser ones is shown with them too, unless it gave way.
 fn expect_lesser_names_cost_nothing(scene: Scene) {
   :placed(layout, _) = arrange(scene) else return
-  sites = scene.sites
-  for priority in Set.of(sites.map(site => site.priority)) {
-    was_shown = shown(without_names_below(priority, scene))
-    var lost = List<Site>(), gained = List<Site>()
-    for index, site in sites {
-      is_shown = layout.labels[index] is not none
-      if was_shown[index] and not is_shown { lost.push(site) }
-      if is_shown and not was_shown[index] { gained.push(site) }
+  for priority in Set.of(scene.sites.map(site => site.priority)) {
+    before = labels_of(without_names_below(priority, scene))
+    for site, label in layout.labels {
+      is_lost = label is none and before[site] is not none
+      expect not is_lost or has_given_way(site, scene, before, layout.labels)
     }
-
-    expect lost.all(site => gained.any(other => is_above(other, site)))
   }
+}
+
+// Only about one city in 2,000 loses a name at all, so drawn ones would seldom try the excuse. On
+// the last, the newly shown name swaps places with another after the loss, and is no longer in the
+// way.
+test "where a name is lost, it gave way to a more important one" {
+  expect_lesser_names_cost_nothing(
+    clustered(each(1945, 4158, 4855, 5156, 5472, 6868, 7547, 8090, 67937))
+  )
 }
 
 test "less important names never cost a more important one, in a row" (seed: u64) {
