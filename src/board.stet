@@ -17,6 +17,7 @@ pub fn Obstacle.is_fixed(self) -> Bool { self is :frame | :area(_) | :marker(_) 
 pub type Board {
   pub readonly scene: read Scene,
   pub readonly chosen: List<Spot?>,
+  fixed: List<Rect>,  // Each marker with its gap, and each area, from the bottom up with no repeats
   markers: Grid,
   labels: Grid,
 }
@@ -25,8 +26,10 @@ pub fn Board.new(scene: Scene) -> Board {
   var markers = Grid.new(scene.frame)
   for index, site in scene.sites { markers.add(index, site.marker) }
 
+  rects = scene.sites.map(site => site.marker.grown(scene.gap)) + scene.areas.map(area => area.rect)
+  fixed = Set.of(rects).keys().sorted_by(rect => -rect.top)
   chosen: List<Spot?> = List.filled(scene.sites.size, none)
-  Board { scene, chosen, markers, labels: Grid.new(scene.frame) }
+  Board { scene, chosen, fixed, markers, labels: Grid.new(scene.frame) }
 }
 
 // Puts the site's label at a spot, or takes it off the map.
@@ -71,9 +74,7 @@ fn Board.marker_under_pointer(self, site: Size, label: Label) -> Size? {
 
 // The markers, with their gap, and the areas that a label within these bounds has to stay off.
 pub fn Board.fixed_rects(self, bounds: Rect) -> List<Rect> {
-  rects =
-    @scene.sites.map(site => site.marker.grown(@scene.gap)) + @scene.areas.map(area => area.rect)
-  rects.filter(rect => rect.overlaps(bounds))
+  @fixed.filter(rect => rect.overlaps(bounds))
 }
 
 // The spots that no fixed obstacle rules out, cheapest first.

@@ -17,7 +17,7 @@ pub fn find(frame: Rect, obstacles: [Rect], ideal: Rect) -> List<Rect> {
     if top < frame.top or top + height > frame.bottom { continue }
 
     while below.last() is some(next) and next.top < top + height {
-      in_row.insert(in_row.partition_point(obstacle => obstacle.left <= next.left), next)
+      join_row(edit in_row, next)
       _ = below.pop()
     }
 
@@ -31,6 +31,16 @@ pub fn find(frame: Rect, obstacles: [Rect], ideal: Rect) -> List<Rect> {
   }
 
   found
+}
+
+// Obstacles with the same columns share an entry, so a row stays short under thousands of markers.
+fn join_row(edit in_row: List<Rect>, next: Rect) {
+  at = in_row.partition_point(obstacle => (obstacle.left, obstacle.right) < (next.left, next.right))
+  if in_row.get(at) is some(same) and same.left == next.left and same.right == next.right {
+    in_row[at] = same.union(next)
+  } else {
+    in_row.insert(at, next)
+  }
 }
 
 // Where each open stretch starts and ends, in a row whose obstacles are listed from the left.

@@ -19,3 +19,8 @@ test "room is found exactly when trying every pixel finds some" (drawn: List<Dra
   expect found.is_empty() == open.is_empty()
   expect found.all(rect => open.has(rect))
 }
+
+test "obstacles in the same columns block them until the lowest has ended" {
+  obstacles = [Rect.at(0, 0, 10, 8), Rect.at(0, 1, 10, 2)]
+  expect find(Rect.at(0, 0, 10, 10), obstacles, Rect.at(0, 0, 10, 2)) == [Rect.at(0, 8, 10, 2)]
+}
