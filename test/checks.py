@@ -6,23 +6,32 @@ import random
 import subprocess
 import xml.etree.ElementTree
 from fractions import Fraction
-from math import ceil
+from math import ceil, floor
 
 
-def run(source, exit_code):
+def run(source, exit_code=None):
     with open("map.json", "w") as file:
         json.dump(source, file)
     command = [os.environ["PROGRAM"], "map.json", "out"]
-    assert subprocess.run(command, stdout=subprocess.DEVNULL).returncode == exit_code
-    xml.etree.ElementTree.parse("out/preview.svg")
+    code = subprocess.run(command, stdout=subprocess.DEVNULL).returncode
+    assert code in (0, 1) and exit_code in (None, code), code
     with open("out/layout.json") as file:
         results = json.load(file)["widths"]
+    assert code == any(result["status"] == "failed" for result in results)
     assert [result["width"] for result in results] == source["widths"]
-    for result in results:
+    panels = xml.etree.ElementTree.parse("out/preview.svg").findall("{*}g")
+    for result, panel in zip(results, panels, strict=True):
+        height = result["width"] * Fraction(source["map"]["height"]) / Fraction(source["map"]["width"])
+        assert abs(result["height"] - height) <= 0.5
         if result["status"] == "placed":
             check_names(source, result)
             check_boxes(source, result)
             check_pointers(result)
+            check_preview(result, panel)
+        else:
+            assert result["unplaced"] and "labels" not in result
+            for entry in result["unplaced"]:
+                assert entry["blocked_by"] and source["places"][entry["place"]]["essential"]
     return results
 
 
@@ -42,27 +51,60 @@ def check_names(source, result):
 def check_boxes(source, result):
     """Paints everything, with an integer's bits for each row of pixels."""
     rows = {}
-    across = Fraction(result["width"], source["map"]["width"])
-    down = Fraction(result["height"], source["map"]["height"])
+    width, height, gap = result["width"], result["height"], source.get("gap", 2)
+    across = width / Fraction(source["map"]["width"])
+    down = height / Fraction(source["map"]["height"])
 
-    def paint(left, top, right, bottom):
-        bits = (1 << right) - (1 << max(left, 0))
-        was_empty = not any(rows.get(y, 0) & bits for y in range(top, bottom))
-        rows.update({y: rows.get(y, 0) | bits for y in range(top, bottom)})
-        return was_empty
+    def pixels(left, top, right, bottom):
+        bits = (1 << max(right, 0)) - (1 << max(left, 0))
+        return [(y, bits) for y in range(max(top, 0), min(bottom, height))]
+
+    def paint(left, top, right, bottom, margin):
+        for y, bits in pixels(left - margin, top - margin, right + margin, bottom + margin):
+            rows[y] = rows.get(y, 0) | bits
 
     for area in source["keep_clear"]:
-        right, bottom = area["x"] + area["width"], area["y"] + area["height"]
-        paint(int(area["x"] * across), int(area["y"] * down), ceil(right * across), ceil(bottom * down))
+        x, y, wide, tall = (Fraction(area[key]) for key in ("x", "y", "width", "height"))
+        if corner := area.get("corner"):
+            x = width - x - wide if "right" in corner else x
+            y = height - y - tall if "bottom" in corner else y
+        else:
+            x, y, wide, tall = x * across, y * down, wide * across, tall * down
+        paint(floor(x), floor(y), ceil(x + wide), ceil(y + tall), margin=0)
     for place, marker in zip(source["places"], result["markers"], strict=True):
         x, y, radius = marker["x"], marker["y"], marker["radius"]
-        assert abs(x - place["x"] * across) <= 0.5 and abs(y - place["y"] * down) <= 0.5
-        paint(x - radius, y - radius, x + radius, y + radius)
+        assert abs(x - Fraction(place["x"]) * across) <= 0.5
+        assert abs(y - Fraction(place["y"]) * down) <= 0.5
+        assert radius == place.get("marker_radius", 3)
+        paint(x - radius, y - radius, x + radius, y + radius, margin=gap)
     for label in result["labels"]:
         left, top = label["x"], label["y"]
         right, bottom = left + label["width"], top + label["height"]
-        assert 0 <= left and right <= result["width"] and 0 <= top and bottom <= result["height"]
-        assert paint(left, top, right, bottom), label
+        assert 0 <= left and right <= width and 0 <= top and bottom <= height
+        assert not any(rows.get(y, 0) & bits for y, bits in pixels(left, top, right, bottom)), label
+        paint(left, top, right, bottom, margin=gap)
+
+
+def check_preview(result, panel):
+    """The editor judges by the picture, so it has to show what layout.json says."""
+
+    def drawn(tag, keys, kind=None):
+        shapes = [shape for shape in panel.findall("{*}" + tag) if kind in (None, shape.get("class"))]
+        return [[int(shape.get(key)) for key in keys] for shape in shapes]
+
+    box, labels = ("x", "y", "width", "height"), result["labels"]
+    assert drawn("rect", box, "frame") == [[0, 0, result["width"], result["height"]]]
+    assert drawn("rect", box, "box") == [[label[key] for key in box] for label in labels]
+    assert drawn("circle", ("cx", "cy", "r")) == [
+        [marker["x"], marker["y"], marker["radius"]] for marker in result["markers"]
+    ]
+    assert drawn("line", ("x1", "y1", "x2", "y2")) == [
+        [label["pointer"][end][axis] for end in ("from", "to") for axis in "xy"]
+        for label in labels
+        if "pointer" in label
+    ]
+    _caption, *texts = panel.findall("{*}text")
+    assert [text.text for text in texts] == [label["text"] for label in labels]
 
 
 def check_pointers(result):

@@ -1,0 +1,72 @@
+#!/usr/bin/env python3
+"""Tries drawn map files that use every field: fractional and extreme units, legends, wide gaps, large
+markers, and places that share a point or lie on the edge. An argument sets how many."""
+import random
+import sys
+from pathlib import Path
+
+from checks import run
+
+CORNERS = ["top_left", "top_right", "bottom_left", "bottom_right"]
+
+
+def odd_map(rng):
+    units = rng.choice([1e-9, 1, 360, 1000, 1e11]) * rng.uniform(0.5, 2)
+    size = {"width": units, "height": units * rng.uniform(0.2, 1.5)}
+
+    def position(extent):
+        return extent * rng.choice([0, 0.4321, 1, rng.random(), rng.random(), rng.random()])
+
+    def measured(most):
+        return {"width": rng.uniform(0.1, most), "height": rng.choice([0.5, 9, 13.5, 30])}
+
+    def area():
+        if rng.random() < 0.5:
+            offsets = {"x": rng.uniform(0, 30), "y": rng.uniform(0, 30)}
+            return {"name": "Legend", "corner": rng.choice(CORNERS), **offsets, **measured(90)}
+        return {
+            "name": "Lake",
+            "x": size["width"] * rng.uniform(-0.1, 0.99),
+            "y": size["height"] * rng.uniform(-0.1, 0.99),
+            "width": size["width"] * rng.uniform(0.11, 0.4),
+            "height": size["height"] * rng.uniform(0.11, 0.4),
+        }
+
+    places = [
+        {
+            "name": f"Town {index}", "x": position(size["width"]), "y": position(size["height"]),
+            **measured(70), "priority": rng.randrange(-2, 3), "essential": rng.random() < 0.1,
+            "marker_radius": rng.choice([1, 1, 2, 3, 3, 3, 8, rng.randint(1, 130)]),
+            "short_forms": [{"text": f"T{n}", **measured(30)} for n in range(rng.randrange(3))],
+        }
+        for index in range(rng.randrange(25))
+    ]
+    return {
+        "map": size, "widths": rng.sample(range(10, 600), 2), "places": places,
+        "keep_clear": [area() for _ in range(rng.randrange(4))], "gap": rng.choice([0, 1, 2, 5, 60]),
+    }
+
+
+def saved():
+    return [Path("out", name).read_bytes() for name in ("layout.json", "preview.svg")]
+
+
+results = []
+for seed in range(int(sys.argv[1]) if sys.argv[1:] else 500):
+    print("seed", seed)
+    source = odd_map(random.Random(seed))
+    first, second = run(source)
+    results += [first, second]
+
+    # The same file gives the same results, and a width's don't depend on the other widths.
+    if seed % 5 == 0:
+        before = saved()
+        run(source)
+        assert saved() == before
+        assert run(dict(source, widths=source["widths"][1:])) == [second]
+
+# A program that placed nothing would pass the checks, so see that they had work to do.
+labels = [label for result in results for label in result.get("labels", [])]
+assert sum("pointer" in label for label in labels) >= 100 and len(labels) >= 1000
+assert any(result.get("omitted") for result in results)
+assert any(result["status"] == "failed" for result in results)
