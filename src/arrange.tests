@@ -235,6 +235,7 @@ test "a label is beside its own marker, or joined to it" (seed: u64) {
 test "an omitted name wouldn't fit even if every lesser name were dropped" (seed: u64) {
   scene = each(crowded(seed), clustered(seed))
   :placed(layout, omitted) = arrange(scene) else return
+  finished = search.run(scene)
   for omission in omitted {
     site = scene.sites[omission.site]
     var equals_or_betters = omission.blockers.filter(blocker => blocker.is_fixed())
@@ -244,10 +245,9 @@ test "an omitted name wouldn't fit even if every lesser name were dropped" (seed
       }
     }
 
-    for spot in spots.around(site, scene.gap) {
-      expect equals_or_betters.any(
-        obstacle => is_in_the_way(obstacle, spot.label, scene, layout.labels)
-      )
+    regular = spots.around(site, scene.gap).map(spot => spot.label)
+    for label in regular + finished.tried(omission.site) {
+      expect equals_or_betters.any(obstacle => is_in_the_way(obstacle, label, scene, layout.labels))
     }
   }
 }
