@@ -4,7 +4,7 @@ part coordinates_spec
 import json { Json }
 import ./arrange { Omission, Outcome }
 import ./board { Obstacle }
-import ./geometry { Line, Rect, has_pixel, share_a_point, space_between }
+import ./geometry { Line, Rect, has_pixel, share_a_point }
 import ./layout { Label, Layout }
 import ./scene { Scene }
 

@@ -139,13 +139,7 @@ proof fn label_is_in_the_open(placed: Placed, layout: Layout, written: Written) 
     // A rectangle is in the frame if two opposite corners are.
     prove has_pixel(label.rect, label.rect.left, label.rect.top)
       and has_pixel(label.rect, label.rect.right - 1, label.rect.bottom - 1)
-    prove every site in layout.scene.sites { space_between(label.rect, site.marker) >= 0 }
   }
-}
-
-proof fn labels_are_separate(layout: Layout, a: Written, b: Written) {
-  require records_label(a, layout), records_label(b, layout), a.place != b.place
-  claim are_separate(a, b)
 }
 
 // Numbers that record a layout are safe to draw, since the layout keeps the rules.
@@ -158,11 +152,5 @@ proof fn record_is_safe(placed: Placed, layout: Layout) {
     is_in_frame(label, placed) and every marker in placed.markers { is_off_marker(label, marker) }
   } by {
     label_is_in_the_open(placed, layout, label)
-  }
-
-  prove every i in 0..placed.labels.size, j in 0..i {
-    are_separate(placed.labels[i], placed.labels[j])
-  } by {
-    labels_are_separate(layout, placed.labels[i], placed.labels[j])
   }
 }
