@@ -1,7 +1,9 @@
 # Notes
 
 ## Open questions
-None.
+- In rule 7, does the name that took a lost name's room have to stay there? I assumed not. It may
+  later trade places with another name that's also more important than the lost one, and the loss
+  still counts as giving way. That happened on one of 48,000 drawn city maps.
 
 ## Rules that must always hold
 1. No label overlaps another, covers a marker or an area to keep clear, or leaves the frame, by even
@@ -14,6 +16,8 @@ None.
 7. Less important names never cost a more important one. Take any width and any priority, and make
    every less important name too wide to show, with all markers kept. Each name that's shown then is
    also shown on the real map, unless it gave way there to a more important name.
+8. A label keeps the gap from every marker and every other label.
+9. A label is right beside its own marker, or joined to it by a line.
 
 ## Other rules
 - An essential place outranks any priority. Among equals, the one listed first is placed first.
@@ -23,7 +27,7 @@ None.
 - A short form beside the marker is preferred to the full name on a line.
 - A marker is the whole square around its dot. It may hang over the frame or overlap other markers.
 - Label sizes round up, points round to the nearest pixel, and areas round outward.
-- A label stays within about 48 pixels of its marker, beyond the gap. An essential one may go
+- A label stays within 48 pixels of its marker, beyond the gap. An essential one may go
   anywhere in the frame, if the width would otherwise fail.
 - A line doesn't cross an area to keep clear, unless its own marker is in that area or touches it.
 - A line doesn't pass over another marker, unless that overlaps its own or its name is essential.

@@ -69,18 +69,52 @@ names are gray, and on a failed width a ring marks each name that found no room.
 these rules, the program would stop with an error and save nothing.
 
 - No label shares a pixel with another label, a marker or an area to keep clear, or has one outside
-  the frame.
-- No pointer line crosses or touches another line, or another label.
+  the frame. Each keeps the gap from every marker and every other label.
+- A label with no line is right beside its own marker, at exactly the gap. A line starts on its own
+  marker, inside the frame, and ends at the near edge of its own label. Unless a name is essential,
+  it's at most 48 pixels beyond the gap.
+- No line crosses or touches another line, or another label. It touches an area only if its marker
+  does, and another marker only if that overlaps its own or its name is essential.
 - A width that's placed shows every essential name.
 - Each label has the size of the name or short form that it shows.
 
-**Proved.** A placed width's omitted list has every name that isn't shown, and none that is. A
-failed width names at least one place, and only essential ones.
+**Proved,** from the map as it was read to the text that's saved as `layout.json`.
 
-**Only tested.** Reading the file, scaling it to pixels and writing the results; the gap; that a
-label is beside its marker or joined to it; the lists of blockers; that less important names
-never cost a more important one; and that the search finds room. The search isn't exhaustive, so a
-very tight width could fail although some arrangement exists. It solves all of the tests' packed
-maps that are built to have one.
+- The check is given your map, at each of your widths in order, with every place, short form and
+  area, your gap and your essential places. The frame's height and each point are scaled and go to
+  the nearest pixel, label sizes round up, and areas round outward. Scaling is in 64-bit floating
+  point, and the proof takes that arithmetic as it is.
+- `layout.json` has exactly the frame, markers, labels, texts and lines that passed the check. So in
+  its own numbers, no label overlaps another, covers a marker or leaves the frame, and no lines cross.
+- A placed width's omitted list has every name that isn't shown, and none that is. A failed width
+  names at least one place, and only essential ones.
+- Every omitted or unplaced name has at least one blocker.
 
-A map of a hundred places takes under a second for each width, and one of 10,000 up to about 30.
+The proofs say what's true of a layout that's saved. They don't say that one is, or that the program
+never stops with an error.
+
+**Only tested.**
+
+- Reading the file's JSON and refusing mistakes, where the results go, and the exit codes.
+- The preview, which is compared with `layout.json`, and what's printed.
+- That the blockers listed are the ones that are really in the way.
+- That less important names never cost a more important one. The tests excuse a lost name only if a
+  newly shown, more important one is in its way, or has pushed another such name into its way.
+- That the same file gives the same results, and that a width's don't depend on the other widths.
+- That the search finds room, prefers the better positions, and passes the check. It isn't
+  exhaustive, so a very tight width could fail although some arrangement exists. It solves all of the
+  tests' packed maps that are built to have one.
+
+## How long it takes
+
+These times were measured for one width, and a run takes their sum. Narrow, crowded widths are the
+slowest.
+
+| Map | Seconds |
+|-|-|
+| 100 places | under 1, or about 1 if the width fails |
+| 10,000 places in clusters | 7 to 18 |
+| 10,000 places in clusters, all essential, on a width that fails | about 30 |
+| 10,000 places on one pixel | about 240 |
+
+10,000 places in clusters take about 25 seconds at widths 320, 760 and 1200 together.
