@@ -29,6 +29,18 @@ test "a short form beside the marker comes before the full name on a line" {
   expect labels_of(scene_of(60, 10, [town(2, 5)], [post]))[0]?.rect == Rect.at(11, 0, 40, 10)
 }
 
+test "the best short form that fits is used, though it's close to another marker" {
+  site = with_short_form(with_short_form(town(2, 5, 1), 30), 10)
+  expect labels_of(scene_of(40, 10, [site, town(38, 5)]))[0]?.form == 1
+}
+
+test "even the last of many short forms comes before the full name on a line" {
+  var site = town(2, 5)
+  for width in [35, 30, 25, 20, 15, 10, 5] { site = with_short_form(site, width) }
+  expect labels_of(scene_of(60, 10, [site], [Rect.at(10, 0, 1, 1)]))[0]
+    is some(Label { form: 7, pointer: none, .. })
+}
+
 test "a line may leave the area that its place is in, but not cross another" {
   expect shown(scene_of(60, 10, [town(2, 5)], [Rect.at(0, 0, 11, 10)])) == [true]
   expect shown(scene_of(60, 10, [town(2, 5)], [Rect.at(10, 0, 1, 10)])) == [false]
