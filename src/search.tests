@@ -1,4 +1,4 @@
-import ./samples { clustered, crowded, row }
+import ./samples { clustered, crowded, row, with_short_form }
 
 fn sample(seed: u64) -> Scene {
   match seed % 3 {
@@ -33,6 +33,28 @@ test "which label is blamed doesn't depend on the order of the search's moves" (
     if search.board.chosen[site] is not none { continue }
     for label in search.tried(site) {
       expect search.board.obstacle(site, label) == fresh.obstacle(site, label)
+    }
+  }
+}
+
+// Beside the marker comes before a line, and there the editor's order of forms decides.
+fn is_better_remedy(label: Label, other: Label) -> Bool {
+  label.pointer is none and (other.pointer is not none or label.form < other.form)
+}
+
+type FormCount = Int where 0 <= it <= 8
+
+test "a better remedy costs less, in whatever position" (seed: u64, more_forms: FormCount) {
+  var scene = sample(seed)
+  for edit site in scene.sites {
+    for index in 0..more_forms { site = with_short_form(site, 20 - 2 * index) }
+  }
+
+  for options in Search.new(scene).options {
+    for spot in options {
+      expect options.all(
+        other => not is_better_remedy(spot.label, other.label) or spot.cost < other.cost
+      )
     }
   }
 }
