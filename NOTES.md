@@ -24,7 +24,8 @@
 - Priorities are ranks, and aren't added up: one name is worth more than any number of lesser ones.
 - A dropped name's marker stays, and no label may cover it.
 - A name that's already placed may be moved, shortened or put on a line to save a lesser one.
-- A short form beside the marker is preferred to the full name on a line.
+- Any short form beside the marker is preferred to the full name on a line. On a line, a shorter form
+  is preferred if it saves over 30 pixels of line for each step down the list of forms.
 - A marker is the whole square around its dot. It may hang over the frame or overlap other markers.
 - Label sizes round up, points round to the nearest pixel, and areas round outward.
 - A label stays within 48 pixels of its marker, beyond the gap. An essential one may go

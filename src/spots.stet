@@ -9,9 +9,7 @@ pub data Spot { label: Label, cost: Int }
 // The costs put the remedies in order: move a name, then shorten it, then connect it by a line.
 const slide_cost = 3
 const corner_cost = 12
-const short_form_cost = 30
-const later_form_cost = 10
-const pointer_cost = 70  // Each pixel of the line adds 1.
+const next_form_cost = 30  // More than the worst position, even with another marker close by
 const slant_cost = 4
 
 const longest_pointer = 48
@@ -76,9 +74,11 @@ pub fn between(site: Site, gap: Int, bounds: Rect, obstacles: [Rect]) -> List<Sp
 // A label that overlaps this is close enough to the marker for an ordinary pointer.
 pub fn reach(site: Site, gap: Int) -> Rect { site.marker.grown(gap + longest_pointer) }
 
-fn form_cost(form: Size) -> Int {
-  if form == 0 { 0 } else { short_form_cost + (form - 1) * later_form_cost }
-}
+fn form_cost(form: Size) -> Int { form * next_form_cost }
+
+// A line costs more than the name's last short form, and more than any name's first. Each pixel of
+// it adds 1.
+fn pointer_cost(site: Site) -> Int { form_cost(max(site.forms.size, 2)) + 10 }
 
 // Five positions along each side of the marker, and one off each corner.
 fn beside_marker(site: Site, form: Size, gap: Int) -> List<Spot> {
@@ -165,6 +165,6 @@ fn pointed_at(site: Site, form: Size, rect: Rect, tip: Point) -> Spot {
   slant = if across != 0 and down != 0 { slant_cost } else { 0 }
   Spot {
     label: Label { form, rect, pointer: Line { from, to: tip } },
-    cost: form_cost(form) + pointer_cost + length + slant,
+    cost: form_cost(form) + pointer_cost(site) + length + slant,
   }
 }
