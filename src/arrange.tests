@@ -62,6 +62,22 @@ test "a name uses a gap nearby that none of the regular positions fits" {
     == Label { form: 0, rect: Rect.at(23, 27, 40, 10), pointer: none }
 }
 
+// The first two names leave the room from 42 to 83, where no regular position of the third fits.
+fn between_two_names(third: Site, others: [Site] = []) -> Scene {
+  var sites: List<Site> = [town(0, 12, 3), town(125, 12, 3), third]
+  sites.extend(others)
+  scene_of(125, 14, sites)
+}
+
+test "a name slides along its marker into the room between two others" {
+  expect shown(between_two_names(town(67, 12))) == [true, true, true]
+  expect labels_of(between_two_names(with_short_form(town(67, 12), 20)))[2]?.form == 0
+}
+
+test "the room between two names doesn't go to a lesser one" {
+  expect shown(between_two_names(town(67, 12, 2), [town(62, 12, 1)])) == [true, true, true, false]
+}
+
 test "places on the same pixel fan out" {
   expect shown(scene_of(300, 200, List.filled(7, town(150, 100)))).all(is_shown => is_shown)
 }
