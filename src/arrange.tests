@@ -2,7 +2,9 @@ import ./geometry { Point, Rect }
 import ./layout { Label }
 import ./scene { Form, Site }
 import ./spots
-import ./samples { clustered, crowded, essential, row, scene_of, solvable, town, with_short_form }
+import ./samples {
+  clustered, coast, crowded, essential, row, scene_of, solvable, town, with_short_form,
+}
 
 fn labels_of(scene: Scene) -> List<Label?> {
   :placed(layout, _) = arrange(scene) else panic("the width failed")
@@ -282,6 +284,56 @@ test "an omitted name wouldn't fit even if every lesser name were dropped" (seed
 
 fn is_above(site: Site, other: Site) -> Bool {
   not other.is_essential and (site.is_essential or site.priority > other.priority)
+}
+
+// Every place for this form that's at exactly the gap from the marker, found pixel by pixel.
+fn labels_beside(site: Site, form: Size, gap: Int) -> List<Label> {
+  size = site.forms[form]
+  clear = site.marker.grown(gap)
+  var labels = List<Label>()
+  for top in clear.top - size.height..=clear.bottom {
+    for left in clear.left - size.width..=clear.right {
+      rect = Rect.at(left, top, size.width, size.height)
+      if not rect.overlaps(clear) { labels.push(Label { form, rect, pointer: none }) }
+    }
+  }
+
+  labels
+}
+
+// All that may keep a name from a better position. A lesser name may, unless this one is omitted.
+fn excuses_for(site: Size, scene: Scene, is_omitted: Bool) -> List<Obstacle> {
+  var excuses: List<Obstacle> = [:frame]
+  for area in 0..scene.areas.size { excuses.push(:area(area)) }
+  for index, other in scene.sites {
+    if index == site { continue }
+    excuses.push(:marker(index))
+    if is_omitted and is_above(scene.sites[site], other) { continue }
+    excuses.extend([:label(index), :pointer(index)])
+  }
+
+  excuses
+}
+
+fn expect_no_room_unused(scene: Scene) {
+  :placed(layout, _) = arrange(scene) else return
+  for index, site in scene.sites {
+    entry = layout.labels[index]
+    excuses = excuses_for(index, scene, is_omitted: entry is none)
+    for form in 0..site.forms.size {
+      if entry is some(own) and own.pointer is none and own.form == form { break }
+      for label in labels_beside(site, form, scene.gap) {
+        expect excuses.any(obstacle => is_in_the_way(obstacle, label, scene, layout.labels))
+      }
+    }
+  }
+}
+
+test "no name is dropped, shortened or on a line while it fits beside its marker" (seed: u64) {
+  set_time_limit(120s)
+  expect_no_room_unused(crowded(seed))
+  expect_no_room_unused(clustered(seed))
+  for index in 0..10 { expect_no_room_unused(coast(seed *% 10 +% u64(index))) }
 }
 
 // The same map, except that every name below this priority is too wide to show in any form.

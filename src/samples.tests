@@ -90,6 +90,23 @@ pub fn row(seed: u64) -> Scene {
   scene_of(x - 30, 10, sites)
 }
 
+// Places along the bottom of a low frame, whose names can slide freely above them.
+pub fn coast(seed: u64) -> Scene {
+  var rng = random.new(seed), sites = List<Site>()
+  for _ in 0..5 + rng.below(5) {
+    forms: List<Form> = [Form { text: "Town", width: 30 + rng.below(30), height: 10 }]
+    site = Site {
+      ..town(rng.below(201), 12, rng.below(4)),
+      forms,
+      is_essential: rng.below(10) == 0,
+    }
+
+    sites.push(if rng.below(3) == 0 { with_short_form(site, 25) } else { site })
+  }
+
+  scene_of(200, 14, sites)
+}
+
 // A city and its suburbs, with more names than there's room for. There may be just two priorities,
 // or about one for each place.
 pub fn clustered(seed: u64) -> Scene {
