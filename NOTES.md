@@ -18,6 +18,8 @@
    also shown on the real map, unless it gave way there to a more important name.
 8. A label keeps the gap from every marker and every other label.
 9. A label is right beside its own marker, or joined to it by a line.
+10. No name is dropped or on a line while there's free room for it right beside its marker, and
+    none is shorter than that room needs.
 
 ## Other rules
 - An essential place outranks any priority. Among equals, the one listed first is placed first.

@@ -417,13 +417,14 @@ fn expect_lesser_names_cost_nothing(scene: Scene) {
 // way.
 test "where a name is lost, it gave way to a more important one" {
   expect_lesser_names_cost_nothing(
-    clustered(each(1945, 4158, 4855, 5156, 5472, 6868, 7547, 8090, 67937))
+    clustered(each(1945, 4158, 4855, 5156, 5472, 6868, 7547, 8090, 16322, 67937))
   )
 }
 
 test "less important names never cost a more important one, in a row" (seed: u64) {
   for index in 0..20 {
     expect_lesser_names_cost_nothing(row(seed *% 20 +% u64(index)))
+    expect_lesser_names_cost_nothing(coast(seed *% 20 +% u64(index)))
   }
 }
 

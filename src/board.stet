@@ -115,6 +115,12 @@ pub fn Board.all_rivals(self, label: Label) -> List<Size> {
   @rivals(label, @chosen.size) else panic("there can't be more rivals than sites")
 }
 
+// Whether a site that `counts` has its label in the way of this one.
+pub fn Board.has_rival(self, label: Label, counts: fn(Size) -> Bool) -> Bool {
+  near = label.bounds().grown(@scene.gap)
+  @labels.find_near(near, other => @clash(label, other) is not none and counts(other)) is not none
+}
+
 // The part of the other site's label that's in the way of this one.
 fn Board.clash(self, label: Label, other: Size) -> Obstacle? {
   @clash_with(label, other, (try @chosen[other]).label)

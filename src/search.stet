@@ -1,7 +1,7 @@
 // Chooses a spot for as many names as it can, the most important first, and moves names that are
 // already placed to make room. Its effort is counted and not timed, so a map always comes out the
 // same.
-part search_essentials, search_priorities
+part search_essentials, search_priorities, search_sliding
 
 import random
 import ./board { Board }

@@ -24,7 +24,9 @@ fn Search.place_essentials(edit self) -> Bool {
   if not has_room {
     // Use any spot that's still free, so that each name that's reported really is blocked.
     for site in essentials {
-      if @board.chosen[site] is none { _ = @attempt(site, 0, none) }
+      if @board.chosen[site] is not none { continue }
+      _ = @slide(site)
+      _ = @attempt(site, 0, none)
     }
 
     if essentials.any(site => @board.chosen[site] is none) { return false }

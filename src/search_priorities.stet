@@ -44,21 +44,24 @@ fn Search.pass(edit self, sites: [Size], depth: Size) -> Bool {
   for site in sites {
     if not @is_due[site] or @board.chosen[site] is not none { continue }
     @is_due[site] = false
-    if @attempt(site, depth, none) or @displace_lesser(site) { has_changed = true }
+    has_room = @attempt(site, depth, none) or (@slide(site) and @attempt(site, depth, none))
+    if has_room or @displace_lesser(site) { has_changed = true }
   }
 
   for site in sites {
     if not @is_due[site] or @board.chosen[site] is none { continue }
     @is_due[site] = false
-    if @improve([site], depth) { has_changed = true }
+    if @improve([site], depth) or (@slide(site) and @improve([site], 0)) { has_changed = true }
   }
 
   has_changed
 }
 
-// Any label that's in the way of one of the site's spots overlaps or touches this.
+// Any label that's in the way of one of the site's spots, or of its sliding, overlaps or touches
+// this.
 fn Search.territory(self, site: Size) -> Rect? {
-  var bounds = (try @options[site].first()).label.bounds()
+  if @options[site].is_empty() { return none }
+  var bounds = spots.surroundings(@board.scene.sites[site], @board.scene.gap)
   for spot in @options[site] { bounds = bounds.union(spot.label.bounds()) }
   bounds.grown(@board.scene.gap)
 }
@@ -75,9 +78,11 @@ fn Search.keep_moves(edit self) {
   }
 }
 
-// Whether the mover, by leaving that label, got out of the way of a spot that the site would
-// prefer.
+// Whether the mover, by leaving that label, may have got out of the way of a spot that the site
+// would prefer.
 fn Search.could_gain(self, site: Size, mover: Size, left: Label) -> Bool {
+  if @could_slide_into(site, left) { return true }
+
   // An omitted name may drop any number of lesser rivals, so for it they aren't counted.
   current = @board.chosen[site]
     else return @options[site].any(spot => @board.has_made_way(spot.label, mover, left))

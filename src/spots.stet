@@ -58,10 +58,7 @@ pub fn between(site: Site, gap: Int, bounds: Rect, obstacles: [Rect]) -> List<Sp
       Rect.at(center.x - size.width / 2, center.y - size.height / 2, size.width, size.height)
     for rect in open_space.find(bounds, obstacles, centered) {
       if rect.grown(gap + 1).overlaps(site.marker) {
-        spots.push(Spot {
-          label: Label { form, rect, pointer: none },
-          cost: form_cost(form) + corner_cost,
-        })
+        spots.push(squeezed_in(form, rect))
       } else {
         spots.push(pointed_at(site, form, rect, rect.nearest_to(center)))
       }
@@ -69,6 +66,42 @@ pub fn between(site: Site, gap: Int, bounds: Rect, obstacles: [Rect]) -> List<Sp
   }
 
   spots
+}
+
+// Visits every position of this form that's right beside the marker, a pixel at a time.
+pub fn each_beside(site: Site, form: Size, gap: Int, visit: fn(Spot)) {
+  width = site.forms[form].width
+  height = site.forms[form].height
+  clear = site.marker.grown(gap)
+  for left in [clear.right, clear.left - width] {
+    for top in clear.top - height..=clear.bottom {
+      visit(squeezed_in(form, Rect.at(left, top, width, height)))
+    }
+  }
+
+  for top in [clear.top - height, clear.bottom] {
+    for left in clear.left - width + 1..clear.right {
+      visit(squeezed_in(form, Rect.at(left, top, width, height)))
+    }
+  }
+}
+
+// A position beside the marker that needn't be one of the regular ones.
+fn squeezed_in(form: Size, rect: Rect) -> Spot {
+  Spot { label: Label { form, rect, pointer: none }, cost: form_cost(form) + corner_cost }
+}
+
+// Every position that's right beside the marker lies within this.
+pub fn surroundings(site: Site, gap: Int) -> Rect {
+  clear = site.marker.grown(gap)
+  var bounds = clear
+  for form in site.forms {
+    bounds = bounds
+      .extended_to(Point { x: clear.left - form.width, y: clear.top - form.height })
+      .extended_to(Point { x: clear.right + form.width, y: clear.bottom + form.height })
+  }
+
+  bounds
 }
 
 // A label that overlaps this is close enough to the marker for an ordinary pointer.
