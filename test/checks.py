@@ -3,17 +3,23 @@ file. It shares no code with the program."""
 import json
 import os
 import random
+import resource
 import subprocess
 import xml.etree.ElementTree
 from fractions import Fraction
 from math import ceil, floor
 
 
-def run(source, exit_code=None):
+def run(source, exit_code=None, most_cpu_seconds=None):
+    def limit_time():
+        if most_cpu_seconds:
+            resource.setrlimit(resource.RLIMIT_CPU, (most_cpu_seconds, most_cpu_seconds))
+
     with open("map.json", "w") as file:
         json.dump(source, file)
     command = [os.environ["PROGRAM"], "map.json", "out"]
-    code = subprocess.run(command, stdout=subprocess.DEVNULL).returncode
+    code = subprocess.run(command, stdout=subprocess.DEVNULL, preexec_fn=limit_time).returncode
+    assert code >= 0, "it ran out of time, or was killed"
     assert code in (0, 1) and exit_code in (None, code), code
     with open("out/layout.json") as file:
         results = json.load(file)["widths"]
@@ -140,3 +146,15 @@ def scattered(count, essentials, widths):
     lake = {"name": "Lake", "x": 401, "y": 303, "width": 120, "height": 55}
     size = {"width": 1000, "height": 700}
     return {"map": size, "widths": widths, "places": places, "keep_clear": [lake]}
+
+
+def gathered(source, count, spread):
+    """Moves the first places to the middle of the map. Very short forms make the gaps many."""
+    rng = random.Random(1)
+    for index, place in enumerate(source["places"]):
+        place["short_forms"][0]["width"] = 25
+        if index < count:
+            place.update(x=rng.gauss(500, spread), y=rng.gauss(350, spread))
+        else:
+            place.update(x=rng.uniform(0, 1000), y=rng.uniform(0, 700))
+    return dict(source, keep_clear=[])

@@ -1,0 +1,13 @@
+#!/usr/bin/env python3
+"""Tries places that share a point, as they do when addresses are only known to the nearest city."""
+from checks import gathered, run, scattered
+
+# Each run takes under 15 seconds. The rest is for a slower machine.
+MOST_CPU_SECONDS = 90
+
+# Too many essential names for one point, on a poster that has gaps everywhere.
+[poster] = run(gathered(scattered(10_000, 40, [4000]), 40, spread=0), 1, MOST_CPU_SECONDS)
+assert len(poster["unplaced"]) <= 25
+
+[tablet] = run(gathered(scattered(10_000, 0, [760]), 10_000, spread=0), 0, MOST_CPU_SECONDS)
+assert len(tablet["labels"]) >= 10
