@@ -23,8 +23,13 @@ pub type Board {
 }
 
 pub fn Board.new(scene: Scene) -> Board {
-  var markers = Grid.new(scene.frame)
-  for index, site in scene.sites { markers.add(index, site.marker) }
+  // Two markers stand for any number in the same square. The second is the first one's neighbor.
+  var markers = Grid.new(scene.frame), counts = Map<Rect, Int>()
+  for index, site in scene.sites {
+    edit count = counts.get_or_insert(site.marker, 0)
+    count += 1
+    if count <= 2 { markers.add(index, site.marker) }
+  }
 
   rects = scene.sites.map(site => site.marker.grown(scene.gap)) + scene.areas.map(area => area.rect)
   fixed = Set.of(rects).keys().sorted_by(rect => -rect.top)
