@@ -129,6 +129,11 @@ test "an essential name finds a far gap that it fills exactly, and a lesser one 
   expect shown(scene_of(300, 100, [town(10, 10)], walls)) == [false]
 }
 
+test "an essential name looks right across a large map for its gap" {
+  scene = scene_of(5000, 100, [essential(town(10, 10))], [Rect.at(0, 0, 4960, 100)])
+  expect labels_of(scene)[0]?.rect.left == 4960
+}
+
 test "an essential name gives up its spot to one that has no other, however far away" {
   walls = [Rect.at(0, 0, 150, 30), Rect.at(0, 10, 300, 10), Rect.at(190, 0, 110, 30)]
   narrow = Site { ..essential(town(148, 8)), forms: [Form { text: "Inn", width: 30, height: 10 }] }

@@ -82,6 +82,13 @@ pub fn Board.fixed_rects(self, bounds: Rect) -> List<Rect> {
   @fixed.filter(rect => rect.overlaps(bounds))
 }
 
+// The same for the labels on the board, with their gap.
+pub fn Board.label_rects(self, bounds: Rect) -> List<Rect> {
+  @chosen
+    .filter_map(spot => spot.map(chosen => chosen.label.rect.grown(@scene.gap)))
+    .filter(rect => rect.overlaps(bounds))
+}
+
 // The spots that no fixed obstacle rules out, cheapest first.
 pub fn Board.usable(self, site: Size, candidates: [Spot]) -> List<Spot> {
   var usable = candidates.filter(spot => @fixed_obstacle(site, spot.label) is none)
@@ -125,6 +132,8 @@ pub fn Board.has_rival(self, label: Label, counts: fn(Size) -> Bool) -> Bool {
   near = label.bounds().grown(@scene.gap)
   @labels.find_near(near, other => @clash(label, other) is not none and counts(other)) is not none
 }
+
+pub fn Board.is_free(self, label: Label) -> Bool { not @has_rival(label, _ => true) }
 
 // The part of the other site's label that's in the way of this one.
 fn Board.clash(self, label: Label, other: Size) -> Obstacle? {

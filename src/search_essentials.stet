@@ -11,6 +11,9 @@ table Reach | patience: Int {
 // How many spots a name gains when it may go anywhere.
 const far_spots_kept = 100
 
+// How many pixels out such a name looks at first. That covers most of a phone.
+const first_far_margin = 200
+
 // One turn in this many takes any spot at all, to get out of a rut.
 const random_turn_odds = 20
 
@@ -100,20 +103,37 @@ fn Search.easiest_spot(self, site: Size, turns: [Int], edit rng: random.Rng) -> 
 fn Search.look_farther(edit self, site: Size, is_first_turn: Bool) {
   var found = List<Spot>()
   if is_first_turn {
-    found.extend(@board.usable(site, @far_spots(site, [])).first_items(far_spots_kept))
+    found.extend(@far_spots(site, far_spots_kept, must_be_free: false))
   }
 
-  gap = @board.scene.gap
-  labels = @board.chosen.filter_map(spot => spot.map(chosen => chosen.label.rect.grown(gap)))
-  free = @far_spots(site, labels).filter(spot => @board.rivals(spot.label, 0) is not none)
-  found.extend(@board.usable(site, free).first_items(1))
+  found.extend(@far_spots(site, 1, must_be_free: true))
 
   for spot in found { @options[site].push_unique(spot) }
   @options[site].sort_by_int(spot => spot.cost)
 }
 
-fn Search.far_spots(self, site: Size, labels: [Rect]) -> List<Spot> {
+// Up to `wanted` usable spots, cheapest first. A large map has too many gaps to try on every turn,
+// so this works outward from the marker.
+fn Search.far_spots(self, site: Size, wanted: Size, must_be_free: Bool) -> List<Spot> {
   scene = @board.scene
-  obstacles = @board.fixed_rects(scene.frame)
-  spots.between(scene.sites[site], scene.gap, scene.frame, obstacles + labels)
+  own = scene.sites[site]
+  var margin = first_far_margin
+  loop {
+    bounds = spots.surroundings(own, scene.gap).grown(margin).intersection(scene.frame)
+    var obstacles = @board.fixed_rects(bounds)
+    if must_be_free { obstacles.append(@board.label_rects(bounds)) }
+    in_gaps = spots.between(own, scene.gap, bounds, obstacles)
+      .filter(spot => not must_be_free or @board.is_free(spot.label))
+
+    found = @board.usable(site, in_gaps)
+    is_last_look = bounds == scene.frame or (must_be_free and @is_hemmed_in(site, bounds))
+    if found.size >= wanted or is_last_look { return found.first_items(wanted) }
+    margin *= 2
+  }
+}
+
+// Whether other names block every line from the site's marker to the map beyond these bounds.
+fn Search.is_hemmed_in(self, site: Size, bounds: Rect) -> Bool {
+  scene = @board.scene
+  not spots.ways_out(scene.sites[site], bounds, scene.frame).any(label => @board.is_free(label))
 }

@@ -104,6 +104,23 @@ pub fn surroundings(site: Site, gap: Int) -> Rect {
   bounds
 }
 
+// A label of one pixel, on a line, for each of the frame's pixels that border these bounds. The
+// marker has to be clear of those.
+pub fn ways_out(site: Site, bounds: Rect, frame: Rect) -> List<Label> {
+  var pixels = List<Rect>()
+  for x in bounds.left..bounds.right {
+    pixels.extend([Rect.at(x, bounds.top - 1, 1, 1), Rect.at(x, bounds.bottom, 1, 1)])
+  }
+
+  for y in bounds.top..bounds.bottom {
+    pixels.extend([Rect.at(bounds.left - 1, y, 1, 1), Rect.at(bounds.right, y, 1, 1)])
+  }
+
+  pixels
+    .filter(pixel => frame.contains(pixel))
+    .map(pixel => pointed_at(site, 0, pixel, pixel.nearest_to(site.center())).label)
+}
+
 // A label that overlaps this is close enough to the marker for an ordinary pointer.
 pub fn reach(site: Site, gap: Int) -> Rect { site.marker.grown(gap + longest_pointer) }
 

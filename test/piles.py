@@ -2,7 +2,7 @@
 """Tries places that share a point, as they do when addresses are only known to the nearest city."""
 from checks import gathered, run, scattered
 
-# Each run takes under 15 seconds. The rest is for a slower machine.
+# Each run takes under 20 seconds. The rest is for a slower machine.
 MOST_CPU_SECONDS = 90
 
 # Too many essential names for one point, on a poster that has gaps everywhere.
