@@ -105,6 +105,20 @@ test "a name can't send commands to the terminal" with scenarios {
   })
 }
 
+test "a name on two lines is listed with a space" with scenarios {
+  with_map(strip.replace("Kintra", each(`Port\nEllen`, `Port\r\nEllen`)), () => {
+    expect run_command("map.json out").stdout.contains("omitted Port Ellen:")
+    expect saved("out/preview.svg").contains("<title>Port Ellen</title>")
+  })
+}
+
+test "a right-to-left name keeps its direction mark in the preview" with scenarios {
+  with_map(strip.replace("Ard.", `\u05d0.\u200f`), () => {
+    _ = run_command("map.json out")
+    expect saved("out/preview.svg").contains(">\u{5d0}.\u{200f}</text>")
+  })
+}
+
 test "bad input exits with 2, and saves nothing" with scenarios {
   with_map(strip.replace("196", "201"), () => {
     expect run_command("map.json out") == CommandResult {
