@@ -119,6 +119,24 @@ test "a right-to-left name keeps its direction mark in the preview" with scenari
   })
 }
 
+// Unicode's White_Space and Bidi_Control characters.
+fn spaces_and_direction_marks() -> List<Int> {
+  List.filled_by(0x3001, code => Int(code)).filter(code => {
+    (Char.of(u32(code)) is some(char) and char.is_space())
+      or code is 0x61c | 0x200e | 0x200f | 0x202a..=0x202e | 0x2066..=0x2069
+  })
+}
+
+test "no space or direction mark garbles a name, or reaches the terminal raw" with scenarios {
+  odd = `\u` + each(spaces_and_direction_marks()).hex(4)
+  source = strip.replace("Ard", "A{odd}rd").replace("Kin", "K{odd}in").replace("Sca", "S{odd}ca")
+  with_map(source.replace("[100]", "[100, 50]"), () => {
+    printed = run_command("map.json out").stdout
+    expect printed.chars.filter(char => char.is_unsafe_to_print()) == ['\n', '\n', '\n', '\n']
+    expect not printed.contains("\u{fffd}") and not saved("out/preview.svg").contains("\u{fffd}")
+  })
+}
+
 test "bad input exits with 2, and saves nothing" with scenarios {
   with_map(strip.replace("196", "201"), () => {
     expect run_command("map.json out") == CommandResult {
