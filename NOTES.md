@@ -34,7 +34,8 @@
   anywhere in the frame, if the width would otherwise fail.
 - A line doesn't cross an area to keep clear, unless its own marker is in that area or touches it.
 - A line doesn't pass over another marker, unless that overlaps its own or its name is essential.
-- A name may have line breaks, and two places may have the same name.
+- A name may have line breaks, which are printed as spaces. Two places may have the same name.
+- The preview keeps a name's direction marks, and what's printed leaves them out.
 - An unknown field, a repeated width, and a place or a scaling area that's off the map are refused.
   So are sizes above 1,000,000 pixels and map coordinates beyond 1e12.
 - The same file always gives the same results. Each width is arranged on its own.

@@ -1,9 +1,9 @@
 // Draws every width at its real size, one below another, as one SVG picture.
 import markup
-import printf
 import ./arrange { Outcome }
 import ./geometry { Line, Rect }
 import ./layout { Label }
+import ./printable
 import ./scene { Scene, Site }
 import ./summary
 
@@ -74,7 +74,7 @@ fn panel(outcome: Outcome, top: Int) -> Html {
 
 fn rectangle(class: Str, rect: Rect, title: Str) -> Html {
   """
-    <rect class="{class}" x="{rect.left}" y="{rect.top}" width="{rect.width()}" height="{rect.height()}"><title>{printable(title)}</title></rect>
+    <rect class="{class}" x="{rect.left}" y="{rect.top}" width="{rect.width()}" height="{rect.height()}"><title>{printable.for_picture(title)}</title></rect>
 
     """
 }
@@ -82,7 +82,7 @@ fn rectangle(class: Str, rect: Rect, title: Str) -> Html {
 fn circle(class: Str, site: Site, radius: Int) -> Html {
   center = site.center()
   """
-    <circle class="{class}" cx="{center.x}" cy="{center.y}" r="{radius}"><title>{printable(site.name())}</title></circle>
+    <circle class="{class}" cx="{center.x}" cy="{center.y}" r="{radius}"><title>{printable.for_picture(site.name())}</title></circle>
 
     """
 }
@@ -104,7 +104,7 @@ fn pointer(line: Line) -> Html {
 // The editor's font isn't known, so the text is sized to fill the box that was measured for it.
 fn name(site: Site, label: Label) -> Html {
   rect = label.rect
-  lines = site.forms[label.form].text.lines().map(printable)
+  lines = site.forms[label.form].text.lines().map(printable.for_picture)
   longest = lines.map(line => line.char_count()).max() else panic("a name is never blank")
   line_height = F64(rect.height()) / F64(lines.size)
   size = (line_height * 0.85).to_fixed(1)
@@ -121,6 +121,3 @@ fn name(site: Site, label: Label) -> Html {
 
   "{parts}"
 }
-
-// XML has no way to write most control characters.
-fn printable(text: Str) -> Text { printf.replace_control_chars(text) }

@@ -1,7 +1,7 @@
 // What the editor reads in the terminal: how each width went, and what's missing from it.
-import printf
 import ./arrange { Omission, Outcome }
 import ./board { Obstacle }
+import ./printable
 import ./scene { Scene }
 
 // layout.json has all of them.
@@ -18,7 +18,7 @@ pub fn of(outcome: Outcome) -> Text {
     }
   }
 
-  lines.map(line => printf.replace_control_chars(line) + "\n").join("")
+  lines.map(line => printable.for_terminal(line) + "\n").join("")
 }
 
 pub fn headline(outcome: Outcome) -> Text {
