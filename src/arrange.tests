@@ -165,6 +165,12 @@ test "an omitted name lists the label, marker or area that took its place" {
     == [Omission { site: 0, blockers: [:frame, :area(0)] }]
 }
 
+test "a name with a large marker isn't said to block itself" {
+  epicenter = Site { ..town(60, 60), marker: Rect.at(10, 10, 100, 100) }
+  expect omissions_of(scene_of(145, 119, [epicenter], [Rect.at(0, 0, 145, 1)]))
+    == [Omission { site: 0, blockers: [:frame, :area(0)] }]
+}
+
 test "a map may have no places" { expect shown(scene_of(1, 1, [])) == [] }
 
 fn pixels_of(rect: Rect, margin: Int) -> List<(Int, Int)> {
