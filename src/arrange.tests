@@ -236,6 +236,8 @@ fn expect_true_blockers(scene: Scene, missing: [Omission]) {
     tried = finished.tried(omission.site)
     expect spots.around(scene.sites[omission.site], scene.gap).all(spot => tried.has(spot.label))
     blockers = omission.blockers
+    own: List<Obstacle> = [:marker(omission.site), :label(omission.site), :pointer(omission.site)]
+    expect not blockers.any(blocker => own.has(blocker))
     expect blockers.all(blocker => tried.any(label => is_in_the_way(blocker, label, scene, labels)))
     expect tried.all(label => blockers.any(blocker => is_in_the_way(blocker, label, scene, labels)))
   }
@@ -245,6 +247,15 @@ test "every blocker is in a name's way, and together they leave it nowhere to go
   scene = crowded(seed)
   :placed(_, omitted) = arrange(scene) else return
   expect_true_blockers(scene, omitted)
+}
+
+type WideGap = Int where 0 <= it <= 40
+
+test "blockers are true however far a name has to keep from its point" (seed: u64, gap: WideGap) {
+  scene = Scene { ..crowded(seed), gap }
+  match arrange(scene) {
+    :placed(_, missing) | :failed(_, missing) => expect_true_blockers(scene, missing)
+  }
 }
 
 test "on a failed width too, every blocker is in a name's way" {
