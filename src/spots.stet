@@ -194,7 +194,10 @@ fn on_pointers(site: Site, form: Size, gap: Int) -> List<Spot> {
 
       left = tip.x - width * heading.quarters_left / 4
       top = tip.y - height * heading.quarters_above / 4
-      spots.push(pointed_at(site, form, Rect.at(left, top, width, height), tip))
+      rect = Rect.at(left, top, width, height)
+
+      // A short, slanted line doesn't get past the corner of a large marker.
+      if not rect.grown(gap).overlaps(site.marker) { spots.push(pointed_at(site, form, rect, tip)) }
     }
   }
 
