@@ -1,6 +1,14 @@
 # Notes
 
 ## Open questions
+- Should every position on a line be tried before a name is dropped? I assumed not, so rule 6 covers
+  every position beside the marker, but only about 64 on a line. On 2,000 drawn news maps, 4% of the
+  omitted names had free room on some other line, and 2% more had room that only lesser names held.
+  For the same reason, about one in ten far-off essential names could have been nearer. Trying them
+  all would be slower, and would add long lines.
+- Should a label that's as close to another marker as to its own get a line? I assumed not. The search
+  avoids that if it can do so without shortening the name or adding a line. It's left on 7% of the
+  labels of crowded drawn maps, where a reader could take the name for the wrong dot's.
 - In rule 7, does the name that took a lost name's room have to stay there? I assumed not. It may
   later trade places with another name that's also more important than the lost one, and the loss
   still counts as giving way. That happened on one of 48,000 drawn city maps.
@@ -39,3 +47,5 @@
 - An unknown field, a repeated width, and a place or a scaling area that's off the map are refused.
   So are sizes above 1,000,000 pixels and map coordinates beyond 1e12.
 - The same file always gives the same results. Each width is arranged on its own.
+- A run that's refused leaves the earlier results in place. layout.json is saved first, so a run that's
+  killed or exits with 3 may leave it beside the earlier preview.

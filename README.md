@@ -1,7 +1,7 @@
 # maplabels
 
 Arranges the place names on a news map at several screen widths. It moves a name, shortens it or
-connects it by a line, and drops it only if none of those works.
+connects it by a line, and drops it only if it finds no room in any of those ways.
 
     stet build -o tmp/maplabels
     tmp/maplabels examples/quake.json tmp/quake
@@ -41,7 +41,7 @@ saved), 2 for a mistake in the input, and 3 if the results couldn't be written.
 | `short_forms` | Approved short forms with their sizes, best first. Optional. |
 | `priority` | A whole number. Higher ones are kept first. The default is 0. |
 | `essential` | If true, the width fails rather than lose this name. |
-| `marker_radius` | In pixels. The default is 3. |
+| `marker_radius` | In whole pixels, from 1. The default is 3. |
 | `keep_clear` | Rectangles in the map's units. One with a `corner` (`top_left`, `top_right`, `bottom_left` or `bottom_right`) is in pixels, measured inward from that corner. Optional. |
 | `gap` | The pixels that a label keeps from markers and other labels. The default is 2. |
 
@@ -70,9 +70,11 @@ these rules, the program would stop with an error and save nothing.
 
 - No label shares a pixel with another label, a marker or an area to keep clear, or has one outside
   the frame. Each keeps the gap from every marker and every other label.
-- A label with no line is right beside its own marker, at exactly the gap. A line starts on its own
-  marker, inside the frame, and ends at the near edge of its own label. Unless a name is essential,
-  it's at most 48 pixels beyond the gap.
+- A label with no line is right beside its own marker, at exactly the gap. It may be just as close to
+  another marker.
+- A line starts on its own marker, inside the frame, and ends at the near edge of its own label.
+  Unless the name is essential, that label is at most 48 pixels beyond the gap, both sideways and up
+  or down. A slanted line can be longer than that.
 - No line crosses or touches another line, or another label. It touches an area only if its marker
   does, and another marker only if that overlaps its own or its name is essential.
 - A width that's placed shows every essential name.
@@ -101,9 +103,14 @@ never stops with an error.
 - That less important names never cost a more important one. The tests excuse a lost name only if a
   newly shown, more important one is in its way, or has pushed another such name into its way.
 - That the same file gives the same results, and that a width's don't depend on the other widths.
-- That the search finds room, prefers the better positions, and passes the check. It isn't
-  exhaustive, so a very tight width could fail although some arrangement exists. It solves all of the
-  tests' packed maps that are built to have one.
+- That no name is dropped, shortened or on a line while there's free room for it right beside its
+  marker, and that it gets the best form that fits there.
+- That the search finds room, prefers the better positions, and passes the check. It solves all of the
+  tests' packed maps that are built to have a solution.
+
+**Not promised.** The search isn't exhaustive. A width could fail although some arrangement exists,
+if it's very tight or many essential places share a point. Only some positions on a line are tried,
+so a name can be dropped although one would have fitted.
 
 ## How long it takes
 
@@ -112,9 +119,10 @@ slowest.
 
 | Map | Seconds |
 |-|-|
-| 100 places | under 1, or about 1 if the width fails |
-| 10,000 places in clusters | 7 to 18 |
-| 10,000 places in clusters, all essential, on a width that fails | about 30 |
-| 10,000 places on one pixel | about 240 |
+| 100 places | under 1, or up to 3 if dozens of them are essential and crowded |
+| 10,000 places in clusters | 5 to 25 |
+| 10,000 places, all essential, on a width that fails | 5 to 20 |
+| 10,000 places on one pixel | about 20 |
 
 10,000 places in clusters take about 25 seconds at widths 320, 760 and 1200 together.
+slow/shapes.py times 36 such maps.
