@@ -276,3 +276,64 @@ test "the earthquake map keeps Emeryville ahead of names with no priority" with 
     expect saved_layout().contains(`"text":"Emeryville"`)
   })
 }
+
+// Ayr and Bude leave just enough of the shore for Cork, whose point is out in the bay.
+fn bay_with_cork_at(y: Int, height: Int) -> Text {
+  `
+    {
+      "map": {"width": 130, "height": HEIGHT}, "widths": [130], "gap": 0,
+      "places": [
+        {"name": "Ayr", "x": 5, "y": 5, "width": 33, "height": 10, "marker_radius": 5, "priority": 3},
+        {"name": "Bude", "x": 125, "y": 5, "width": 37, "height": 10, "marker_radius": 5,
+          "priority": 3},
+        {"name": "Cork", "x": 50, "y": CORK, "width": 40, "height": 10, "priority": 2}
+      ],
+      "keep_clear": [{"name": "Bay", "x": 0, "y": 10, "width": 130, "height": BAY}]
+    }
+    `
+    .replace("HEIGHT", "{height}")
+    .replace("CORK", "{y}")
+    .replace("BAY", "{height - 10}")
+}
+
+test "a name goes on a line to the room between two others" with scenarios {
+  expect_printed(bay_with_cork_at(30, height: 40), [
+    "130 px: 3 of 3 names shown, 0 shortened, 1 on a line",
+  ])
+}
+
+test "a line reaches room that's 48 pixels beyond the gap" with scenarios {
+  expect_printed(bay_with_cork_at(61, height: 70), [
+    "130 px: 3 of 3 names shown, 0 shortened, 1 on a line",
+  ])
+}
+
+test "a line doesn't reach room that's 49 pixels beyond the gap" with scenarios {
+  expect_printed(bay_with_cork_at(62, height: 70), [
+    "130 px: 2 of 3 names shown, 0 shortened, 0 on a line",
+    "  omitted Cork: blocked by the frame, the area Bay",
+  ])
+}
+
+test "room on a line doesn't go to a lesser name" with scenarios {
+  source = `
+    {
+      "map": {"width": 130, "height": 60}, "widths": [130], "gap": 0,
+      "places": [
+        {"name": "Ayr", "x": 5, "y": 5, "width": 33, "height": 10, "marker_radius": 5,
+          "priority": 3},
+        {"name": "Bude", "x": 125, "y": 5, "width": 37, "height": 10, "marker_radius": 5,
+          "priority": 3},
+        {"name": "Cork", "x": 50, "y": 30, "width": 40, "height": 10, "priority": 2},
+        {"name": "Deal", "x": 63, "y": 30, "width": 40, "height": 10, "priority": 1,
+          "short_forms": [{"text": "D.", "width": 10, "height": 10}]}
+      ],
+      "keep_clear": [
+        {"name": "Bay", "x": 0, "y": 10, "width": 130, "height": 40},
+        {"name": "Key", "x": 0, "y": 50, "width": 58, "height": 10},
+        {"name": "Scale", "x": 68, "y": 50, "width": 62, "height": 10}
+      ]
+    }
+    `
+  expect_printed(source, ["130 px: 4 of 4 names shown, 1 shortened, 2 on a line"])
+}
