@@ -1,6 +1,7 @@
 import ./geometry { Point, Rect }
 import ./layout { Label }
 import ./scene { Form, Site }
+import ./slow_model { room_for }
 import ./spots
 import ./samples {
   clustered, coast, crowded, essential, row, scene_of, solvable, town, with_short_form,
@@ -356,6 +357,44 @@ test "no name is dropped, shortened or on a line while it fits beside its marker
   expect_no_room_unused(crowded(seed))
   expect_no_room_unused(clustered(seed))
   for index in 0..10 { expect_no_room_unused(coast(seed *% 10 +% u64(index))) }
+}
+
+// The labels that a name can't push out. Among essential names, priority still counts.
+fn labels_not_below(site: Site, scene: Scene, labels: [Label?]) -> List<Label> {
+  var kept = List<Label>()
+  for index, other in scene.sites {
+    is_below = (other.is_essential, other.priority) < (site.is_essential, site.priority)
+    if not is_below and labels[index] is some(label) { kept.push(label) }
+  }
+
+  kept
+}
+
+fn expect_no_room_for_missing_names(scene: Scene) {
+  missing = match arrange(scene) {
+    :placed(_, omitted) => omitted
+    :failed(_, unplaced) => unplaced
+  }
+
+  // A failed width's outcome has no labels, so these come from the search.
+  labels = search.run(scene).board.chosen.map(spot => spot?.label)
+  for omission in missing {
+    site = scene.sites[omission.site]
+    expect room_for(site, scene, labels_not_below(site, scene, labels)).first_items(1) == []
+  }
+}
+
+test "no name is omitted while it has room that's free or only lesser names hold" (seed: u64) {
+  set_time_limit(120s)
+  for scene in [crowded(seed), clustered(seed), coast(seed), row(seed)] {
+    expect_no_room_for_missing_names(scene)
+  }
+}
+
+test "no name is unplaced while it has room that's free or only lesser names hold" (seed: u64) {
+  set_time_limit(120s)
+  scene = clustered(seed)
+  expect_no_room_for_missing_names(Scene { ..scene, sites: scene.sites.map(essential) })
 }
 
 // The same map, except that every name below this priority is too wide to show in any form.

@@ -1,0 +1,64 @@
+// The owner's rules for where a name has room, tried at every pixel. This shares only the proved
+// geometry with the search.
+import ./geometry { Line, Point, Rect }
+import ./layout { Label }
+import ./scene { Scene, Site }
+
+fn space(a: Rect, b: Rect) -> Int {
+  sideways = max(a.left - b.right, b.left - a.right)
+  upright = max(a.top - b.bottom, b.top - a.bottom)
+  max(sideways, upright)
+}
+
+// From the dot's rim to the label's point that's nearest the dot's center.
+fn line_to(rect: Rect, site: Site) -> Line {
+  center = site.center()
+  to = rect.nearest_to(center)
+  (across, down) = (to.x - center.x, to.y - center.y)
+  length = (across * across + down * down).isqrt()
+  x = center.x + across * site.radius() / length
+  y = center.y + down * site.radius() / length
+  Line { from: Point { x, y }, to }
+}
+
+fn is_box_free(rect: Rect, scene: Scene, others: [Label]) -> Bool {
+  scene.frame.contains(rect)
+    and others.all(other => space(rect, other.rect) >= scene.gap)
+    and scene.sites.all(site => space(rect, site.marker) >= scene.gap)
+    and scene.areas.all(area => space(rect, area.rect) >= 0)
+    and not others.any(other => other.pointer is some(line) and line.touches(rect))
+}
+
+fn is_line_free(line: Line, own: Site, scene: Scene, others: [Label]) -> Bool {
+  if scene.areas.any(area => line.touches(area.rect) and space(own.marker, area.rect) > 0) {
+    return false
+  }
+
+  is_over_a_marker =
+    scene.sites.any(site => line.touches(site.marker) and space(own.marker, site.marker) >= 0)
+  if is_over_a_marker and not own.is_essential { return false }
+  not others.any(other => {
+    line.touches(other.rect) or (other.pointer is some(theirs) and line.meets(theirs))
+  })
+}
+
+// Every position of every form, up to 48 pixels beyond the gap, that's free among these labels.
+pub fn room_for(site: Site, scene: Scene, others: [Label]) -> List<Label> {
+  reach = site.marker.grown(scene.gap + 48)
+  var room = List<Label>()
+  for form, size in site.forms {
+    for top in reach.top - size.height..=reach.bottom {
+      for left in reach.left - size.width..=reach.right {
+        rect = Rect.at(left, top, size.width, size.height)
+        if not is_box_free(rect, scene, others) { continue }
+        if space(rect, site.marker) == scene.gap {
+          room.push(Label { form, rect, pointer: none })
+        } else if is_line_free(line_to(rect, site), site, scene, others) {
+          room.push(Label { form, rect, pointer: line_to(rect, site) })
+        }
+      }
+    }
+  }
+
+  room
+}
