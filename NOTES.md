@@ -1,17 +1,9 @@
 # Notes
 
 ## Open questions
-- Should every position on a line be tried before a name is dropped? I assumed not, so rule 6 covers
-  every position beside the marker, but only about 64 on a line. On 2,000 drawn news maps, 4% of the
-  omitted names had free room on some other line, and 2% more had room that only lesser names held.
-  For the same reason, about one in ten far-off essential names could have been nearer. Trying them
-  all would be slower, and would add long lines.
 - Should a label that's as close to another marker as to its own get a line? I assumed not. The search
   avoids that if it can do so without shortening the name or adding a line. It's left on 7% of the
   labels of crowded drawn maps, where a reader could take the name for the wrong dot's.
-- In rule 7, does the name that took a lost name's room have to stay there? I assumed not. It may
-  later trade places with another name that's also more important than the lost one, and the loss
-  still counts as giving way. That happened on one of 48,000 drawn city maps.
 
 ## Rules that must always hold
 1. No label overlaps another, covers a marker or an area to keep clear, or leaves the frame, by even
@@ -20,10 +12,13 @@
 3. An essential place is never dropped. A width that can't hold it is reported as failed.
 4. A place is shown only by its name or by a short form that I approved, at the size that I gave.
 5. Every name is either on the map or in the omitted list, with what blocked it.
-6. A name is never left out just so that less important ones can stay.
+6. No name is omitted, or reported as unplaced, while any of its forms has room that's free or held
+   only by less important names. Room is any whole-pixel position beside the marker, or up to 48
+   pixels beyond the gap with a line from the dot's rim to the label's point nearest the dot's center.
 7. Less important names never cost a more important one. Take any width and any priority, and make
    every less important name too wide to show, with all markers kept. Each name that's shown then is
-   also shown on the real map, unless it gave way there to a more important name.
+   also shown on the real map, unless it gave way there to a more important name. That one needn't
+   stay in the room that it took.
 8. A label keeps the gap from every marker and every other label.
 9. A label is right beside its own marker, or joined to it by a line.
 10. No name is dropped or on a line while there's free room for it right beside its marker, and
@@ -31,6 +26,7 @@
 
 ## Other rules
 - An essential place outranks any priority. Among equals, the one listed first is placed first.
+- Priority counts among essential names too, in which of them a failed width reports.
 - Priorities are ranks, and aren't added up: one name is worth more than any number of lesser ones.
 - A dropped name's marker stays, and no label may cover it.
 - A name that's already placed may be moved, shortened or put on a line to save a lesser one.
@@ -39,7 +35,8 @@
 - A marker is the whole square around its dot. It may hang over the frame or overlap other markers.
 - Label sizes round up, points round to the nearest pixel, and areas round outward.
 - A label stays within 48 pixels of its marker, beyond the gap. An essential one may go
-  anywhere in the frame, if the width would otherwise fail.
+  anywhere in the frame, if the width would otherwise fail, and needn't be at the nearest such position.
+- A line starts at a whole pixel: the rim's point is rounded toward the dot's center.
 - A line doesn't cross an area to keep clear, unless its own marker is in that area or touches it.
 - A line doesn't pass over another marker, unless that overlaps its own or its name is essential.
 - A name may have line breaks, which are printed as spaces. Two places may have the same name.

@@ -103,14 +103,16 @@ never stops with an error.
 - That less important names never cost a more important one. The tests excuse a lost name only if a
   newly shown, more important one is in its way, or has pushed another such name into its way.
 - That the same file gives the same results, and that a width's don't depend on the other widths.
+- That no name is omitted or unplaced while it has room, at any pixel beside its marker or on a line,
+  that's free or held only by lesser names.
 - That no name is dropped, shortened or on a line while there's free room for it right beside its
   marker, and that it gets the best form that fits there.
 - That the search finds room, prefers the better positions, and passes the check. It solves all of the
   tests' packed maps that are built to have a solution.
 
 **Not promised.** The search isn't exhaustive. A width could fail although some arrangement exists,
-if it's very tight or many essential places share a point. Only some positions on a line are tried,
-so a name can be dropped although one would have fitted.
+if it's very tight or many essential places share a point. A name can be dropped although it would
+have fitted if others had moved.
 
 ## How long it takes
 

@@ -4,7 +4,7 @@ import ./scene { Form, Site }
 import ./slow_model { room_for }
 import ./spots
 import ./samples {
-  clustered, coast, crowded, essential, row, scene_of, solvable, town, with_short_form,
+  clustered, coast, crowded, essential, odd, row, scene_of, solvable, town, with_short_form,
 }
 
 fn labels_of(scene: Scene) -> List<Label?> {
@@ -386,7 +386,7 @@ fn expect_no_room_for_missing_names(scene: Scene) {
 
 test "no name is omitted while it has room that's free or only lesser names hold" (seed: u64) {
   set_time_limit(120s)
-  for scene in [crowded(seed), clustered(seed), coast(seed), row(seed)] {
+  for scene in [crowded(seed), clustered(seed), coast(seed), row(seed), odd(seed)] {
     expect_no_room_for_missing_names(scene)
   }
 }

@@ -1,5 +1,5 @@
 // A layout in progress, which can say quickly what's in the way of a label.
-import ./geometry { Rect }
+import ./geometry { Line, Rect }
 import ./grid { Grid }
 import ./layout { Label }
 import ./scene { Scene }
@@ -50,10 +50,7 @@ pub fn Board.fixed_obstacle(self, site: Size, label: Label) -> Obstacle? {
 
   for index, area in @scene.areas {
     if label.rect.overlaps(area.rect) { return :area(index) }
-
-    // A place in an area or on its edge has to be allowed a line out of it.
-    may_cross = @scene.sites[site].marker.grown(1).overlaps(area.rect)
-    if not may_cross and label.pointer is some(line) and line.touches(area.rect) {
+    if label.pointer is some(line) and @blocks_line(:area(index), site, line) {
       return :area(index)
     }
   }
@@ -98,7 +95,7 @@ pub fn Board.usable(self, site: Size, candidates: [Spot]) -> List<Spot> {
 }
 
 // The cost of a reader taking this label for another marker's.
-fn Board.confusion(self, site: Size, label: Label) -> Int {
+pub fn Board.confusion(self, site: Size, label: Label) -> Int {
   sites = @scene.sites
   if label.pointer is not none {
     return if @marker_under_pointer(site, label) is none { 0 } else { line_over_marker_cost }
@@ -127,10 +124,15 @@ pub fn Board.all_rivals(self, label: Label) -> List<Size> {
   @rivals(label, @chosen.size) else panic("there can't be more rivals than sites")
 }
 
-// Whether a site that `counts` has its label in the way of this one.
-pub fn Board.has_rival(self, label: Label, counts: fn(Size) -> Bool) -> Bool {
+// A label or line that's in the way of this label, and belongs to a site that `counts`.
+pub fn Board.rival(self, label: Label, counts: fn(Size) -> Bool) -> Obstacle? {
   near = label.bounds().grown(@scene.gap)
-  @labels.find_near(near, other => @clash(label, other) is not none and counts(other)) is not none
+  rival = try @labels.find_near(near, other => @clash(label, other) is not none and counts(other))
+  @clash(label, rival)
+}
+
+pub fn Board.has_rival(self, label: Label, counts: fn(Size) -> Bool) -> Bool {
+  @rival(label, counts) is not none
 }
 
 pub fn Board.is_free(self, label: Label) -> Bool { not @has_rival(label, _ => true) }
@@ -158,4 +160,35 @@ fn Board.clash_with(self, label: Label, other: Size, theirs: Label) -> Obstacle?
 // What rules this label out as things stand. Another name is blamed only if nothing fixed is there.
 pub fn Board.obstacle(self, site: Size, label: Label) -> Obstacle? {
   @fixed_obstacle(site, label) else @clash(label, try @all_rivals(label).first())
+}
+
+// Whether the obstacle keeps a label out of this rectangle.
+pub fn Board.blocks_box(self, obstacle: Obstacle, rect: Rect) -> Bool {
+  match obstacle {
+    :frame => not @scene.frame.contains(rect)
+    :area(area) => rect.overlaps(@scene.areas[area].rect)
+    :marker(other) => rect.is_closer_than(@scene.gap, @scene.sites[other].marker)
+    :label(other) =>
+      @chosen[other] is some(spot) and rect.is_closer_than(@scene.gap, spot.label.rect)
+    :pointer(other) => @chosen[other]?.label.pointer is some(theirs) and theirs.touches(rect)
+  }
+}
+
+// Whether the obstacle keeps the site's name from having this line.
+pub fn Board.blocks_line(self, obstacle: Obstacle, site: Size, line: Line) -> Bool {
+  own = @scene.sites[site]
+  match obstacle {
+    :frame => false
+    :area(area) => {
+      // A place in an area or on its edge has to be allowed a line out of it.
+      rect = @scene.areas[area].rect
+      line.touches(rect) and not own.marker.grown(1).overlaps(rect)
+    }
+    :marker(other) => {
+      marker = @scene.sites[other].marker
+      line.touches(marker) and not own.is_essential and not marker.overlaps(own.marker)
+    }
+    :label(other) => @chosen[other] is some(spot) and line.touches(spot.label.rect)
+    :pointer(other) => @chosen[other]?.label.pointer is some(theirs) and line.meets(theirs)
+  }
 }

@@ -10,6 +10,12 @@ pub data Rect { left: Int, top: Int, right: Int, bottom: Int } where left < righ
 // A straight line, including both of its ends.
 pub data Line { from: Point, to: Point }
 
+// Rounded down.
+pub fn Point.distance_to(self, other: Point) -> Int {
+  (across, down) = (other.x - @x, other.y - @y)
+  (across * across + down * down).isqrt()
+}
+
 pub fn Rect.at(left: Int, top: Int, width: Int, height: Int) -> Rect {
   Rect { left, top, right: left + width, bottom: top + height }
 }

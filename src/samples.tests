@@ -122,3 +122,24 @@ pub fn clustered(seed: u64) -> Scene {
 
   Scene { ..scene_of(140, 80, sites), gap: rng.below(3) }
 }
+
+// Markers and names from tiny to large, short forms that may be no shorter, and thin walls.
+pub fn odd(seed: u64) -> Scene {
+  var rng = random.new(seed), sites = List<Site>()
+  for _ in 0..6 + rng.below(14) {
+    radius = 1 + rng.below(if rng.below(4) == 0 { 20 } else { 4 })
+    marker = Rect.at(rng.below(121) - radius, rng.below(81) - radius, 2 * radius, 2 * radius)
+    forms = List.filled_by(1 + rng.below(3), _ => {
+      Form { text: "Town", width: 1 + rng.below(60), height: 1 + rng.below(30) }
+    })
+
+    sites.push(Site { marker, forms, priority: rng.below(4), is_essential: rng.below(12) == 0 })
+  }
+
+  walls = List.filled_by(rng.below(4), _ => {
+    (width, height) = if rng.below(2) == 0 { (40, 1) } else { (1, 40) }
+    Rect.at(rng.below(120), rng.below(80), width, height)
+  })
+
+  Scene { ..scene_of(120, 80, sites, walls), gap: rng.below(6) }
+}

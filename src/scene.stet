@@ -23,9 +23,9 @@ pub data Scene { frame: Frame, gap: Gap, sites: List<Site>, areas: List<Area> }
 
 pub fn Site.name(self) -> Str { @forms[0].text }
 
-pub fn Site.outranks(self, other: Site) -> Bool {
-  (@is_essential, @priority) > (other.is_essential, other.priority)
-}
+pub fn Site.importance(self) -> (Bool, Int) { (@is_essential, @priority) }
+
+pub fn Site.outranks(self, other: Site) -> Bool { @importance() > other.importance() }
 
 pub fn Site.radius(self) -> Int { @marker.width() / 2 }
 

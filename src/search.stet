@@ -1,13 +1,14 @@
 // Chooses a spot for as many names as it can, the most important first, and moves names that are
 // already placed to make room. Its effort is counted and not timed, so a map always comes out the
 // same.
-part search_essentials, search_priorities, search_sliding
+part search_essentials, search_priorities, search_rescue, search_sliding
 
 import random
 import ./board { Board }
 import ./geometry { Rect }
 import ./grid { Grid }
 import ./layout { Label }
+import ./room
 import ./scene { Scene }
 import ./spots { Spot }
 
@@ -27,10 +28,11 @@ pub type Search {
   pub readonly board: Board,
   // For each site, the spots that nothing fixed rules out, cheapest first
   options: List<List<Spot>>,
-  order: List<Size>,   // The sites, most important first
-  weights: List<Int>,  // How much the cost of each site's spot matters
-  is_due: List<Bool>,  // Whether each site is worth another try
-  territories: Grid,   // Where each site's spots lie, once its priority has been reached
+  order: List<Size>,          // The sites, most important first
+  weights: List<Int>,         // How much the cost of each site's spot matters
+  is_due: List<Bool>,         // Whether each site is worth another try
+  may_have_room: List<Bool>,  // Whether each site, if it's omitted, is worth trying at every pixel
+  territories: Grid,          // Where each site's spots lie, once its priority has been reached
   total_cost: Int = 0,
   moves: List<Move> = [],  // The moves of the current attempt, so that they can be undone
   spots_left: Int = 0,     // How many more spots the current attempt may look at
@@ -74,7 +76,15 @@ fn Search.new(scene: Scene) -> Search {
   })
 
   is_due = List.filled(order.size, false)
-  Search { board, options, order, weights, is_due, territories: Grid.new(scene.frame) }
+  Search {
+    board,
+    options,
+    order,
+    weights,
+    is_due,
+    may_have_room: is_due,
+    territories: Grid.new(scene.frame),
+  }
 }
 
 // Where the regular spots are mostly ruled out, gaps between the markers nearby may still do.
@@ -168,10 +178,20 @@ fn Search.displace_lesser(edit self, site: Size) -> Bool {
     @board.all_rivals(option.label).all(rival => sites[site].outranks(sites[rival]))
   }) else return false
 
+  @seize(site, spot)
+  true
+}
+
+// Takes the spot, and drops the names that are in its way.
+fn Search.seize(edit self, site: Size, spot: Spot) {
   for rival in @board.all_rivals(spot.label) { @move(rival, none) }
   @move(site, spot)
   @keep_moves()
-  true
+}
+
+fn Search.add_option(edit self, site: Size, spot: Spot) {
+  @options[site].push_unique(spot)
+  @options[site].sort_by_int(option => option.cost)
 }
 
 fn Search.weigh(self, site: Size, spot: Spot?) -> Int { @weights[site] * (spot?.cost else 0) }

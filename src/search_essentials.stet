@@ -25,13 +25,14 @@ fn Search.place_essentials(edit self) -> Bool {
   near_options = essentials.map(site => @options[site])
   has_room = @jostle(essentials, :near) or @jostle(essentials, :anywhere)
   if not has_room {
-    // Use any spot that's still free, so that each name that's reported really is blocked.
+    // Use any room that's left, so that each name that's reported really is blocked.
     for site in essentials {
       if @board.chosen[site] is not none { continue }
       _ = @slide(site)
       _ = @attempt(site, 0, none)
     }
 
+    while essentials.count(site => @board.chosen[site] is none and @rescue(site)) > 0 {}
     if essentials.any(site => @board.chosen[site] is none) { return false }
   }
 

@@ -24,7 +24,9 @@ fn Search.place_by_priority(edit self) {
 fn Search.settle(edit self, sites: [Size], first_new: Size) {
   newcomers = sites[first_new..]
   for site in newcomers {
-    if @territory(site) is some(territory) { @territories.add(site, territory) }
+    territory = @territory(site) else continue
+    @territories.add(site, territory)
+    @may_have_room[site] = true
   }
 
   for depth in pass_depths {
@@ -34,7 +36,7 @@ fn Search.settle(edit self, sites: [Size], first_new: Size) {
 
   // Moves open gaps, so go on until none can be used. This ends, since each change either shows a
   // name at the expense of lesser ones only, or lowers the total cost.
-  while @pass(sites, 0) {}
+  while @pass(sites, 0) or @rescue_any(sites) {}
 }
 
 // Of the sites that are due, tries to show each omitted name, and then to give each shown one a
@@ -57,11 +59,14 @@ fn Search.pass(edit self, sites: [Size], depth: Size) -> Bool {
   has_changed
 }
 
-// Any label that's in the way of one of the site's spots, or of its sliding, overlaps or touches
-// this.
+// Any label that's in the way of one of the site's positions overlaps or touches this. It's none if
+// the site has no position, however the labels are arranged.
 fn Search.territory(self, site: Size) -> Rect? {
-  if @options[site].is_empty() { return none }
-  var bounds = spots.surroundings(@board.scene.sites[site], @board.scene.gap)
+  if @options[site].is_empty() and room.cheapest(@board, site, [], _ => false) is none {
+    return none
+  }
+
+  var bounds = room.range(@board.scene, site)
   for spot in @options[site] { bounds = bounds.union(spot.label.bounds()) }
   bounds.grown(@board.scene.gap)
 }
@@ -74,6 +79,7 @@ fn Search.keep_moves(edit self) {
     left = move.before else continue
     for site in @territories.all_near(left.label.bounds()) {
       if not @is_due[site] and @could_gain(site, move.site, left.label) { @is_due[site] = true }
+      if room.may_open(@board.scene, site, move.site, left.label) { @may_have_room[site] = true }
     }
   }
 }

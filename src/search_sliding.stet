@@ -22,8 +22,7 @@ fn Search.slide(edit self, site: Size) -> Bool {
   usable = @board.usable(site, open)
   best = usable.min_by(spot => @board.all_rivals(spot.label).count(rival => rival != site))
     else return false
-  @options[site].push_unique(best)
-  @options[site].sort_by_int(spot => spot.cost)
+  @add_option(site, best)
   true
 }
 

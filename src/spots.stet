@@ -12,7 +12,7 @@ const corner_cost = 12
 const next_form_cost = 30  // More than the worst position, even with another marker close by
 const slant_cost = 4
 
-const longest_pointer = 48
+pub const longest_pointer = 48
 const pointer_lengths = [10, 20, 32, longest_pointer]
 
 table Side | cost: Int {
@@ -57,15 +57,17 @@ pub fn between(site: Site, gap: Int, bounds: Rect, obstacles: [Rect]) -> List<Sp
     centered =
       Rect.at(center.x - size.width / 2, center.y - size.height / 2, size.width, size.height)
     for rect in open_space.find(bounds, obstacles, centered) {
-      if rect.grown(gap + 1).overlaps(site.marker) {
-        spots.push(squeezed_in(form, rect))
-      } else {
-        spots.push(pointed_at(site, form, rect, rect.nearest_to(center)))
-      }
+      spots.push(at(site, form, gap, rect))
     }
   }
 
   spots
+}
+
+// The form in this rectangle, with a line unless that's right beside the marker.
+pub fn at(site: Site, form: Size, gap: Int, rect: Rect) -> Spot {
+  if rect.grown(gap + 1).overlaps(site.marker) { return squeezed_in(form, rect) }
+  pointed_at(site, form, rect, rect.nearest_to(site.center()))
 }
 
 // Visits every position of this form that's right beside the marker, a pixel at a time.
@@ -93,15 +95,18 @@ fn squeezed_in(form: Size, rect: Rect) -> Spot {
 
 // Every position that's right beside the marker lies within this.
 pub fn surroundings(site: Site, gap: Int) -> Rect {
-  clear = site.marker.grown(gap)
-  var bounds = clear
-  for form in site.forms {
-    bounds = bounds
-      .extended_to(Point { x: clear.left - form.width, y: clear.top - form.height })
-      .extended_to(Point { x: clear.right + form.width, y: clear.bottom + form.height })
-  }
-
+  var bounds = site.marker
+  for form in 0..site.forms.size { bounds = bounds.union(within(site, form, gap)) }
   bounds
+}
+
+// The form lies in this exactly when it's at most `space` pixels from the marker.
+pub fn within(site: Site, form: Size, space: Int) -> Rect {
+  size = site.forms[form]
+  near = site.marker.grown(space)
+  near
+    .extended_to(Point { x: near.left - size.width, y: near.top - size.height })
+    .extended_to(Point { x: near.right + size.width, y: near.bottom + size.height })
 }
 
 // A label of one pixel, on a line, for each of the frame's pixels that border these bounds. The
@@ -204,20 +209,21 @@ fn on_pointers(site: Site, form: Size, gap: Int) -> List<Spot> {
   spots
 }
 
-// The line starts on the dot's rim, so that places which share a pixel can each have one.
 fn pointed_at(site: Site, form: Size, rect: Rect, tip: Point) -> Spot {
   center = site.center()
-  across = tip.x - center.x
-  down = tip.y - center.y
-  length = (across * across + down * down).isqrt()
-  from = Point {
-    x: center.x + across * site.radius() / length,
-    y: center.y + down * site.radius() / length,
-  }
-
-  slant = if across != 0 and down != 0 { slant_cost } else { 0 }
+  slant = if tip.x != center.x and tip.y != center.y { slant_cost } else { 0 }
   Spot {
-    label: Label { form, rect, pointer: Line { from, to: tip } },
-    cost: form_cost(form) + pointer_cost(site) + length + slant,
+    label: Label { form, rect, pointer: Line { from: rim_toward(site, tip), to: tip } },
+    cost: form_cost(form) + pointer_cost(site) + center.distance_to(tip) + slant,
+  }
+}
+
+// A line starts on the dot's rim, so that places which share a pixel can each have one.
+pub fn rim_toward(site: Site, tip: Point) -> Point {
+  center = site.center()
+  length = center.distance_to(tip)
+  Point {
+    x: center.x + (tip.x - center.x) * site.radius() / length,
+    y: center.y + (tip.y - center.y) * site.radius() / length,
   }
 }
