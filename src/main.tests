@@ -337,3 +337,51 @@ test "room on a line doesn't go to a lesser name" with scenarios {
     `
   expect_printed(source, ["130 px: 4 of 4 names shown, 1 shortened, 2 on a line"])
 }
+
+// Ayr's name runs along the top edge toward Bude's dot. There's more room beyond the bay.
+fn shore(width: Int, gap: Int, ayr_width: Int, bude_width: Int) -> Text {
+  `
+    {
+      "map": {"width": WIDTH, "height": 40}, "widths": [WIDTH], "gap": GAP,
+      "places": [
+        {"name": "Ayr", "x": 5, "y": 5, "width": AYR, "height": 10, "marker_radius": 5},
+        {"name": "Bude", "x": 55, "y": 5, "width": BUDE, "height": 10, "marker_radius": 5}
+      ],
+      "keep_clear": [{"name": "Bay", "x": 0, "y": 10, "width": WIDTH, "height": 20}]
+    }
+    `
+    .replace("WIDTH", "{width}")
+    .replace("GAP", "{gap}")
+    .replace("AYR", "{ayr_width}")
+    .replace("BUDE", "{bude_width}")
+}
+
+fn with_short_ayr(source: Str) -> Text {
+  source.replace(`"Ayr"`, `"Ayr", "short_forms": [{"text": "A.", "width": 10, "height": 10}]`)
+}
+
+test "a name that would read as another dot's goes on a line" with scenarios {
+  expect_printed(shore(90, gap: 0, ayr_width: 40, bude_width: 30), [
+    "90 px: 2 of 2 names shown, 0 shortened, 1 on a line",
+  ])
+}
+
+test "a name that would read as another dot's is shortened before it goes on a line"
+    with scenarios {
+  expect_printed(with_short_ayr(shore(112, gap: 2, ayr_width: 36, bude_width: 50)), [
+    "112 px: 2 of 2 names shown, 1 shortened, 0 on a line",
+  ])
+}
+
+test "no name is dropped, and no width fails, to avoid doubt" with scenarios {
+  source = row_of(165, [("Ayr", 5, 40, 0), ("Bude", 55, 45, 0), ("Cork", 110, 50, 0)])
+  expect_printed(source.replace(`"Ayr"`, `"Ayr", "essential": true`), [
+    "165 px: 3 of 3 names shown, 0 shortened, 0 on a line",
+  ])
+}
+
+test "a name that's one pixel nearer to its own dot stays whole" with scenarios {
+  expect_printed(with_short_ayr(shore(110, gap: 0, ayr_width: 39, bude_width: 50)), [
+    "110 px: 2 of 2 names shown, 0 shortened, 0 on a line",
+  ])
+}
