@@ -1,7 +1,8 @@
 import ./geometry { Point, Rect }
 import ./layout { Label }
+import ./map_file
 import ./scene { Form, Site }
-import ./slow_model { room_for }
+import ./slow_model { room_for, step_of }
 import ./spots
 import ./samples {
   clustered, coast, crowded, essential, odd, row, scene_of, solvable, town, with_short_form,
@@ -309,54 +310,29 @@ fn is_above(site: Site, other: Site) -> Bool {
   not other.is_essential and (site.is_essential or site.priority > other.priority)
 }
 
-// Every place for this form that's at exactly the gap from the marker, found pixel by pixel.
-fn labels_beside(site: Site, form: Size, gap: Int) -> List<Label> {
-  size = site.forms[form]
-  clear = site.marker.grown(gap)
-  var labels = List<Label>()
-  for top in clear.top - size.height..=clear.bottom {
-    for left in clear.left - size.width..=clear.right {
-      rect = Rect.at(left, top, size.width, size.height)
-      if not rect.overlaps(clear) { labels.push(Label { form, rect, pointer: none }) }
-    }
-  }
-
-  labels
-}
-
-// All that may keep a name from a better position. A lesser name may, unless this one is omitted.
-fn excuses_for(site: Size, scene: Scene, is_omitted: Bool) -> List<Obstacle> {
-  var excuses: List<Obstacle> = [:frame]
-  for area in 0..scene.areas.size { excuses.push(:area(area)) }
-  for index, other in scene.sites {
-    if index == site { continue }
-    excuses.push(:marker(index))
-    if is_omitted and is_above(scene.sites[site], other) { continue }
-    excuses.extend([:label(index), :pointer(index)])
-  }
-
-  excuses
-}
-
-fn expect_no_room_unused(scene: Scene) {
+fn expect_no_better_step(scene: Scene) {
   :placed(layout, _) = arrange(scene) else return
   for index, site in scene.sites {
-    entry = layout.labels[index]
-    excuses = excuses_for(index, scene, is_omitted: entry is none)
-    for form in 0..site.forms.size {
-      if entry is some(own) and own.pointer is none and own.form == form { break }
-      for label in labels_beside(site, form, scene.gap) {
-        expect excuses.any(obstacle => is_in_the_way(obstacle, label, scene, layout.labels))
-      }
-    }
+    own = layout.labels[index] else continue
+    step = step_of(own, site, scene)
+    if step == (1, 0) { continue }
+
+    others = layout.labels.filter_map(label => label).filter(label => label != own)
+    better = room_for(site, scene, others).filter(label => step_of(label, site, scene) < step)
+    expect better.first_items(1) == []
   }
 }
 
-test "no name is dropped, shortened or on a line while it fits beside its marker" (seed: u64) {
+test "no name stays at one step while there's free room for a better one" (seed: u64) {
   set_time_limit(120s)
-  expect_no_room_unused(crowded(seed))
-  expect_no_room_unused(clustered(seed))
-  for index in 0..10 { expect_no_room_unused(coast(seed *% 10 +% u64(index))) }
+  for scene in [crowded(seed), clustered(seed), odd(seed)] { expect_no_better_step(scene) }
+  for index in 0..10 { expect_no_better_step(coast(seed *% 10 +% u64(index))) }
+}
+
+const quake: [u8] = embed "../examples/quake.json"
+
+test "no name on the earthquake map has free room for a better step" {
+  expect_no_better_step(Scene.of(map_file.read(quake), each(300, 480, 760)))
 }
 
 // The labels that a name can't push out. Among essential names, priority still counts.
@@ -386,8 +362,12 @@ fn expect_no_room_for_missing_names(scene: Scene) {
 
 test "no name is omitted while it has room that's free or only lesser names hold" (seed: u64) {
   set_time_limit(120s)
-  for scene in [crowded(seed), clustered(seed), coast(seed), row(seed), odd(seed)] {
+  for scene in [crowded(seed), clustered(seed), row(seed), odd(seed)] {
     expect_no_room_for_missing_names(scene)
+  }
+
+  for index in 0..10 {
+    expect_no_room_for_missing_names(coast(seed *% 10 +% u64(index)))
   }
 }
 

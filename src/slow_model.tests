@@ -62,3 +62,21 @@ pub fn room_for(site: Site, scene: Scene, others: [Label]) -> List<Label> {
 
   room
 }
+
+pub fn is_doubtful(label: Label, site: Site, scene: Scene) -> Bool {
+  to_own = space(label.rect, site.marker)
+  if label.pointer is not none and to_own >= scene.gap + 6 { return false }
+  scene.sites.any(other => {
+    space(other.marker, site.marker) >= 0 and space(label.rect, other.marker) <= to_own
+  })
+}
+
+// The owner's step, from 1 for the best, and then the form in the steps where that counts.
+pub fn step_of(label: Label, site: Site, scene: Scene) -> (Int, Int) {
+  match (is_doubtful(label, site, scene), label.pointer) {
+    (false, none) => (1, label.form)
+    (false, some(_)) => (2, 0)
+    (true, none) => (3, label.form)
+    (true, some(_)) => (4, 0)
+  }
+}
