@@ -1,9 +1,11 @@
 # Notes
 
 ## Open questions
-- Should a label that's as close to another marker as to its own get a line? I assumed not. The search
-  avoids that if it can do so without shortening the name or adding a line. It's left on 7% of the
-  labels of crowded drawn maps, where a reader could take the name for the wrong dot's.
+- On a failed width, is an essential name of lower priority a "lesser" one? I assumed so. It gives up
+  its room to a higher one, and is the one that's reported.
+- May an essential name's line pass over another marker just to make the label clear? I assumed so,
+  since the rules for lines allow it and such a label counts as clear. A line that crosses no marker
+  is preferred.
 
 ## Rules that must always hold
 1. No label overlaps another, covers a marker or an area to keep clear, or leaves the frame, by even
@@ -21,21 +23,32 @@
    stay in the room that it took.
 8. A label keeps the gap from every marker and every other label.
 9. A label is right beside its own marker, or joined to it by a line.
-10. No name is dropped or on a line while there's free room for it right beside its marker, and
-    none is shorter than that room needs.
+10. No name stays at one step while, with the others where they are, it has free room for a better
+    one. From best to worst, a name is:
+    1. clear and beside its marker, in the best form that allows it;
+    2. clear and on a line;
+    3. doubtful and beside its marker, in the best form that allows it;
+    4. doubtful and on a line;
+    5. omitted.
+
+    A label is doubtful when another marker is as near to it as its own, or nearer, unless it's on a
+    line and at least 6 pixels beyond the gap. Markers of omitted names count, and those that overlap
+    its own don't. A distance is the larger of the sideways and upright space between two boxes.
+11. A name is never dropped, and a width never fails, to avoid doubt.
 
 ## Other rules
 - An essential place outranks any priority. Among equals, the one listed first is placed first.
-- Priority counts among essential names too, in which of them a failed width reports.
 - Priorities are ranks, and aren't added up: one name is worth more than any number of lesser ones.
 - A dropped name's marker stays, and no label may cover it.
-- A name that's already placed may be moved, shortened or put on a line to save a lesser one.
-- Any short form beside the marker is preferred to the full name on a line. On a line, a shorter form
-  is preferred if it saves over 30 pixels of line for each step down the list of forms.
+- A name that's already placed may be moved, shortened, put on a line or made doubtful to save a
+  lesser one.
+- On a line, a shorter form is preferred if it saves over 30 pixels of line for each step down the
+  list of forms.
 - A marker is the whole square around its dot. It may hang over the frame or overlap other markers.
 - Label sizes round up, points round to the nearest pixel, and areas round outward.
 - A label stays within 48 pixels of its marker, beyond the gap. An essential one may go
-  anywhere in the frame, if the width would otherwise fail, and needn't be at the nearest such position.
+  anywhere in the frame, if the width would otherwise fail, and needn't be at the nearest such
+  position. It never goes there just to be clear.
 - A line starts at a whole pixel: the rim's point is rounded toward the dot's center.
 - A line doesn't cross an area to keep clear, unless its own marker is in that area or touches it.
 - A line doesn't pass over another marker, unless that overlaps its own or its name is essential.

@@ -8,8 +8,8 @@ connects it by a line, and drops it only if it finds no room in any of those way
 
 That saves `layout.json` and `preview.svg` in tmp/quake, and prints what was omitted:
 
-    300 px: 35 of 38 names shown, 5 shortened, 7 on a line
-      omitted San Bruno: blocked by the label of South San Francisco, the label of San Mateo, the label of Daly City and 17 more
+    300 px: 35 of 38 names shown, 5 shortened, 11 on a line
+      omitted San Bruno: blocked by the label of San Mateo, the label of South San Francisco, the label of Daly City and 17 more
       …
 
 It exits with 0 if every width holds its essential places, 1 if a width failed (the others are still
@@ -47,7 +47,16 @@ saved), 2 for a mistake in the input, and 3 if the results couldn't be written.
 
 Less important names never cost you a more important one. A name that would be shown if all the
 lesser ones were too wide to show is shown with them too, unless it gave way to a more important
-name. It may still be moved, shortened or put on a line to save a lesser one.
+name. It may still be moved, shortened, put on a line or made doubtful to save a lesser one.
+
+A label is *doubtful* when another marker is as near to it as its own, or nearer, unless it's on a
+line and at least 6 pixels beyond the gap. Markers of omitted names count, and markers that overlap
+its own don't. A name is moved, shortened or put on a line, in that order, to make it clear.
+
+**Doubtful labels can remain.** That happens when no form of the name has a free, clear position
+within 48 pixels beyond the gap, with the other labels where they are. A name is never dropped, and a
+width never fails, to avoid doubt. The results don't mark these labels, so look at the preview of a
+crowded width.
 
 ## The results
 
@@ -105,8 +114,11 @@ never stops with an error.
 - That the same file gives the same results, and that a width's don't depend on the other widths.
 - That no name is omitted or unplaced while it has room, at any pixel beside its marker or on a line,
   that's free or held only by lesser names.
-- That no name is dropped, shortened or on a line while there's free room for it right beside its
-  marker, and that it gets the best form that fits there.
+- That no label is doubtful while there's free room where it would be clear.
+- That a name is beside its marker, in the best form that fits there, if it has free room there that's
+  no less clear.
+- That avoiding doubt costs no name. Room is found without regard to doubt, and labels are made clear
+  afterward.
 - That the search finds room, prefers the better positions, and passes the check. It solves all of the
   tests' packed maps that are built to have a solution.
 

@@ -106,6 +106,36 @@ test "a name keeps away from another place's marker if it can" {
   expect labels_of(scene_of(160, 10, [town(50, 5), town(95, 5)]))[0]?.rect.left == 8
 }
 
+// The first name is doubtful from 4 to 44, and clear only on the far shore, where one name fits.
+fn across_a_bay(others: [Site]) -> Scene {
+  var sites: List<Site> = [town(2, 8, 2), town(46, 5, 2)]
+  sites.extend(others)
+  scene_of(88, 40, sites, [Rect.at(0, 10, 88, 20), Rect.at(40, 30, 48, 10)])
+}
+
+test "a name stays doubtful if its clear position is a lesser name's only room" {
+  expect labels_of(across_a_bay([])).map(label => label?.rect.top) == [30, 0]
+  expect labels_of(across_a_bay([town(70, 35, 1)])).map(label => label?.rect.top) == [0, 0, 30]
+}
+
+test "a line settles doubt from 6 pixels on" {
+  // This name is too wide to show, but its marker counts.
+  unnamed = Site { ..town(2, 5), forms: [Form { text: "Town", width: 99, height: 10 }] }
+  sites = [town(2, 1), unnamed]
+  expect labels_of(scene_of(50, 10, sites))[0]?.rect.left == 10
+  expect labels_of(scene_of(49, 10, sites))[0]?.rect.left == 4
+}
+
+test "a marker that overlaps a name's own causes no doubt" {
+  expect labels_of(scene_of(50, 10, [town(2, 2, 1), town(2, 5)]))[0]?.rect.left == 4
+}
+
+test "an essential name doesn't go beyond 48 pixels to be clear" {
+  sites = [essential(town(2, 8)), town(46, 5)]
+  expect labels_of(scene_of(48, 68, sites, [Rect.at(0, 10, 48, 48)]))[0]?.rect.top == 58
+  expect labels_of(scene_of(48, 69, sites, [Rect.at(0, 10, 48, 49)]))[0]?.rect.top == 0
+}
+
 test "the only space goes to an essential place, a higher priority, and then the first listed" {
   expect shown(scene_of(48, 10, [town(2, 5, 9), essential(town(46, 5, -9))])) == [false, true]
   expect shown(scene_of(48, 10, [town(2, 5, 1), town(46, 5, 2)])) == [false, true]
@@ -318,8 +348,9 @@ fn expect_no_better_step(scene: Scene) {
     if step == (1, 0) { continue }
 
     others = layout.labels.filter_map(label => label).filter(label => label != own)
-    better = room_for(site, scene, others).filter(label => step_of(label, site, scene) < step)
-    expect better.first_items(1) == []
+    room = room_for(site, scene, others)
+    expect room.filter(label => step_of(label, site, scene) < step).first_items(1) == []
+    expect room.is_empty() or own.rect.is_closer_than(scene.gap + 49, site.marker)
   }
 }
 
@@ -327,6 +358,12 @@ test "no name stays at one step while there's free room for a better one" (seed:
   set_time_limit(120s)
   for scene in [crowded(seed), clustered(seed), odd(seed)] { expect_no_better_step(scene) }
   for index in 0..10 { expect_no_better_step(coast(seed *% 10 +% u64(index))) }
+}
+
+test "essential names take the best step that has free room too" (seed: u64) {
+  set_time_limit(120s)
+  scene = crowded(seed)
+  expect_no_better_step(Scene { ..scene, sites: scene.sites.map(essential) })
 }
 
 const quake: [u8] = embed "../examples/quake.json"

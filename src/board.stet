@@ -5,6 +5,9 @@ import ./layout { Label }
 import ./scene { Scene }
 import ./spots { Spot }
 
+// A line that takes a label fewer pixels than this beyond the gap is too hard to see.
+const shortest_visible_line = 6
+
 const close_distance = 4
 const close_marker_cost = 14
 const line_over_marker_cost = 80
@@ -107,6 +110,18 @@ pub fn Board.confusion(self, site: Size, label: Label) -> Int {
   if neighbor is none { 0 } else { close_marker_cost }
 }
 
+// Whether another marker is as near to this label as the site's own, with no visible line to tell.
+pub fn Board.is_doubtful(self, site: Size, label: Label) -> Bool {
+  own = @scene.sites[site].marker
+  space = label.rect.space_to(own)
+  if label.pointer is not none and space >= @scene.gap + shortest_visible_line { return false }
+
+  @markers.find_near(label.rect.grown(space), other => {
+    marker = @scene.sites[other].marker
+    label.rect.space_to(marker) <= space and not marker.overlaps(own)
+  }) is not none
+}
+
 // The sites whose labels are in the way of this one, or none if there are more than `most`.
 pub fn Board.rivals(self, label: Label, most: Size) -> List<Size>? {
   var rivals = List<Size>()
@@ -136,6 +151,19 @@ pub fn Board.has_rival(self, label: Label, counts: fn(Size) -> Bool) -> Bool {
 }
 
 pub fn Board.is_free(self, label: Label) -> Bool { not @has_rival(label, _ => true) }
+
+// The sites that have to take their spots from the other board if these do: these themselves, those
+// in the way of their new spots, and so on.
+pub fn Board.moves_to_match(self, other: Board, sites: [Size]) -> List<Size> {
+  var moving = Set<Size>(), waiting = copy sites
+  while waiting.pop() is some(site) {
+    if moving.has(site) { continue }
+    moving.add(site)
+    if other.chosen[site] is some(spot) { waiting.append(@all_rivals(spot.label)) }
+  }
+
+  moving.keys()
+}
 
 // The part of the other site's label that's in the way of this one.
 fn Board.clash(self, label: Label, other: Size) -> Obstacle? {

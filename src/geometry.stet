@@ -72,6 +72,12 @@ pub fn Rect.overlaps(self, other: Rect) -> Bool {
   overlap
 }
 
+pub fn Rect.space_to(self, other: Rect) -> Int {
+  claim result == space_between(self, other)
+
+  max(max(other.left - @right, @left - other.right), max(other.top - @bottom, @top - other.bottom))
+}
+
 pub fn Rect.is_closer_than(self, space: Size, other: Rect) -> Bool {
   claim result == (space_between(self, other) < space)
 

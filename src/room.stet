@@ -11,37 +11,81 @@ pub fn range(scene: Scene, site: Size) -> Rect {
   spots.surroundings(scene.sites[site], scene.gap + spots.longest_pointer)
 }
 
-// Whether the mover, by leaving that label, may have made room for the site's omitted name.
-pub fn may_open(scene: Scene, site: Size, mover: Size, left: Label) -> Bool {
-  not scene.sites[site].outranks(scene.sites[mover])
-    and left.bounds().is_closer_than(scene.gap + 1, range(scene, site))
+// Whether the mover, by leaving that label, may have made room for the site's name.
+pub fn may_open(board: Board, site: Size, mover: Size, left: Label) -> Bool {
+  scene = board.scene
+  if board.chosen[site] is none and scene.sites[site].outranks(scene.sites[mover]) { return false }
+  left.bounds().is_closer_than(scene.gap + 1, range(scene, site))
+}
+
+// The best free spot for a shown name, if that's at a better step. From the best, the steps are
+// clear and beside the marker, clear and on a line, and then the same two but doubtful. Beside the
+// marker, a better form counts as a better step.
+pub fn for_shown(board: Board, site: Size, options: [Spot]) -> Spot? {
+  own = board.scene.sites[site]
+  label = (try board.chosen[site]).label
+
+  // Only an essential name is ever out of reach, and any position within it is better.
+  is_far = not is_in_reach(board.scene, site, label)
+  ceiling: Int? = if is_far { none } else { spots.remedy_cost(own, label) }
+  goals: List<Goal> = if is_far or board.is_doubtful(site, label) {
+    [Goal { must_be_clear: true }, Goal { ceiling }]
+  } else {
+    [Goal { must_be_clear: true, ceiling }]
+  }
+
+  near = options.filter(spot => is_in_reach(board.scene, site, spot.label))
+  for goal in goals {
+    if cheapest(board, site, near, goal, other => other != site) is some(spot) { return spot }
+  }
+
+  none
+}
+
+fn is_in_reach(scene: Scene, site: Size, label: Label) -> Bool {
+  label.rect.space_to(scene.sites[site].marker) <= scene.gap + spots.longest_pointer
 }
 
 // A spot for an omitted name that's free, or else held by lesser names that matter as little as
 // possible.
 pub fn for_omitted(board: Board, site: Size, options: [Spot]) -> Spot? {
   sites = board.scene.sites
-  var found: Spot? = none, spared = site
+  var found: Spot? = none, limit = sites[site].importance()
   loop {
-    spot = cheapest(board, site, options, other => not sites[spared].outranks(sites[other]))
+    spot = cheapest(board, site, options, Goal {}, other => sites[other].importance() >= limit)
       else return found
-    spared =
-      board.all_rivals(spot.label).max_by(rival => sites[rival].importance()) else return spot
+
+    // Look again, for a spot that spares the most important name that this one would drop.
+    limit =
+      board.all_rivals(spot.label).map(rival => sites[rival].importance()).max() else return spot
     found = spot
   }
 }
 
-// The cheapest spot that neither a fixed obstacle nor a name that `stays` is in the way of. The
-// options are tried too, since their lines needn't end at the label's nearest point.
-pub fn cheapest(board: Board, site: Size, options: [Spot], stays: fn(Size) -> Bool) -> Spot? {
-  best: Spot? = options.first_where(spot => not board.has_rival(spot.label, stays))
-  var scan = Scan { board, site, best }
+// A spot has to cost less than the ceiling, if there is one.
+pub data Goal { must_be_clear: Bool = false, ceiling: Int? = none }
+
+// The cheapest spot that meets the goal, with no fixed obstacle in its way and no name that
+// `stays`. The options are tried too, since their lines needn't end at the label's nearest point.
+pub fn cheapest(
+  board: Board,
+  site: Size,
+  options: [Spot],
+  goal: Goal,
+  stays: fn(Size) -> Bool,
+) -> Spot? {
+  var scan = Scan { board, site, goal }
+  for spot in options {
+    if not scan.would_gain(spot) { break }
+    if scan.suits(spot.label) and not board.has_rival(spot.label, stays) { scan.keep(spot) }
+  }
+
   forms = board.scene.sites[site].forms
   for form, size in reverse forms {
     // Wherever a form has room, a smaller one has room on the same line.
     has_smaller =
       forms[form + 1..].any(other => other.width <= size.width and other.height <= size.height)
-    if has_smaller and scan.best is none { continue }
+    if has_smaller and scan.goal.ceiling is none { continue }
     for block in blocks.around(board.scene, site, form) { scan.visit(block, stays) }
   }
 
@@ -49,7 +93,13 @@ pub fn cheapest(board: Board, site: Size, options: [Spot], stays: fn(Size) -> Bo
 }
 
 // The obstacles that have been met so far rule out most positions, so the board is seldom asked.
-type Scan { board: read Board, site: Size, best: Spot?, met: List<Obstacle> = [] }
+type Scan {
+  board: read Board,
+  site: Size,
+  goal: Goal,
+  best: Spot? = none,
+  met: List<Obstacle> = [],
+}
 
 // Halves the block until each part has nothing better to offer, or is all behind one obstacle.
 fn Scan.visit(edit self, block: Block, stays: fn(Size) -> Bool) {
@@ -70,7 +120,16 @@ fn Scan.visit(edit self, block: Block, stays: fn(Size) -> Bool) {
 }
 
 fn Scan.would_gain(self, spot: Spot) -> Bool {
-  not (@best is some(best) and best.cost <= spot.cost)
+  not (@goal.ceiling is some(ceiling) and spot.cost >= ceiling)
+}
+
+fn Scan.suits(self, label: Label) -> Bool {
+  not (@goal.must_be_clear and @board.is_doubtful(@site, label))
+}
+
+fn Scan.keep(edit self, spot: Spot) {
+  @best = spot
+  @goal.ceiling = spot.cost
 }
 
 fn Scan.blocks_all(self, obstacle: Obstacle, extremes: Extremes) -> Bool {
@@ -96,5 +155,5 @@ fn Scan.try_spot(edit self, spot: Spot, stays: fn(Size) -> Bool) {
   }
 
   usable = Spot { label, cost: spot.cost + @board.confusion(@site, label) }
-  if @would_gain(usable) { @best = usable }
+  if @would_gain(usable) and @suits(label) { @keep(usable) }
 }

@@ -16,7 +16,7 @@ test "the cheapest spot costs the same as when every pixel is tried" (seed: u64)
       spots.at(own, label.form, scene.gap, label.rect).cost + board.confusion(site, label)
     })
 
-    expect cheapest(board, site, [], _ => true)?.cost == costs.min()
+    expect cheapest(board, site, [], Goal {}, _ => true)?.cost == costs.min()
   }
 }
 

@@ -1,7 +1,7 @@
 // Chooses a spot for as many names as it can, the most important first, and moves names that are
 // already placed to make room. Its effort is counted and not timed, so a map always comes out the
 // same.
-part search_essentials, search_priorities, search_rescue, search_sliding
+part search_clarity, search_essentials, search_priorities, search_rescue, search_sliding
 
 import random
 import ./board { Board }
@@ -28,11 +28,14 @@ pub type Search {
   pub readonly board: Board,
   // For each site, the spots that nothing fixed rules out, cheapest first
   options: List<List<Spot>>,
-  order: List<Size>,          // The sites, most important first
-  weights: List<Int>,         // How much the cost of each site's spot matters
-  is_due: List<Bool>,         // Whether each site is worth another try
+  order: List<Size>,  // The sites, most important first
+  weights: List<Int>,  // How much the cost of each site's spot matters
+  is_due: List<Bool>,  // Whether each site is worth another try
   may_have_room: List<Bool>,  // Whether each site, if it's omitted, is worth trying at every pixel
-  territories: Grid,          // Where each site's spots lie, once its priority has been reached
+  territories: Grid,  // Where each site's spots lie, once its priority has been reached
+  clarified: Board,  // The board, with names moved out of doubt
+  unclarified: List<Size> = [],  // The sites that have changed since that was brought up to date
+  needs_review: List<Bool>,  // Whether each site may have a better step there
   total_cost: Int = 0,
   moves: List<Move> = [],  // The moves of the current attempt, so that they can be undone
   spots_left: Int = 0,     // How many more spots the current attempt may look at
@@ -47,8 +50,8 @@ pub fn run(scene: Scene) -> Search {
   search.place_by_priority()
 
   // Where several labels are in a name's way, the board tends to blame the one that was set first,
-  // so set them all again in order of importance.
-  for site in copy search.order { search.set(site, search.board.chosen[site]) }
+  // so take them all from the clarified board in order of importance.
+  for site in copy search.order { search.set(site, search.clarified.chosen[site]) }
   search
 }
 
@@ -83,6 +86,8 @@ fn Search.new(scene: Scene) -> Search {
     weights,
     is_due,
     may_have_room: is_due,
+    clarified: board,
+    needs_review: is_due,
     territories: Grid.new(scene.frame),
   }
 }

@@ -1,4 +1,4 @@
-import ./samples { clustered, crowded, row, with_short_form }
+import ./samples { clustered, crowded, odd, row, with_short_form }
 
 fn sample(seed: u64) -> Scene {
   match seed % 3 {
@@ -14,12 +14,38 @@ fn Search.has_failed(self) -> Bool {
 
 test "trying only the names that are due leaves no name a better spot to take" (seed: u64) {
   scene = sample(seed)
-  var search = run(scene)
-  if search.has_failed() { return }
+  var search = Search.new(scene)
+  if not search.place_essentials() { return }
+  search.place_by_priority()
 
   expect not search.is_due.has(true)
   search.is_due = List.filled(scene.sites.size, true)
   expect not search.pass(copy search.order, 0)
+}
+
+fn shown_on(board: Board) -> List<Bool> { board.chosen.map(spot => spot is not none) }
+
+// How many names of each priority are shown, from the most important.
+fn Search.tally(self) -> List<Int> {
+  @priority_ranges().map(((start, end)) => {
+    @order[start..end].count(site => @board.chosen[site] is not none)
+  })
+}
+
+test "the first difference that minding doubt makes to the names is always a gain" (seed: u64) {
+  scene = each(sample(seed), odd(seed))
+  var search = Search.new(scene)
+  if not search.place_essentials() { return }
+
+  var heedless = copy search
+  order = copy search.order
+  for (start, end) in search.priority_ranges() {
+    search.place_priority(order[..end], start)
+    heedless.settle(order[..end], start)
+    expect shown_on(search.clarified) == shown_on(search.board)
+    if search.tally() > heedless.tally() { return }
+    expect shown_on(search.clarified) == shown_on(heedless.board)
+  }
 }
 
 test "which label is blamed doesn't depend on the order of the search's moves" (seed: u64) {

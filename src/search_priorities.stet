@@ -7,16 +7,28 @@ part of search
 // name would depend on which lesser names were there.
 fn Search.place_by_priority(edit self) {
   order = copy @order
+  for (start, end) in @priority_ranges() { @place_priority(order[..end], first_new: start) }
+}
+
+fn Search.place_priority(edit self, sites: [Size], first_new: Size) {
+  @settle(sites, first_new)
+  while @clarify(sites) { @settle(sites, first_new: sites.size) }
+}
+
+// Where each priority's names start and end in the order.
+fn Search.priority_ranges(self) -> List<(Size, Size)> {
   sites = @board.scene.sites
-  var start = 0
-  for end in 1..=order.size {
+  var ranges = List<(Size, Size)>(), start = 0
+  for end in 1..=@order.size {
     // Essential names have their room already, and go with the highest priority.
-    last = sites[order[end - 1]]
-    if end == order.size or (not last.is_essential and last.outranks(sites[order[end]])) {
-      @settle(order[..end], first_new: start)
+    last = sites[@order[end - 1]]
+    if end == @order.size or (not last.is_essential and last.outranks(sites[@order[end]])) {
+      ranges.push((start, end))
       start = end
     }
   }
+
+  ranges
 }
 
 // Adds the sites from `first_new` on to those before them. This leaves none of them due, so adding
@@ -27,6 +39,7 @@ fn Search.settle(edit self, sites: [Size], first_new: Size) {
     territory = @territory(site) else continue
     @territories.add(site, territory)
     @may_have_room[site] = true
+    @unclarified.push(site)
   }
 
   for depth in pass_depths {
@@ -62,7 +75,8 @@ fn Search.pass(edit self, sites: [Size], depth: Size) -> Bool {
 // Any label that's in the way of one of the site's positions overlaps or touches this. It's none if
 // the site has no position, however the labels are arranged.
 fn Search.territory(self, site: Size) -> Rect? {
-  if @options[site].is_empty() and room.cheapest(@board, site, [], _ => false) is none {
+  if @options[site].is_empty()
+      and room.cheapest(@board, site, [], room.Goal {}, _ => false) is none {
     return none
   }
 
@@ -76,10 +90,11 @@ fn Search.territory(self, site: Size) -> Rect? {
 fn Search.keep_moves(edit self) {
   for move in replace(edit @moves, []) {
     @is_due[move.site] = true
+    @unclarified.push(move.site)
     left = move.before else continue
     for site in @territories.all_near(left.label.bounds()) {
       if not @is_due[site] and @could_gain(site, move.site, left.label) { @is_due[site] = true }
-      if room.may_open(@board.scene, site, move.site, left.label) { @may_have_room[site] = true }
+      if room.may_open(@board, site, move.site, left.label) { @may_have_room[site] = true }
     }
   }
 }

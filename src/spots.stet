@@ -129,6 +129,11 @@ pub fn ways_out(site: Site, bounds: Rect, frame: Rect) -> List<Label> {
 // A label that overlaps this is close enough to the marker for an ordinary pointer.
 pub fn reach(site: Site, gap: Int) -> Rect { site.marker.grown(gap + longest_pointer) }
 
+// Spots with a better remedy than this label's cost less than this, and no others do.
+pub fn remedy_cost(site: Site, label: Label) -> Int {
+  if label.pointer is none { form_cost(label.form) } else { pointer_cost(site) }
+}
+
 fn form_cost(form: Size) -> Int { form * next_form_cost }
 
 // A line costs more than the name's last short form, and more than any name's first. Each pixel of
