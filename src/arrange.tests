@@ -82,6 +82,19 @@ test "the room between two names doesn't go to a lesser one" {
   expect shown(between_two_names(town(67, 12, 2), [town(62, 12, 1)])) == [true, true, true, false]
 }
 
+// The first two names leave the room from 44 to 84, which few regular lines from the bay reach.
+fn off_a_shore(in_the_bay: [Site]) -> Scene {
+  var sites: List<Site> = [town(2, 5, 3), town(126, 5, 3)]
+  sites.extend(in_the_bay)
+  scene_of(128, 50, sites, [Rect.at(0, 10, 128, 40)])
+}
+
+test "room on a line goes to the first listed of two equals" {
+  for x in 10..120 {
+    expect shown(off_a_shore([town(50, 30), town(x, 40)])) == [true, true, true, false]
+  }
+}
+
 test "places on the same pixel fan out" {
   expect shown(scene_of(300, 200, List.filled(7, town(150, 100)))).all(is_shown => is_shown)
 }
