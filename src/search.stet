@@ -1,7 +1,7 @@
 // Chooses a spot for as many names as it can, the most important first, and moves names that are
 // already placed to make room. Its effort is counted and not timed, so a map always comes out the
 // same.
-part search_clarity, search_essentials, search_priorities, search_rescue, search_sliding
+part search_clarity, search_essentials, search_priorities, search_sliding
 
 import random
 import ./board { Board }
@@ -176,22 +176,15 @@ fn Search.take_spot(
   true
 }
 
-// Takes the best spot that only less important names are in the way of, and drops those.
-fn Search.displace_lesser(edit self, site: Size) -> Bool {
-  sites = @board.scene.sites
-  spot = @options[site].first_where(option => {
-    @board.all_rivals(option.label).all(rival => sites[site].outranks(sites[rival]))
-  }) else return false
-
-  @seize(site, spot)
-  true
-}
-
-// Takes the spot, and drops the names that are in its way.
-fn Search.seize(edit self, site: Size, spot: Spot) {
+// A name's spots are only a sample of its positions, so this tries every pixel before it's left
+// out. It drops lesser names if they hold the only room.
+fn Search.rescue(edit self, site: Size) -> Bool {
+  spot = room.for_omitted(@board, site, @options[site]) else return false
+  @add_option(site, spot)
   for rival in @board.all_rivals(spot.label) { @move(rival, none) }
   @move(site, spot)
   @keep_moves()
+  true
 }
 
 fn Search.add_option(edit self, site: Size, spot: Spot) {

@@ -49,7 +49,7 @@ fn Search.settle(edit self, sites: [Size], first_new: Size) {
 
   // Moves open gaps, so go on until none can be used. This ends, since each change either shows a
   // name at the expense of lesser ones only, or lowers the total cost.
-  while @pass(sites, 0) or @rescue_any(sites) {}
+  while @pass(sites, 0) {}
 }
 
 // Of the sites that are due, tries to show each omitted name, and then to give each shown one a
@@ -57,10 +57,7 @@ fn Search.settle(edit self, sites: [Size], first_new: Size) {
 fn Search.pass(edit self, sites: [Size], depth: Size) -> Bool {
   var has_changed = false
   for site in sites {
-    if not @is_due[site] or @board.chosen[site] is not none { continue }
-    @is_due[site] = false
-    has_room = @attempt(site, depth, none) or (@slide(site) and @attempt(site, depth, none))
-    if has_room or @displace_lesser(site) { has_changed = true }
+    if @board.chosen[site] is none and @show(site, depth) { has_changed = true }
   }
 
   for site in sites {
@@ -70,6 +67,15 @@ fn Search.pass(edit self, sites: [Size], depth: Size) -> Bool {
   }
 
   has_changed
+}
+
+// Returns whether the omitted name found room: at one of its spots, or else at any pixel.
+fn Search.show(edit self, site: Size, depth: Size) -> Bool {
+  if replace(edit @is_due[site], false) {
+    if @attempt(site, depth, none) or (@slide(site) and @attempt(site, depth, none)) { return true }
+  }
+
+  replace(edit @may_have_room[site], false) and @rescue(site)
 }
 
 // Any label that's in the way of one of the site's positions overlaps or touches this. It's none if
@@ -104,12 +110,8 @@ fn Search.keep_moves(edit self) {
 fn Search.could_gain(self, site: Size, mover: Size, left: Label) -> Bool {
   if @could_slide_into(site, left) { return true }
 
-  // An omitted name may drop any number of lesser rivals, so for it they aren't counted.
-  current = @board.chosen[site]
-    else return @options[site].any(spot => @board.has_made_way(spot.label, mover, left))
-
   @options[site].any(spot => {
-    spot.cost < current.cost
+    not (@board.chosen[site] is some(current) and current.cost <= spot.cost)
       and @board.has_made_way(spot.label, mover, left)
       and @board.rivals(spot.label, most_rivals) is not none
   })
