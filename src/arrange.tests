@@ -503,13 +503,13 @@ fn expect_lesser_names_cost_nothing(scene: Scene) {
   }
 }
 
-// Only about one city in 2,000 loses a name at all, so drawn ones would seldom try the excuse. On
-// the last, the newly shown name swaps places with another after the loss, and is no longer in the
-// way.
+// Only about one city in 600 loses a name at all, so drawn ones would seldom try the excuse. These
+// do, or did under an earlier search.
 test "where a name is lost, it gave way to a more important one" {
-  expect_lesser_names_cost_nothing(
-    clustered(each(1945, 4158, 4855, 5156, 5472, 6868, 7547, 8090, 16322, 67937))
-  )
+  seeds = [
+    1691, 1913, 1945, 2516, 2973, 3037, 4158, 4855, 5156, 5472, 6868, 7547, 8090, 16322, 67937,
+  ]
+  expect_lesser_names_cost_nothing(clustered(u64(each(seeds))))
 }
 
 test "less important names never cost a more important one, in a row" (seed: u64) {
