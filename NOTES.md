@@ -1,6 +1,9 @@
 # Notes
 
 ## Open questions
+- Should a clear label need more than one pixel in its own marker's favor? I assumed not, as you
+  defined it. So at 480 px the earthquake map's Castro Valley is 2 pixels from its own dot and 3 from
+  Hayward's, and a reader could still hesitate. A wider margin would add lines and short forms.
 - On a failed width, is an essential name of lower priority a "lesser" one? I assumed so. It gives up
   its room to a higher one, and is the one that's reported.
 - May an essential name's line pass over another marker just to make the label clear? I assumed so,

@@ -44,6 +44,8 @@ pub fn Block.halves(self) -> (Block, Block)? {
   if @near == @far { return none }
   across = @far.left - @near.left
   down = @far.top - @near.top
+
+  // Labels are wide, so a wide block is likelier than a tall one to have a core.
   (end, start) = if across.abs() > 2 * down.abs() {
     left = @near.left + across / 2
     (moved(@far, left, @far.top), moved(@near, left + across.sign(), @near.top))
