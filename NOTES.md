@@ -1,14 +1,8 @@
 # Notes
 
 ## Open questions
-- Should a clear label need more than one pixel in its own marker's favor? I assumed not, as you
-  defined it. So at 480 px the earthquake map's Castro Valley is 2 pixels from its own dot and 3 from
-  Hayward's, and a reader could still hesitate. A wider margin would add lines and short forms.
-- On a failed width, is an essential name of lower priority a "lesser" one? I assumed so. It gives up
-  its room to a higher one, and is the one that's reported.
-- May an essential name's line pass over another marker just to make the label clear? I assumed so,
-  since the rules for lines allow it and such a label counts as clear. A line that crosses no marker
-  is preferred.
+- Should a pin without room list everything that's in its way? I assumed that one blocker is enough,
+  as for any other position. So a pin that's moved off a marker may then be blocked by another pin.
 
 ## Rules that must always hold
 1. No label overlaps another, covers a marker or an area to keep clear, or leaves the frame, by even
@@ -16,18 +10,20 @@
 2. Pointer lines never cross or touch each other, and never run through another label.
 3. An essential place is never dropped. A width that can't hold it is reported as failed.
 4. A place is shown only by its name or by a short form that I approved, at the size that I gave.
-5. Every name is either on the map or in the omitted list, with what blocked it.
+5. Every name is on the map, or in the omitted list with what blocked it, or listed as hidden.
 6. No name is omitted, or reported as unplaced, while any of its forms has room that's free or held
    only by less important names. Room is any whole-pixel position beside the marker, or up to 48
    pixels beyond the gap with a line from the dot's rim to the label's point nearest the dot's center.
-7. Less important names never cost a more important one. Take any width and any priority, and make
-   every less important name too wide to show, with all markers kept. Each name that's shown then is
-   also shown on the real map, unless it gave way there to a more important name. That one needn't
-   stay in the room that it took.
+   In every rule, a position is room only if it obeys the name's `form` and `side`, and no pinned
+   label or its line is in the way.
+7. Less important names never cost a more important one, unless they're pinned. Take any width and any
+   priority, and make every less important, unpinned name too wide to show, with all markers kept.
+   Each name that's shown then is also shown on the real map, unless it gave way there to a more
+   important name. That one needn't stay in the room that it took.
 8. A label keeps the gap from every marker and every other label.
 9. A label is right beside its own marker, or joined to it by a line.
-10. No name stays at one step while, with the others where they are, it has free room for a better
-    one. From best to worst, a name is:
+10. No unpinned name stays at one step while, with the others where they are, it has free room for a
+    better one. From best to worst, a name is:
     1. clear and beside its marker, in the best form that allows it;
     2. clear and on a line;
     3. doubtful and beside its marker, in the best form that allows it;
@@ -37,10 +33,19 @@
     A label is doubtful when another marker is as near to it as its own, or nearer, unless it's on a
     line and at least 6 pixels beyond the gap. Markers of omitted names count, and those that overlap
     its own don't. A distance is the larger of the sideways and upright space between two boxes.
+    One pixel in its own marker's favor makes a label clear.
 11. A name is never dropped, and a width never fails, to avoid doubt.
+12. A placed width obeys every override, and each pin to the pixel. No override is an exception to
+    rules 1 to 4, 8 or 9.
+13. A pinned label is never moved or dropped. Pins are taken from most to least important, and one that
+    breaks a rule, alone or with a pin already kept, fails the width. Only such pins are then reported.
+14. Where a place is hidden, the others are arranged as if it weren't in the file.
+15. A file without overrides gives the same results, byte for byte, as before there were overrides.
 
 ## Other rules
 - An essential place outranks any priority. Among equals, the one listed first is placed first.
+- On a failed width, an essential name gives up its room to an essential one of higher priority, and
+  is the one that's reported.
 - Priorities are ranks, and aren't added up: one name is worth more than any number of lesser ones.
 - A dropped name's marker stays, and no label may cover it.
 - A name that's already placed may be moved, shortened, put on a line or made doubtful to save a
@@ -49,12 +54,18 @@
   list of forms.
 - A marker is the whole square around its dot. It may hang over the frame or overlap other markers.
 - Label sizes round up, points round to the nearest pixel, and areas round outward.
-- A label stays within 48 pixels of its marker, beyond the gap. An essential one may go
+- An unpinned label stays within 48 pixels of its marker, beyond the gap. An essential one may go
   anywhere in the frame, if the width would otherwise fail, and needn't be at the nearest such
   position. It never goes there just to be clear.
 - A line starts at a whole pixel: the rim's point is rounded toward the dot's center.
 - A line doesn't cross an area to keep clear, unless its own marker is in that area or touches it.
 - A line doesn't pass over another marker, unless that overlaps its own or its name is essential.
+  An essential name's line may do so just to be clear, though one that crosses no marker is preferred.
+- A pin without room has one blocker: the frame, an area or a marker if one is in its way, and
+  otherwise a pin that was kept before it.
+- `"hide": false` is the same as leaving it out. An override's mistakes are refused even if it applies
+  at no width.
+- A failed width lists its hidden places too.
 - A name may have line breaks, which are printed as spaces. Two places may have the same name.
 - The preview keeps a name's direction marks, and what's printed leaves them out.
 - An unknown field, a repeated width, and a place or a scaling area that's off the map are refused.
