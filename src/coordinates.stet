@@ -6,7 +6,7 @@ import ./arrange { Omission, Outcome }
 import ./board { Obstacle }
 import ./geometry { Line, Rect, has_pixel, share_a_point }
 import ./layout { Label, Layout }
-import ./scene { Scene }
+import ./scene { Scene, Site }
 
 data Document { widths: List<Width> }
 type Width = placed(Placed) | failed(Failed)
@@ -17,9 +17,10 @@ data Placed {
   markers: List<Marker>,
   labels: List<Written>,
   omitted: List<Missing>,
+  hidden: List<NamedPlace>?,
 }
 
-data Failed { width: Int, height: Int, unplaced: List<Missing> }
+data Failed { width: Int, height: Int, unplaced: List<Missing>, hidden: List<NamedPlace>? }
 
 // `place` and `area` are positions in the editor's lists, since names needn't be unique.
 data Marker { place: Int, name: Text, x: Int, y: Int, radius: Int }
@@ -72,6 +73,7 @@ fn width_of(outcome: Outcome) -> Width {
         markers: markers_of(scene),
         labels: labels_of(layout),
         omitted: omitted.map(omission => missing_of(scene, omission)),
+        hidden: hidden_of(scene),
       }
 
       proof record_is_safe(placed, layout)
@@ -81,6 +83,7 @@ fn width_of(outcome: Outcome) -> Width {
       width,
       height,
       unplaced: unplaced.map(omission => missing_of(scene, omission)),
+      hidden: hidden_of(scene),
     })
   }
 }
@@ -88,10 +91,9 @@ fn width_of(outcome: Outcome) -> Width {
 fn markers_of(scene: Scene) -> List<Marker> {
   claim records_markers(result, scene)
 
-  List.filled_by(scene.sites.size, place => {
-    site = scene.sites[place]
+  scene.sites.map(site => {
     center = site.center()
-    Marker { place, name: site.name(), x: center.x, y: center.y, radius: site.radius() }
+    Marker { place: site.place, name: site.name(), x: center.x, y: center.y, radius: site.radius() }
   })
 }
 
@@ -99,11 +101,11 @@ fn labels_of(layout: Layout) -> List<Written> {
   claim records_labels(result, layout)
 
   var labels = List<Written>()
-  for place, entry in layout.labels {
+  for index, entry in layout.labels {
     label = entry else continue
-    site = layout.scene.sites[place]
+    site = layout.scene.sites[index]
     labels.push(Written {
-      place,
+      place: site.place,
       name: site.name(),
       text: site.forms[label.form].text,
       x: label.rect.left,
@@ -117,11 +119,18 @@ fn labels_of(layout: Layout) -> List<Written> {
   labels
 }
 
+fn hidden_of(scene: Scene) -> List<NamedPlace>? {
+  claim records_hidden(result, scene)
+
+  if scene.hidden.is_empty() { return none }
+  scene.hidden.map(hidden => NamedPlace { place: hidden.place, name: hidden.name })
+}
+
 fn missing_of(scene: Scene, omission: Omission) -> Missing {
   claim records_omission(result, scene, omission)
 
   Missing {
-    place: omission.site,
+    place: scene.sites[omission.site].place,
     name: scene.sites[omission.site].name(),
     blocked_by: omission.blockers.map(obstacle => blocker_of(scene, obstacle)),
   }
@@ -133,8 +142,10 @@ fn blocker_of(scene: Scene, obstacle: Obstacle) -> Blocker {
   match obstacle {
     :frame => :frame
     :area(area) => :keep_clear(NamedArea { area, name: scene.areas[area].name })
-    :marker(place) => :marker(NamedPlace { place, name: scene.sites[place].name() })
-    :pointer(place) => :pointer(NamedPlace { place, name: scene.sites[place].name() })
-    :label(place) => :label(NamedPlace { place, name: scene.sites[place].name() })
+    :marker(site) => :marker(named_place(scene.sites[site]))
+    :pointer(site) => :pointer(named_place(scene.sites[site]))
+    :label(site) => :label(named_place(scene.sites[site]))
   }
 }
+
+fn named_place(site: Site) -> NamedPlace { NamedPlace { place: site.place, name: site.name() } }

@@ -21,9 +21,11 @@ spec fn records(entry: Width, outcome: Outcome) -> Bool {
       and records_markers(placed.markers, layout.scene)
       and records_labels(placed.labels, layout)
       and records_missing(placed.omitted, layout.scene, omitted)
+      and records_hidden(placed.hidden, layout.scene)
     :failed(scene, unplaced) => entry is :failed(failed)
       and is_size_of(failed.width, failed.height, scene.frame)
       and records_missing(failed.unplaced, scene, unplaced)
+      and records_hidden(failed.hidden, scene)
   }
 }
 
@@ -35,8 +37,7 @@ spec fn records_markers(markers: [Marker], scene: Scene) -> Bool {
   markers.size == scene.sites.size and every i in 0..markers.size {
     marker = markers[i]
     square = scene.sites[i].marker
-    marker.place == i
-      and is_name_of(marker.name, i, scene)
+    identifies(marker.place, marker.name, i, scene)
       and marker.x - marker.radius == square.left
       and marker.x + marker.radius == square.right
       and marker.y - marker.radius == square.top
@@ -46,23 +47,36 @@ spec fn records_markers(markers: [Marker], scene: Scene) -> Bool {
 
 // Each of the layout's labels is there once, in the editor's order, and there's no other.
 spec fn records_labels(labels: [Written], layout: Layout) -> Bool {
-  (every written in labels { records_label(written, layout) })
-    and (every i in 0..labels.size, j in 0..i { labels[j].place < labels[i].place })
-    and (every place in 0..layout.labels.size {
-      if layout.labels[place] is not none {
-        any written in labels { written.place == place }
-      }
-    })
+  shown = shown_sites(layout.labels, layout.labels.size)
+  labels.size == shown.size
+    and every i in 0..labels.size { records_label(labels[i], shown[i], layout) }
 }
 
-spec fn records_label(written: Written, layout: Layout) -> Bool {
-  is_name_of(written.name, written.place, layout.scene)
-    and layout.labels[written.place] is some(label)
-    and written.text == layout.scene.sites[written.place].forms[label.form].text
+// The sites before `end` that have a label.
+spec fn shown_sites(labels: [Label?], end: Int) -> [Int] {
+  claim every site in result { 0 <= site < end }
+  claim every i in 0..result.size, j in 0..i { result[j] < result[i] }
+
+  if end <= 0 { return [] }
+  earlier = shown_sites(labels, end - 1)
+  if labels.get(end - 1) is some(some(_)) { earlier + [end - 1] } else { earlier }
+}
+
+spec fn records_label(written: Written, site: Int, layout: Layout) -> Bool {
+  identifies(written.place, written.name, site, layout.scene)
+    and layout.labels[site] is some(label)
+    and written.text == layout.scene.sites[site].forms[label.form].text
     and written.x == label.rect.left
     and written.y == label.rect.top
     and is_size_of(written.width, written.height, label.rect)
     and written.pointer == label.pointer
+}
+
+spec fn records_hidden(listed: List<NamedPlace>?, scene: Scene) -> Bool {
+  entries = listed else return scene.hidden.size == 0
+  0 < entries.size == scene.hidden.size and every i in 0..entries.size {
+    entries[i].place == scene.hidden[i].place and entries[i].name == scene.hidden[i].name
+  }
 }
 
 spec fn records_missing(entries: [Missing], scene: Scene, omissions: [Omission]) -> Bool {
@@ -71,8 +85,7 @@ spec fn records_missing(entries: [Missing], scene: Scene, omissions: [Omission])
 }
 
 spec fn records_omission(entry: Missing, scene: Scene, omission: Omission) -> Bool {
-  entry.place == omission.site
-    and is_name_of(entry.name, entry.place, scene)
+  identifies(entry.place, entry.name, omission.site, scene)
     and entry.blocked_by.size == omission.blockers.size
     and every i in 0..entry.blocked_by.size {
       records_blocker(entry.blocked_by[i], scene, omission.blockers[i])
@@ -92,12 +105,14 @@ spec fn records_blocker(blocker: Blocker, scene: Scene, obstacle: Obstacle) -> B
   }
 }
 
-spec fn names_place(named: NamedPlace, place: Int, scene: Scene) -> Bool {
-  named.place == place and is_name_of(named.name, place, scene)
+spec fn names_place(named: NamedPlace, site: Int, scene: Scene) -> Bool {
+  identifies(named.place, named.name, site, scene)
 }
 
-spec fn is_name_of(name: Str, place: Int, scene: Scene) -> Bool {
-  0 <= place < scene.sites.size and name == scene.sites[place].forms[0].text
+spec fn identifies(place: Int, name: Str, site: Int, scene: Scene) -> Bool {
+  0 <= site < scene.sites.size
+    and place == scene.sites[site].place
+    and name == scene.sites[site].forms[0].text
 }
 
 // The harm that must never reach a page, in terms of nothing but the numbers that are written.
@@ -129,13 +144,13 @@ spec fn are_separate(a: Written, b: Written) -> Bool {
     and if a.pointer is some(line) and b.pointer is some(other) { not share_a_point(line, other) }
 }
 
-proof fn label_is_in_the_open(placed: Placed, layout: Layout, written: Written) {
+proof fn label_is_in_the_open(placed: Placed, layout: Layout, written: Written, site: Int) {
   require is_size_of(placed.width, placed.height, layout.scene.frame)
-  require records_markers(placed.markers, layout.scene), records_label(written, layout)
+  require records_markers(placed.markers, layout.scene), records_label(written, site, layout)
   claim is_in_frame(written, placed)
   claim every marker in placed.markers { is_off_marker(written, marker) }
 
-  if layout.labels[written.place] is some(label) {
+  if layout.labels[site] is some(label) {
     // A rectangle is in the frame if two opposite corners are.
     prove has_pixel(label.rect, label.rect.left, label.rect.top)
       and has_pixel(label.rect, label.rect.right - 1, label.rect.bottom - 1)
@@ -148,9 +163,11 @@ proof fn record_is_safe(placed: Placed, layout: Layout) {
   require records_markers(placed.markers, layout.scene), records_labels(placed.labels, layout)
   claim is_safe_to_draw(placed)
 
-  prove every label in placed.labels {
+  shown = shown_sites(layout.labels, layout.labels.size)
+  prove every i in 0..placed.labels.size {
+    label = placed.labels[i]
     is_in_frame(label, placed) and every marker in placed.markers { is_off_marker(label, marker) }
   } by {
-    label_is_in_the_open(placed, layout, label)
+    label_is_in_the_open(placed, layout, placed.labels[i], shown[i])
   }
 }

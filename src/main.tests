@@ -385,3 +385,39 @@ test "a name that's one pixel nearer to its own dot stays whole" with scenarios 
     "110 px: 2 of 2 names shown, 0 shortened, 0 on a line",
   ])
 }
+
+test "a hidden place leaves its room to the others, at that width only" with scenarios {
+  source = `
+    {
+      "map": {"width": 100, "height": 10}, "widths": [100, 150],
+      "places": [
+        {"name": "Bude", "x": 50, "y": 5, "width": 60, "height": 10,
+          "overrides": [{"widths": [100], "hide": true}]},
+        {"name": "Ayr", "x": 4, "y": 5, "width": 50, "height": 10}
+      ]
+    }
+    `
+  expect_printed(source, [
+    "100 px: 1 of 1 name shown, 0 shortened, 0 on a line, 1 hidden",
+    "150 px: 2 of 2 names shown, 0 shortened, 0 on a line",
+  ])
+}
+
+test "a hidden place is saved only as hidden, and the others keep their numbers" with scenarios {
+  oa = `{"name": "Oa", "x": 50, "y": 10, "width": 9, "height": 9, "overrides": [{"hide": true}]},`
+  with_map(strip.replace("[100]", "[100, 50]").replace(`"places": [`, `"places": [` + oa), () => {
+    expect run_command("map.json out").stdout.count("hidden") == 1
+    expect saved_layout()
+      == `{"widths":[{"status":"placed","width":100,"height":10,"markers":[`
+        + `{"place":1,"name":"Ardbeg","x":2,"y":5,"radius":2},`
+        + `{"place":2,"name":"Kintra","x":98,"y":5,"radius":2}],"labels":[`
+        + `{"place":1,"name":"Ardbeg","text":"Ard.","x":4,"y":0,"width":70,"height":10}],"omitted":[`
+        + `{"place":2,"name":"Kintra","blocked_by":[`
+        + `{"kind":"label","place":1,"name":"Ardbeg"},{"kind":"frame"},`
+        + `{"kind":"keep_clear","area":0,"name":"Scale"}]}],"hidden":[{"place":0,"name":"Oa"}]},`
+        + `{"status":"failed","width":50,"height":5,"unplaced":[`
+        + `{"place":1,"name":"Ardbeg","blocked_by":[{"kind":"frame"}]}],`
+        + `"hidden":[{"place":0,"name":"Oa"}]}]}`
+    expect not saved("out/preview.svg").contains("Oa")
+  })
+}

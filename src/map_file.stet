@@ -22,6 +22,9 @@ type Widths = List<Pixels> where not it.is_empty(), "needs at least one width"
 pub data MapSize { width: Extent, height: Extent }
 pub data ShortForm { text: Name, width: Measured, height: Measured }
 
+// What the editor has decided for a place. An entry without widths applies wherever no other does.
+pub data Override { widths: List<Int>? = none, hide: Bool = false }
+
 pub data Place {
   name: Name,
   x: Position,
@@ -32,6 +35,7 @@ pub data Place {
   priority: Int = 0,
   essential: Bool = false,
   marker_radius: Pixels = 3,
+  overrides: List<Override> = [],
 }
 
 pub table Corner | is_right: Bool | is_bottom: Bool {
@@ -77,6 +81,21 @@ pub fn MapSize.height_at(self, width: Pixels) -> Pixels? {
   (@height * F64(width) / @width).round().to_int(1, max_pixels)
 }
 
+// The one entry that applies at this width, or else one that leaves the place automatic.
+pub fn Place.override_at(self, width: Int) -> Override {
+  claim if @overrides.any(entry => entry.widths is some(widths) and widths.has(width)) {
+    @overrides.has(result) and result.widths is some(widths) and widths.has(width)
+  } else if @overrides.any(entry => entry.widths is none) {
+    @overrides.has(result) and result.widths is none
+  } else {
+    result == Override {}
+  }
+
+  @overrides.first_where(entry => entry.widths is some(widths) and widths.has(width))
+    else @overrides.first_where(entry => entry.widths is none)
+    else Override {}
+}
+
 fn MapFile.validate(self) {
   var seen = Set<Int>()
   for width in @widths {
@@ -95,6 +114,10 @@ fn MapFile.validate(self) {
     if not (0.0 <= place.x <= @map.width and 0.0 <= place.y <= @map.height) {
       fail Mistake { message: "places[{index}] ({place.name}) is outside the map" }
     }
+
+    if place.mistake_in_overrides(seen) is some(mistake) {
+      fail Mistake { message: "places[{index}] ({place.name}) {mistake}" }
+    }
   }
 
   for index, area in @keep_clear {
@@ -102,6 +125,34 @@ fn MapFile.validate(self) {
       fail Mistake { message: "keep_clear[{index}] ({area.name}) is outside the map" }
     }
   }
+}
+
+fn Place.mistake_in_overrides(self, map_widths: Set<Int>) -> Text? {
+  if @overrides.count(entry => entry.widths is none) > 1 {
+    return "has more than one override without widths"
+  }
+
+  var seen = Set<Int>()
+  for entry in @overrides {
+    if @mistake_in(entry) is some(mistake) { return mistake }
+    widths = entry.widths else continue
+    if widths.is_empty() { return "has an override whose widths are empty" }
+    for width in widths {
+      if not map_widths.has(width) {
+        return "overrides the width {width}, which the map doesn't list"
+      }
+
+      if seen.has(width) { return "overrides the width {width} twice" }
+      seen.add(width)
+    }
+  }
+
+  none
+}
+
+fn Place.mistake_in(self, entry: Override) -> Text? {
+  if entry.hide and @essential { return "is essential, so it can't be hidden" }
+  none
 }
 
 // An area that scales may hang over the map's edge, so long as some of it is on the map.

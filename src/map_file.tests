@@ -41,6 +41,33 @@ test "a mistake says where it is" {
     == "at width 320, the map isn't 1 to 1000000 pixels tall"
 }
 
+fn mistake_in(overrides: Str) -> Text { mistake_with(`"priority": 3`, `"overrides": ` + overrides) }
+
+test "an override's widths are the map's, and each is given once" {
+  (overrides, mistake) = each(
+    (`[{"widths": []}]`, "has an override whose widths are empty"),
+    (`[{"widths": [320, 321]}]`, "overrides the width 321, which the map doesn't list"),
+    (`[{"widths": [0]}]`, "overrides the width 0, which the map doesn't list"),
+    (`[{"widths": [320, 320]}]`, "overrides the width 320 twice"),
+    (`[{"widths": [320, 800]}, {}, {"widths": [800]}]`, "overrides the width 800 twice"),
+    (`[{}, {"widths": [800]}, {"hide": true}]`, "has more than one override without widths"),
+  )
+  expect mistake_in(overrides) == "places[0] (Port Ellen) {mistake}"
+}
+
+test "an essential place can't be hidden, even by an entry that applies nowhere" {
+  fields = `"essential": true, "overrides": [{"widths": [320, 800]}, {"hide": true}]`
+  expect mistake_with(`"priority": 3`, fields)
+    == "places[0] (Port Ellen) is essential, so it can't be hidden"
+  expect mistake_with(`"priority": 3`, fields.replace("true}", "false}")) == "no mistake"
+}
+
+test "an entry without widths applies wherever no other does, and isn't merged with them" {
+  overrides = each(`[{"hide": true}, {"widths": [800]}]`, `[{"widths": [800]}, {"hide": true}]`)
+  file = read(sample.replace(`"priority": 3`, `"overrides": ` + overrides))
+  expect file.places[0].override_at(320).hide and not file.places[0].override_at(800).hide
+}
+
 test "a damaged file is read or refused, and nothing else" (position: u16, new_byte: u8?) {
   var source = copy sample.bytes
   index = Int(position) % source.size

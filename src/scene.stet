@@ -15,11 +15,27 @@ pub type Square = Rect
   where it.right - it.left == it.bottom - it.top and (it.right - it.left) % 2 == 0
 
 // A place, as it appears at this width. The whole square around its dot counts as the marker.
-pub data Site { marker: Square, forms: Forms, priority: Int, is_essential: Bool }
+pub data Site {
+  marker: Square,
+  forms: Forms,
+  priority: Int,
+  is_essential: Bool,
+  place: Size = 0,  // Its position in the editor's list, which has the hidden places too
+}
+
+// A place that's hidden at this width has no site, so nothing can take account of it.
+pub data Hidden { place: Size, name: Text }
 
 pub data Area { name: Text, rect: Rect }
 pub type Frame = Rect where it.left == 0 and it.top == 0
-pub data Scene { frame: Frame, gap: Gap, sites: List<Site>, areas: List<Area> }
+
+pub data Scene {
+  frame: Frame,
+  gap: Gap,
+  sites: List<Site>,
+  areas: List<Area>,
+  hidden: List<Hidden> = [],
+}
 
 pub fn Site.name(self) -> Str { @forms[0].text }
 
@@ -40,11 +56,21 @@ pub fn Scene.of(file: MapFile, width: Pixels) -> Scene {
   height = file.map.height_at(width) else panic("the height was checked when the file was read")
   across = Axis { units: file.map.width, pixels: width }
   down = Axis { units: file.map.height, pixels: height }
+  var sites = List<Site>(), hidden = List<Hidden>()
+  for index, place in file.places {
+    if place.override_at(width).hide {
+      hidden.push(Hidden { place: index, name: place.name })
+    } else {
+      sites.push(site_of(place, index, across, down))
+    }
+  }
+
   Scene {
     frame: Rect.at(0, 0, width, height),
     gap: file.gap,
-    sites: file.places.map(place => site_of(place, across, down)),
+    sites,
     areas: file.keep_clear.map(area => area_of(area, across, down)),
+    hidden,
   }
 }
 
@@ -73,8 +99,8 @@ fn Axis.pin(self, offset: Position, length: Extent, from_far_edge: Bool) -> (Int
   if from_far_edge { (@pixels - far, @pixels - near) } else { (near, far) }
 }
 
-fn site_of(place: Place, across: Axis, down: Axis) -> Site {
-  claim has_details_of(place, result)
+fn site_of(place: Place, index: Size, across: Axis, down: Axis) -> Site {
+  claim result.place == index and has_details_of(place, result)
   claim is_nearest(
     result.marker.left + place.marker_radius,
     scaled(place.x, across.units, across.pixels),
@@ -95,6 +121,7 @@ fn site_of(place: Place, across: Axis, down: Axis) -> Site {
     forms,
     priority: place.priority,
     is_essential: place.essential,
+    place: index,
   }
 }
 

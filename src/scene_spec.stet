@@ -7,14 +7,31 @@ pub spec fn is_scaled(file: MapFile, width: Int, scene: Scene) -> Bool {
     and scene.frame.right == width
     and is_nearest(scene.frame.bottom, scaled(file.map.height, file.map.width, width))
     and scene.gap == file.gap
-    and scene.sites.size == file.places.size
+    and lists_every_place(scene.sites, scene.hidden, file.places.size)
     and scene.areas.size == file.keep_clear.size
-    and (every i in 0..file.places.size {
-      is_site_for(file.places[i], file.map, scene.frame, scene.sites[i])
+    and (every site in scene.sites {
+      file.places.get(site.place) is some(place)
+        and not place.override_at(scene.frame.right).hide
+        and is_site_for(place, file.map, scene.frame, site)
+    })
+    and (every hidden in scene.hidden {
+      file.places.get(hidden.place) is some(place)
+        and place.override_at(scene.frame.right).hide
+        and hidden.name == place.name
     })
     and (every i in 0..file.keep_clear.size {
       is_area_for(file.keep_clear[i], file.map, scene.frame, scene.areas[i])
     })
+}
+
+// Each of the first `count` places is in one of the lists, and both keep the editor's order.
+spec fn lists_every_place(sites: [Site], hidden: [Hidden], count: Int) -> Bool {
+  sites.size + hidden.size == count
+    and (every i in 0..sites.size, j in 0..i { sites[j].place < sites[i].place })
+    and (every i in 0..hidden.size, j in 0..i { hidden[j].place < hidden[i].place })
+    and every place in 0..count {
+      sites.any(site => site.place == place) or hidden.any(entry => entry.place == place)
+    }
 }
 
 // Where a position falls on the screen, when `units` of the map take up `pixels`.

@@ -29,6 +29,7 @@ pub fn headline(outcome: Outcome) -> Text {
       pointed = layout.labels.count(entry => entry is some(label) and label.pointer is not none)
       "{(total - omitted.size).with_commas()} of {total.with_noun("name", "names")} shown, "
         + "{shortened.with_commas()} shortened, {pointed.with_commas()} on a line"
+        + unless_zero(layout.scene.hidden.size, "hidden")
     }
     :failed(_, unplaced) => {
       "FAILED, no room found for {unplaced.size.with_noun("essential name", "essential names")}"
@@ -36,6 +37,10 @@ pub fn headline(outcome: Outcome) -> Text {
   }
 
   "{outcome.scene().frame.width()} px: {result}"
+}
+
+fn unless_zero(count: Size, word: Str) -> Text {
+  if count == 0 { "" } else { ", {count.with_commas()} {word}" }
 }
 
 fn by_priority(scene: Scene, omitted: [Omission]) -> List<Omission> {
