@@ -5,7 +5,8 @@ import ./scene { Form, Site }
 import ./slow_model { room_for, step_of }
 import ./spots
 import ./samples {
-  clustered, coast, crowded, essential, odd, row, scene_of, solvable, town, with_short_form,
+  clustered, coast, crowded, essential, odd, overruled, row, scene_of, solvable, town,
+  with_short_form,
 }
 
 fn labels_of(scene: Scene) -> List<Label?> {
@@ -538,4 +539,30 @@ fn names_shown(scene: Scene) -> Int {
 test "crowded maps keep most of their names" {
   set_time_limit(120s)
   expect List.filled_by(100, seed => names_shown(clustered(u64(seed)))).sum() >= 1360
+}
+
+test "a name with a form is shown in that form, or not at all" {
+  site = with_short_form(town(2, 5), 20)
+  expect labels_of(scene_of(99, 10, [Site { ..site, only_form: 1 }]))[0]?.form == 1
+  expect omissions_of(scene_of(43, 10, [Site { ..site, only_form: 0 }]))
+    == [Omission { site: 0, blockers: [:frame] }]
+}
+
+test "with overrides, a missing name has true blockers, and no room that obeys" (seed: u64) {
+  set_time_limit(120s)
+  scene = overruled(seed)
+  expect_no_room_for_missing_names(scene)
+  match arrange(scene) {
+    :placed(_, missing) | :failed(_, missing) => expect_true_blockers(scene, missing)
+  }
+}
+
+test "with overrides, a name takes the best step that obeys" (seed: u64) {
+  set_time_limit(120s)
+  expect_no_better_step(overruled(seed))
+}
+
+test "with overrides, less important names never cost a more important one" (seed: u64) {
+  set_time_limit(120s)
+  expect_lesser_names_cost_nothing(overruled(seed))
 }

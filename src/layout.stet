@@ -26,6 +26,7 @@ pub spec fn keeps_the_rules(scene: Scene, labels: [Label?]) -> Bool {
     match labels[i] {
       none => not scene.sites[i].is_essential
       some(label) => is_approved(scene.sites[i], label)
+        and obeys_override(scene.sites[i], label)
         and is_in_the_open(scene, label.rect)
         and belongs_to(scene, scene.sites[i], label)
         and every j in 0..labels.size {
@@ -39,6 +40,10 @@ spec fn is_approved(site: Site, label: Label) -> Bool {
   label.form < site.forms.size
     and label.rect.right - label.rect.left == site.forms[label.form].width
     and label.rect.bottom - label.rect.top == site.forms[label.form].height
+}
+
+spec fn obeys_override(site: Site, label: Label) -> Bool {
+  if site.only_form is some(form) { label.form == form }
 }
 
 spec fn is_in_the_open(scene: Scene, rect: Rect) -> Bool {
@@ -67,6 +72,7 @@ pub fn Layout.of(scene: Scene, labels: [Label?]) -> Layout? {
     is_allowed = match entry {
       none => not site.is_essential
       some(label) => has_approved_size(site, label)
+        and label.obeys(site)
         and is_open(scene, label.rect)
         and is_attached(scene, site, label)
         and avoids_others(labels, index, label, scene.gap)
@@ -83,6 +89,12 @@ fn has_approved_size(site: Site, label: Label) -> Bool {
 
   form = site.forms.get(label.form) else return false
   label.rect.width() == form.width and label.rect.height() == form.height
+}
+
+pub fn Label.obeys(self, site: Site) -> Bool {
+  claim result == obeys_override(site, self)
+
+  site.may_show(@form)
 }
 
 fn is_open(scene: Scene, rect: Rect) -> Bool {

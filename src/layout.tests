@@ -122,3 +122,13 @@ test "a line passes over another marker only if it's essential or the markers ov
   expect Layout.of(scene_with([site_at(30, false), site_at(33, false)]), labels) is not none
   expect Layout.of(scene_with([site_at(30, false), site_at(34, false)]), labels) is none
 }
+
+// Whether the label will do for a place that has the map to itself.
+fn suits(site: Site, label: Label?) -> Bool {
+  Layout.of(scene_with([site], gap: 2), [label]) is not none
+}
+
+test "a name with a form can't be shown in another" {
+  expect suits(Site { ..site_at(30, false), only_form: 0 }, at(34, 45))
+  expect not suits(Site { ..site_at(30, false), only_form: 1 }, at(34, 45))
+}

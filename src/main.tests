@@ -421,3 +421,38 @@ test "a hidden place is saved only as hidden, and the others keep their numbers"
     expect not saved("out/preview.svg").contains("Oa")
   })
 }
+
+test "a form applies at every width but the one that has its own entry" with scenarios {
+  source = `
+    {
+      "map": {"width": 100, "height": 10}, "widths": [100, 200],
+      "places": [
+        {"name": "Newcastle", "x": 10, "y": 5, "width": 40, "height": 10,
+          "short_forms": [{"text": "Newc.", "width": 25, "height": 10}],
+          "overrides": [{"form": 1}, {"widths": [200]}]}
+      ]
+    }
+    `
+  expect_printed(source, [
+    "100 px: 1 of 1 name shown, 1 shortened, 0 on a line",
+    "200 px: 1 of 1 name shown, 0 shortened, 0 on a line",
+  ])
+}
+
+test "hiding an essential place is refused" with scenarios {
+  source = `
+    {
+      "map": {"width": 100, "height": 10}, "widths": [100, 200],
+      "places": [
+        {"name": "Newcastle", "x": 10, "y": 5, "width": 40, "height": 10, "essential": true,
+          "overrides": [{"widths": [100], "hide": true}]}
+      ]
+    }
+    `
+  with_map(source, () => {
+    expect run_command("map.json out") == CommandResult {
+      exit_code: 2,
+      stderr: "maplabels: map.json: places[0] (Newcastle) is essential, so it can't be hidden\n",
+    }
+  })
+}

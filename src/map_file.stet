@@ -22,8 +22,11 @@ type Widths = List<Pixels> where not it.is_empty(), "needs at least one width"
 pub data MapSize { width: Extent, height: Extent }
 pub data ShortForm { text: Name, width: Measured, height: Measured }
 
+// 0 is the full name, and short forms count from 1.
+pub type FormNumber = Int where it >= 0, "can't be negative"
+
 // What the editor has decided for a place. An entry without widths applies wherever no other does.
-pub data Override { widths: List<Int>? = none, hide: Bool = false }
+pub data Override { widths: List<Int>? = none, form: FormNumber? = none, hide: Bool = false }
 
 pub data Place {
   name: Name,
@@ -152,6 +155,14 @@ fn Place.mistake_in_overrides(self, map_widths: Set<Int>) -> Text? {
 
 fn Place.mistake_in(self, entry: Override) -> Text? {
   if entry.hide and @essential { return "is essential, so it can't be hidden" }
+  if entry.hide and entry.form is not none {
+    return "can't be hidden and also given a form, a side or a pin"
+  }
+
+  if entry.form is some(form) and form > @short_forms.size {
+    return "has no form {form}, since its last is {@short_forms.size}"
+  }
+
   none
 }
 

@@ -62,6 +62,17 @@ test "an essential place can't be hidden, even by an entry that applies nowhere"
   expect mistake_with(`"priority": 3`, fields.replace("true}", "false}")) == "no mistake"
 }
 
+test "an override's form is one of the place's" {
+  expect mistake_in(each(`[{"form": 0}]`, `[{"form": 1, "hide": false}]`)) == "no mistake"
+  expect mistake_in(`[{"form": 2}]`) == "places[0] (Port Ellen) has no form 2, since its last is 1"
+  expect mistake_in(`[{"form": -1}]`) == `"places[0].overrides[0].form": can't be negative`
+}
+
+test "an entry that hides a place can't also say how to show it" {
+  expect mistake_in(`[{"hide": true, "form": 0}]`)
+    == "places[0] (Port Ellen) can't be hidden and also given a form, a side or a pin"
+}
+
 test "an entry without widths applies wherever no other does, and isn't merged with them" {
   overrides = each(`[{"hide": true}, {"widths": [800]}]`, `[{"widths": [800]}, {"hide": true}]`)
   file = read(sample.replace(`"priority": 3`, `"overrides": ` + overrides))

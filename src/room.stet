@@ -80,11 +80,15 @@ pub fn cheapest(
     if scan.suits(spot.label) and not board.has_rival(spot.label, stays) { scan.keep(spot) }
   }
 
-  forms = board.scene.sites[site].forms
-  for form, size in reverse forms {
+  own = board.scene.sites[site]
+  for form, size in reverse own.forms {
+    if not own.may_show(form) { continue }
+
     // Wherever a form has room, a smaller one has room on the same line.
-    has_smaller =
-      forms[form + 1..].any(other => other.width <= size.width and other.height <= size.height)
+    has_smaller = own.only_form is none
+      and own.forms[form + 1..].any(
+        other => other.width <= size.width and other.height <= size.height
+      )
     if has_smaller and scan.goal.ceiling is none { continue }
     for block in blocks.around(board.scene, site, form) { scan.visit(block, stays) }
   }

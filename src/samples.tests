@@ -143,3 +143,22 @@ pub fn odd(seed: u64) -> Scene {
 
   Scene { ..scene_of(120, 80, sites, walls), gap: rng.below(6) }
 }
+
+// One of the other kinds of map, in which the editor has overruled some of the names.
+pub fn overruled(seed: u64) -> Scene {
+  var rng = random.new(~seed)
+  var scene = match rng.below(4) {
+    0 => crowded(seed)
+    1 => clustered(seed)
+    2 => coast(seed)
+    else => odd(seed)
+  }
+
+  for edit site in scene.sites {
+    if rng.below(3) == 0 {
+      site = Site { ..site, only_form: rng.below(site.forms.size) }
+    }
+  }
+
+  scene
+}

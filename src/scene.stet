@@ -2,7 +2,9 @@
 part scene_spec
 
 import ./geometry { Point, Rect }
-import ./map_file { Extent, Gap, KeepClear, MapFile, MapSize, Measured, Pixels, Place, Position }
+import ./map_file {
+  Extent, Gap, KeepClear, MapFile, MapSize, Measured, Override, Pixels, Place, Position,
+}
 
 // One approved way to write a name.
 pub data Form { text: Text, width: Pixels, height: Pixels }
@@ -21,7 +23,8 @@ pub data Site {
   priority: Int,
   is_essential: Bool,
   place: Size = 0,  // Its position in the editor's list, which has the hidden places too
-}
+  only_form: Size? = none,
+} where if only_form is some(form) { form < forms.size }
 
 // A place that's hidden at this width has no site, so nothing can take account of it.
 pub data Hidden { place: Size, name: Text }
@@ -38,6 +41,8 @@ pub data Scene {
 }
 
 pub fn Site.name(self) -> Str { @forms[0].text }
+
+pub fn Site.may_show(self, form: Size) -> Bool { @only_form is none or @only_form == form }
 
 pub fn Site.importance(self) -> (Bool, Int) { (@is_essential, @priority) }
 
@@ -58,10 +63,11 @@ pub fn Scene.of(file: MapFile, width: Pixels) -> Scene {
   down = Axis { units: file.map.height, pixels: height }
   var sites = List<Site>(), hidden = List<Hidden>()
   for index, place in file.places {
-    if place.override_at(width).hide {
+    override = place.override_at(width)
+    if override.hide {
       hidden.push(Hidden { place: index, name: place.name })
     } else {
-      sites.push(site_of(place, index, across, down))
+      sites.push(site_of(place, index, override, across, down))
     }
   }
 
@@ -99,8 +105,8 @@ fn Axis.pin(self, offset: Position, length: Extent, from_far_edge: Bool) -> (Int
   if from_far_edge { (@pixels - far, @pixels - near) } else { (near, far) }
 }
 
-fn site_of(place: Place, index: Size, across: Axis, down: Axis) -> Site {
-  claim result.place == index and has_details_of(place, result)
+fn site_of(place: Place, index: Size, override: Override, across: Axis, down: Axis) -> Site {
+  claim result.place == index and has_details_of(place, result) and carries(result, override)
   claim is_nearest(
     result.marker.left + place.marker_radius,
     scaled(place.x, across.units, across.pixels),
@@ -122,6 +128,7 @@ fn site_of(place: Place, index: Size, across: Axis, down: Axis) -> Site {
     priority: place.priority,
     is_essential: place.essential,
     place: index,
+    only_form: override.form.map(form => Size(form)),
   }
 }
 

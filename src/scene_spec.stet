@@ -12,6 +12,7 @@ pub spec fn is_scaled(file: MapFile, width: Int, scene: Scene) -> Bool {
     and (every site in scene.sites {
       file.places.get(site.place) is some(place)
         and not place.override_at(scene.frame.right).hide
+        and carries(site, place.override_at(scene.frame.right))
         and is_site_for(place, file.map, scene.frame, site)
     })
     and (every hidden in scene.hidden {
@@ -62,6 +63,8 @@ spec fn has_details_of(place: Place, site: Site) -> Bool {
       is_form_for(short.text, short.width, short.height, site.forms[i + 1])
     }
 }
+
+spec fn carries(site: Site, override: Override) -> Bool { site.only_form == override.form }
 
 spec fn is_form_for(text: Str, width: F64, height: F64, form: Form) -> Bool {
   form.text == text and is_rounded_up(form.width, width) and is_rounded_up(form.height, height)

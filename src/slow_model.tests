@@ -47,6 +47,7 @@ pub fn room_for(site: Site, scene: Scene, others: [Label]) -> List<Label> {
   reach = site.marker.grown(scene.gap + 48)
   var room = List<Label>()
   for form, size in site.forms {
+    if site.only_form is some(only) and form != only { continue }
     for top in reach.top - size.height..=reach.bottom {
       for left in reach.left - size.width..=reach.right {
         rect = Rect.at(left, top, size.width, size.height)

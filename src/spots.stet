@@ -35,12 +35,13 @@ const headings = [
   Heading { x: 0, y: 100, quarters_left: 2, quarters_above: 0 },
 ]
 
-// The positions around the marker for each form of the name, cheapest first.
+// The positions around the marker for each form that may be shown, cheapest first.
 pub fn around(site: Site, gap: Int) -> List<Spot> {
   claim result.size > 0
 
   var spots = List<Spot>()
   for form in 0..site.forms.size {
+    if not site.may_show(form) { continue }
     spots.append(beside_marker(site, form, gap))
     spots.append(on_pointers(site, form, gap))
   }
@@ -54,6 +55,7 @@ pub fn between(site: Site, gap: Int, bounds: Rect, obstacles: [Rect]) -> List<Sp
   center = site.center()
   var spots = List<Spot>()
   for form, size in site.forms {
+    if not site.may_show(form) { continue }
     centered =
       Rect.at(center.x - size.width / 2, center.y - size.height / 2, size.width, size.height)
     for rect in open_space.find(bounds, obstacles, centered) {
