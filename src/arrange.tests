@@ -548,6 +548,25 @@ test "a name with a form is shown in that form, or not at all" {
     == [Omission { site: 0, blockers: [:frame] }]
 }
 
+test "a name with a side goes to the middle of that side" {
+  (side, left, top) =
+    each((map_file.Side.left, 6, 45), (:right, 54, 45), (:above, 30, 36), (:below, 30, 54))
+  scene = Scene { ..scene_of(100, 100, [Site { ..town(50, 50), side }]), gap: 2 }
+  expect labels_of(scene)[0] == Label { form: 0, rect: Rect.at(left, top, 40, 10), pointer: none }
+}
+
+test "a name with a side is blocked only by what's on that side" {
+  sites = [Site { ..town(30, 5), side: :left }]
+  expect omissions_of(scene_of(200, 10, sites, [Rect.at(80, 0, 10, 10)]))
+    == [Omission { site: 0, blockers: [:frame] }]
+}
+
+test "an essential name goes far out on its side, though there's room on the other" {
+  sites = [Site { ..essential(town(900, 5)), side: :left }]
+  expect labels_of(scene_of(1000, 10, sites, [Rect.at(40, 0, 860, 10)]))[0]?.rect.left == 0
+  expect arrange(scene_of(1000, 10, sites, [Rect.at(39, 0, 861, 10)])) is :failed(_, _)
+}
+
 test "with overrides, a missing name has true blockers, and no room that obeys" (seed: u64) {
   set_time_limit(120s)
   scene = overruled(seed)

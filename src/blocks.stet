@@ -15,12 +15,13 @@ pub data Fan { starts: [Point; 4], tips: [Point; 4] }
 // lines. There's no fan if some position in the block has no line.
 pub data Extremes { boxes: [Rect; 4], lines: Fan? }
 
-// Blocks for every position of the form that's in the frame and within a line's reach. That
-// includes those on top of the marker.
+// Blocks for every position of the form that's in the frame, on the name's side if it has one, and
+// within a line's reach. That may include those on top of the marker.
 pub fn around(scene: Scene, index: Size, form: Size) -> List<Block> {
   site = scene.sites[index]
   size = site.forms[form]
-  bounds = spots.within(site, form, scene.gap + spots.longest_pointer).intersection(scene.frame)
+  reach = spots.within(site, form, scene.gap + spots.longest_pointer).intersection(scene.frame)
+  bounds = site.clip_to_side(reach, scene.gap) else return []
   if bounds.width() < size.width or bounds.height() < size.height { return [] }
 
   lefts = [bounds.left, bounds.right - size.width]

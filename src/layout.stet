@@ -26,7 +26,7 @@ pub spec fn keeps_the_rules(scene: Scene, labels: [Label?]) -> Bool {
     match labels[i] {
       none => not scene.sites[i].is_essential
       some(label) => is_approved(scene.sites[i], label)
-        and obeys_override(scene.sites[i], label)
+        and obeys_override(scene.sites[i], label, scene.gap)
         and is_in_the_open(scene, label.rect)
         and belongs_to(scene, scene.sites[i], label)
         and every j in 0..labels.size {
@@ -42,8 +42,14 @@ spec fn is_approved(site: Site, label: Label) -> Bool {
     and label.rect.bottom - label.rect.top == site.forms[label.form].height
 }
 
-spec fn obeys_override(site: Site, label: Label) -> Bool {
-  if site.only_form is some(form) { label.form == form }
+spec fn obeys_override(site: Site, label: Label, gap: Int) -> Bool {
+  (if site.only_form is some(form) { label.form == form }) and match site.side {
+    none => true
+    some(:left) => site.marker.left - label.rect.right >= gap
+    some(:right) => label.rect.left - site.marker.right >= gap
+    some(:above) => site.marker.top - label.rect.bottom >= gap
+    some(:below) => label.rect.top - site.marker.bottom >= gap
+  }
 }
 
 spec fn is_in_the_open(scene: Scene, rect: Rect) -> Bool {
@@ -72,7 +78,7 @@ pub fn Layout.of(scene: Scene, labels: [Label?]) -> Layout? {
     is_allowed = match entry {
       none => not site.is_essential
       some(label) => has_approved_size(site, label)
-        and label.obeys(site)
+        and label.obeys(site, scene.gap)
         and is_open(scene, label.rect)
         and is_attached(scene, site, label)
         and avoids_others(labels, index, label, scene.gap)
@@ -91,10 +97,10 @@ fn has_approved_size(site: Site, label: Label) -> Bool {
   label.rect.width() == form.width and label.rect.height() == form.height
 }
 
-pub fn Label.obeys(self, site: Site) -> Bool {
-  claim result == obeys_override(site, self)
+pub fn Label.obeys(self, site: Site, gap: Int) -> Bool {
+  claim result == obeys_override(site, self, gap)
 
-  site.may_show(@form)
+  site.may_show(@form) and site.clip_to_side(@rect, gap) == @rect
 }
 
 fn is_open(scene: Scene, rect: Rect) -> Bool {

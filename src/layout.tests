@@ -132,3 +132,14 @@ test "a name with a form can't be shown in another" {
   expect suits(Site { ..site_at(30, false), only_form: 0 }, at(34, 45))
   expect not suits(Site { ..site_at(30, false), only_form: 1 }, at(34, 45))
 }
+
+test "the whole of a label is at least the gap beyond its side of the marker" {
+  site = site_at(30, false)
+  (on_a_side, beyond, short_of_it) = each(
+    (Site { ..site, side: :left }, first_at(6, 20), first_at(7, 20)),
+    (Site { ..site, side: :right }, first_at(34, 20), first_at(33, 20)),
+    (Site { ..site, side: :above }, first_at(50, 36), first_at(50, 37)),
+    (Site { ..site, side: :below }, first_at(50, 54), first_at(50, 53)),
+  )
+  expect suits(on_a_side, beyond) and not suits(on_a_side, short_of_it) and suits(site, short_of_it)
+}

@@ -193,11 +193,14 @@ fn six_towns(bude_width: Int = 30, bude_priority: Int = 1, fife_priority: Int = 
   ])
 }
 
-fn expect_printed(source: Str, lines: [Str]) {
+fn expect_exit(exit_code: u8, source: Str, lines: [Str]) {
+  stdout = lines.join("\n") + "\n"
   with_map(source, () => {
-    expect run_command("map.json out") == CommandResult { stdout: lines.join("\n") + "\n" }
+    expect run_command("map.json out") == CommandResult { exit_code, stdout }
   })
 }
+
+fn expect_printed(source: Str, lines: [Str]) { expect_exit(0, source, lines) }
 
 test "a lesser name doesn't keep the room that a row needs to shift" with scenarios {
   expect_printed(six_towns(), [
@@ -455,4 +458,23 @@ test "hiding an essential place is refused" with scenarios {
       stderr: "maplabels: map.json: places[0] (Newcastle) is essential, so it can't be hidden\n",
     }
   })
+}
+
+test "a name is shortened to stay on its side, and fails the width if it can't" with scenarios {
+  source = `
+    {
+      "map": {"width": 100, "height": 10}, "widths": [120, 125, 225],
+      "places": [
+        {"name": "Newcastle", "x": 20, "y": 5, "width": 40, "height": 10, "essential": true,
+          "short_forms": [{"text": "Newc.", "width": 20, "height": 10}],
+          "overrides": [{"side": "left"}]}
+      ]
+    }
+    `
+  expect_exit(1, source, [
+    "120 px: FAILED, no room found for 1 essential name",
+    "  no room for Newcastle: blocked by the frame",
+    "125 px: 1 of 1 name shown, 1 shortened, 0 on a line",
+    "225 px: 1 of 1 name shown, 0 shortened, 0 on a line",
+  ])
 }

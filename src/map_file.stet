@@ -25,8 +25,15 @@ pub data ShortForm { text: Name, width: Measured, height: Measured }
 // 0 is the full name, and short forms count from 1.
 pub type FormNumber = Int where it >= 0, "can't be negative"
 
+pub type Side = right | left | above | below
+
 // What the editor has decided for a place. An entry without widths applies wherever no other does.
-pub data Override { widths: List<Int>? = none, form: FormNumber? = none, hide: Bool = false }
+pub data Override {
+  widths: List<Int>? = none,
+  form: FormNumber? = none,
+  side: Side? = none,
+  hide: Bool = false,
+}
 
 pub data Place {
   name: Name,
@@ -155,7 +162,7 @@ fn Place.mistake_in_overrides(self, map_widths: Set<Int>) -> Text? {
 
 fn Place.mistake_in(self, entry: Override) -> Text? {
   if entry.hide and @essential { return "is essential, so it can't be hidden" }
-  if entry.hide and entry.form is not none {
+  if entry.hide and (entry.form is not none or entry.side is not none) {
     return "can't be hidden and also given a form, a side or a pin"
   }
 

@@ -69,7 +69,7 @@ test "an override's form is one of the place's" {
 }
 
 test "an entry that hides a place can't also say how to show it" {
-  expect mistake_in(`[{"hide": true, "form": 0}]`)
+  expect mistake_in(`[{"hide": true, ` + each(`"form": 0`, `"side": "left"`) + "}]")
     == "places[0] (Port Ellen) can't be hidden and also given a form, a side or a pin"
 }
 

@@ -1,10 +1,10 @@
-import ./samples { clustered, odd, scene_of, town }
+import ./samples { clustered, odd, overruled, scene_of, town }
 import ./search
 import ./slow_model { room_for }
 
 test "the cheapest spot costs the same as when every pixel is tried" (seed: u64) {
   set_time_limit(120s)
-  scene = if seed % 2 == 0 { odd(seed) } else { clustered(seed) }
+  scene = each(if seed % 2 == 0 { odd(seed) } else { clustered(seed) }, overruled(seed))
   chosen = copy search.run(scene).board.chosen
   for site, own in scene.sites {
     var board = Board.new(scene)

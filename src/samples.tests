@@ -1,6 +1,7 @@
 // Scenes for the tests to arrange.
 import random
 import ./geometry { Rect }
+import ./map_file { Side }
 import ./scene { Area, Form, Scene, Site }
 
 // A place with a 40 by 10 name and a 4 by 4 marker.
@@ -155,6 +156,7 @@ pub fn overruled(seed: u64) -> Scene {
   }
 
   for edit site in scene.sites {
+    if rng.below(3) == 0 { site.side = rng.choice(Side.all) }
     if rng.below(3) == 0 {
       site = Site { ..site, only_form: rng.below(site.forms.size) }
     }

@@ -3,7 +3,7 @@ part scene_spec
 
 import ./geometry { Point, Rect }
 import ./map_file {
-  Extent, Gap, KeepClear, MapFile, MapSize, Measured, Override, Pixels, Place, Position,
+  Extent, Gap, KeepClear, MapFile, MapSize, Measured, Override, Pixels, Place, Position, Side,
 }
 
 // One approved way to write a name.
@@ -24,6 +24,7 @@ pub data Site {
   is_essential: Bool,
   place: Size = 0,  // Its position in the editor's list, which has the hidden places too
   only_form: Size? = none,
+  side: Side? = none,
 } where if only_form is some(form) { form < forms.size }
 
 // A place that's hidden at this width has no site, so nothing can take account of it.
@@ -52,6 +53,20 @@ pub fn Site.radius(self) -> Int { @marker.width() / 2 }
 
 pub fn Site.center(self) -> Point {
   Point { x: @marker.left + @radius(), y: @marker.top + @radius() }
+}
+
+// The part of these bounds that's on the name's side of its marker, and beyond the gap. That's all
+// of them if it may take any side.
+pub fn Site.clip_to_side(self, bounds: Rect, gap: Int) -> Rect? {
+  var left = bounds.left, top = bounds.top, right = bounds.right, bottom = bounds.bottom
+  match @side else return bounds {
+    :right => left = max(left, @marker.right + gap)
+    :left => right = min(right, @marker.left - gap)
+    :above => bottom = min(bottom, @marker.top - gap)
+    :below => top = max(top, @marker.bottom + gap)
+  }
+
+  if left < right and top < bottom { Rect { left, top, right, bottom } } else { none }
 }
 
 // `file` comes from map_file.read, and `width` is one of its widths.
@@ -129,6 +144,7 @@ fn site_of(place: Place, index: Size, override: Override, across: Axis, down: Ax
     is_essential: place.essential,
     place: index,
     only_form: override.form.map(form => Size(form)),
+    side: override.side,
   }
 }
 

@@ -64,7 +64,9 @@ spec fn has_details_of(place: Place, site: Site) -> Bool {
     }
 }
 
-spec fn carries(site: Site, override: Override) -> Bool { site.only_form == override.form }
+spec fn carries(site: Site, override: Override) -> Bool {
+  site.only_form == override.form and site.side == override.side
+}
 
 spec fn is_form_for(text: Str, width: F64, height: F64, form: Form) -> Bool {
   form.text == text and is_rounded_up(form.width, width) and is_rounded_up(form.height, height)

@@ -10,8 +10,8 @@ fn Search.slide(edit self, site: Size) -> Bool {
   is_omitted = @board.chosen[site] is none
   var open = List<Spot>()
   for form in 0..@forms_to_slide(site) {
-    if not own.may_show(form) { continue }
     spots.each_beside(own, form, scene.gap, spot => {
+      if not spot.label.obeys(own, scene.gap) { return }
       is_taken = @board.has_rival(spot.label, other => {
         other != site and not (is_omitted and own.outranks(scene.sites[other]))
       })

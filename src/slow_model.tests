@@ -42,7 +42,17 @@ fn is_line_free(line: Line, own: Site, scene: Scene, others: [Label]) -> Bool {
   })
 }
 
-// Every position of every form, up to 48 pixels beyond the gap, that's free among these labels.
+fn is_on_its_side(rect: Rect, site: Site, gap: Int) -> Bool {
+  match site.side else return true {
+    :left => rect.right + gap <= site.marker.left
+    :right => rect.left - gap >= site.marker.right
+    :above => rect.bottom + gap <= site.marker.top
+    :below => rect.top - gap >= site.marker.bottom
+  }
+}
+
+// Every position up to 48 pixels beyond the gap that obeys the name's form and side, and is free
+// among these labels.
 pub fn room_for(site: Site, scene: Scene, others: [Label]) -> List<Label> {
   reach = site.marker.grown(scene.gap + 48)
   var room = List<Label>()
@@ -51,7 +61,10 @@ pub fn room_for(site: Site, scene: Scene, others: [Label]) -> List<Label> {
     for top in reach.top - size.height..=reach.bottom {
       for left in reach.left - size.width..=reach.right {
         rect = Rect.at(left, top, size.width, size.height)
-        if not is_box_free(rect, scene, others) { continue }
+        if not (is_on_its_side(rect, site, scene.gap) and is_box_free(rect, scene, others)) {
+          continue
+        }
+
         if space(rect, site.marker) == scene.gap {
           room.push(Label { form, rect, pointer: none })
         } else if is_line_free(line_to(rect, site), site, scene, others) {

@@ -1,6 +1,7 @@
 // The positions that a name may take, and how much worse each reads than the ideal one.
 import ./geometry { Line, Point, Rect }
 import ./layout { Label }
+import ./map_file { Side }
 import ./open_space
 import ./scene { Site }
 
@@ -15,11 +16,11 @@ const slant_cost = 4
 pub const longest_pointer = 48
 const pointer_lengths = [10, 20, 32, longest_pointer]
 
-table Side | cost: Int {
-  right    | 0
-  left     | 2
-  above    | 4
-  below    | 5
+table side_cost(side: Side) -> Int {
+  :right => 0
+  :left  => 2
+  :above => 4
+  :below => 5
 }
 
 // A way for a pointer to lead, in hundredths, and how many quarters of the label lie to the left of
@@ -35,30 +36,32 @@ const headings = [
   Heading { x: 0, y: 100, quarters_left: 2, quarters_above: 0 },
 ]
 
-// The positions around the marker for each form that may be shown, cheapest first.
+// The positions around the marker that obey the site's override, cheapest first.
 pub fn around(site: Site, gap: Int) -> List<Spot> {
   claim result.size > 0
 
   var spots = List<Spot>()
   for form in 0..site.forms.size {
-    if not site.may_show(form) { continue }
     spots.append(beside_marker(site, form, gap))
     spots.append(on_pointers(site, form, gap))
   }
 
+  spots.retain(spot => spot.label.obeys(site, gap))
   spots.sort_by_int(spot => spot.cost)
   spots
 }
 
-// Positions within the bounds that overlap none of the obstacles, which include the marker.
+// Positions within the bounds that obey the site's override and overlap none of the obstacles,
+// which include the marker.
 pub fn between(site: Site, gap: Int, bounds: Rect, obstacles: [Rect]) -> List<Spot> {
+  allowed = site.clip_to_side(bounds, gap) else return []
   center = site.center()
   var spots = List<Spot>()
   for form, size in site.forms {
     if not site.may_show(form) { continue }
     centered =
       Rect.at(center.x - size.width / 2, center.y - size.height / 2, size.width, size.height)
-    for rect in open_space.find(bounds, obstacles, centered) {
+    for rect in open_space.find(allowed, obstacles, centered) {
       spots.push(at(site, form, gap, rect))
     }
   }
@@ -161,7 +164,7 @@ fn beside_marker(site: Site, form: Size, gap: Int) -> List<Spot> {
         :below => (slid_left, clear.bottom)
       }
 
-      positions.push((left, top, side.cost + slide_cost * (quarters - 2).abs()))
+      positions.push((left, top, side_cost(side) + slide_cost * (quarters - 2).abs()))
     }
   }
 
