@@ -8,7 +8,7 @@ import ./search { Search }
 pub type Omission { pub readonly site: Size, pub readonly blockers: List<Obstacle> }
   claim @blockers.size > 0
 
-// A failed width has no layout, and lists the essential names that found no room.
+// A failed width has no layout. It lists the pins that have no room, or else the essential names.
 pub type Outcome = placed(Layout, List<Omission>) | failed(Scene, List<Omission>)
 
 pub fn Outcome.scene(self) -> read Scene {
@@ -27,9 +27,11 @@ pub spec fn accounts_for(outcome: Outcome, scene: Scene) -> Bool {
       }
     :failed(tried, unplaced) => identical(tried, scene)
       and unplaced.size > 0
-      and every omission in unplaced {
-        omission.site < scene.sites.size and scene.sites[omission.site].is_essential
-      }
+      and (every omission in unplaced { omission.site < scene.sites.size })
+      and ((every omission in unplaced { scene.sites[omission.site].pin is not none })
+        or every omission in unplaced {
+          scene.sites[omission.site].is_essential and scene.sites[omission.site].pin is none
+        })
   }
 }
 
@@ -46,6 +48,9 @@ pub fn arrange(scene: Scene) -> Outcome {
 
     if label is none { missing.push(site) }
   }
+
+  blocked_pins = missing.filter(site => scene.sites[site].is_pinned())
+  if not blocked_pins.is_empty() { return :failed(scene, explain(finished, blocked_pins)) }
 
   unplaced = missing.filter(site => scene.sites[site].is_essential)
   if not unplaced.is_empty() { return :failed(scene, explain(finished, unplaced)) }
@@ -64,6 +69,8 @@ fn explain(finished: Search, sites: [Size]) -> List<Omission> {
 // whatever rules out more positions comes earlier.
 fn blockers_of(finished: Search, site: Size) -> List<Obstacle> {
   claim result.size > 0
+
+  if finished.pin_blockers.get(site) is some(blocker) { return [blocker] }
 
   var counts = Map<Obstacle, Int>()
   for label in finished.tried(site) {

@@ -20,9 +20,12 @@ pub fn Obstacle.is_fixed(self) -> Bool { self is :frame | :area(_) | :marker(_) 
 pub type Board {
   pub readonly scene: read Scene,
   pub readonly chosen: List<Spot?>,
-  fixed: List<Rect>,  // Each marker with its gap, and each area, from the bottom up with no repeats
+  // Each marker with its gap, and each area, from the bottom up with no repeats. Then each pinned
+  // label with its gap.
+  fixed: List<Rect>,
   markers: Grid,
   labels: Grid,
+  pins: Grid,  // The labels that are pinned
 }
 
 pub fn Board.new(scene: Scene) -> Board {
@@ -37,7 +40,8 @@ pub fn Board.new(scene: Scene) -> Board {
   rects = scene.sites.map(site => site.marker.grown(scene.gap)) + scene.areas.map(area => area.rect)
   fixed = Set.of(rects).keys().sorted_by(rect => -rect.top)
   chosen: List<Spot?> = List.filled(scene.sites.size, none)
-  Board { scene, chosen, fixed, markers, labels: Grid.new(scene.frame) }
+  empty = Grid.new(scene.frame)
+  Board { scene, chosen, fixed, markers, labels: empty, pins: empty }
 }
 
 // Puts the site's label at a spot, or takes it off the map.
@@ -45,6 +49,13 @@ pub fn Board.set(edit self, site: Size, spot: Spot?) {
   if @chosen[site] is some(before) { @labels.remove(site, before.label.bounds()) }
   if spot is some(after) { @labels.add(site, after.label.bounds()) }
   @chosen[site] = spot
+}
+
+// Puts the site's label at a spot for good.
+pub fn Board.pin(edit self, site: Size, spot: Spot) {
+  @set(site, spot)
+  @pins.add(site, spot.label.bounds())
+  @fixed.push(spot.label.rect.grown(@scene.gap))
 }
 
 // Something that rules this label out, however the others are arranged.
@@ -63,8 +74,12 @@ pub fn Board.fixed_obstacle(self, site: Size, label: Label) -> Obstacle? {
   if covered is some(other) { return :marker(other) }
 
   // A line over another marker could mislead, which is a risk to take only for an essential name.
-  if @scene.sites[site].is_essential { return none }
-  :marker(try @marker_under_pointer(site, label))
+  if not @scene.sites[site].is_essential and @marker_under_pointer(site, label) is some(other) {
+    return :marker(other)
+  }
+
+  near = label.bounds().grown(@scene.gap)
+  @clash(label, try @pins.find_near(near, other => @clash(label, other) is not none))
 }
 
 // Markers that overlap the site's own don't count, since its line has to start among them.
@@ -77,7 +92,7 @@ fn Board.marker_under_pointer(self, site: Size, label: Label) -> Size? {
   })
 }
 
-// The markers, with their gap, and the areas that a label within these bounds has to stay off.
+// What a label within these bounds has to stay off, however the others are arranged.
 pub fn Board.fixed_rects(self, bounds: Rect) -> List<Rect> {
   @fixed.filter(rect => rect.overlaps(bounds))
 }

@@ -5,7 +5,7 @@ part layout_attachment
 import ./geometry {
   Point, Line, Rect, has_a_point_in, has_every_pixel, share_a_pixel, share_a_point, space_between,
 }
-import ./map_file { Gap }
+import ./map_file { Gap, Pin }
 import ./scene { Scene, Site }
 
 // `form` is a position in the site's forms, so 0 is the full name.
@@ -24,7 +24,7 @@ pub type Layout { pub readonly scene: Scene, pub readonly labels: List<Label?> }
 pub spec fn keeps_the_rules(scene: Scene, labels: [Label?]) -> Bool {
   labels.size == scene.sites.size and every i in 0..labels.size {
     match labels[i] {
-      none => not scene.sites[i].is_essential
+      none => not scene.sites[i].is_essential and scene.sites[i].pin is none
       some(label) => is_approved(scene.sites[i], label)
         and obeys_override(scene.sites[i], label, scene.gap)
         and is_in_the_open(scene, label.rect)
@@ -43,13 +43,22 @@ spec fn is_approved(site: Site, label: Label) -> Bool {
 }
 
 spec fn obeys_override(site: Site, label: Label, gap: Int) -> Bool {
-  (if site.only_form is some(form) { label.form == form }) and match site.side {
-    none => true
-    some(:left) => site.marker.left - label.rect.right >= gap
-    some(:right) => label.rect.left - site.marker.right >= gap
-    some(:above) => site.marker.top - label.rect.bottom >= gap
-    some(:below) => label.rect.top - site.marker.bottom >= gap
-  }
+  (if site.only_form is some(form) { label.form == form })
+    and (if site.pin is some(pin) { obeys_pin(site, pin, label, gap) })
+    and match site.side {
+      none => true
+      some(:left) => site.marker.left - label.rect.right >= gap
+      some(:right) => label.rect.left - site.marker.right >= gap
+      some(:above) => site.marker.top - label.rect.bottom >= gap
+      some(:below) => label.rect.top - site.marker.bottom >= gap
+    }
+}
+
+spec fn obeys_pin(site: Site, pin: Pin, label: Label, gap: Int) -> Bool {
+  2 * (label.rect.left - pin.x) == site.marker.left + site.marker.right
+    and 2 * (label.rect.top - pin.y) == site.marker.top + site.marker.bottom
+    and (site.only_form is not none or label.form == 0)
+    and (label.pointer is none) == (space_between(label.rect, site.marker) == gap)
 }
 
 spec fn is_in_the_open(scene: Scene, rect: Rect) -> Bool {
@@ -76,7 +85,7 @@ pub fn Layout.of(scene: Scene, labels: [Label?]) -> Layout? {
   for index, entry in labels {
     site = scene.sites[index]
     is_allowed = match entry {
-      none => not site.is_essential
+      none => not site.is_essential and not site.is_pinned()
       some(label) => has_approved_size(site, label)
         and label.obeys(site, scene.gap)
         and is_open(scene, label.rect)
@@ -100,7 +109,16 @@ fn has_approved_size(site: Site, label: Label) -> Bool {
 pub fn Label.obeys(self, site: Site, gap: Int) -> Bool {
   claim result == obeys_override(site, self, gap)
 
-  site.may_show(@form) and site.clip_to_side(@rect, gap) == @rect
+  site.may_show(@form) and site.clip_to_side(@rect, gap) == @rect and @is_at_pin(site, gap)
+}
+
+fn Label.is_at_pin(self, site: Site, gap: Int) -> Bool {
+  pin = site.pin else return true
+  center = site.center()
+  @rect.left == center.x + pin.x
+    and @rect.top == center.y + pin.y
+    and @form == (site.only_form else 0)
+    and (@pointer is none) == (@rect.space_to(site.marker) == gap)
 }
 
 fn is_open(scene: Scene, rect: Rect) -> Bool {

@@ -143,3 +143,20 @@ test "the whole of a label is at least the gap beyond its side of the marker" {
   )
   expect suits(on_a_side, beyond) and not suits(on_a_side, short_of_it) and suits(site, short_of_it)
 }
+
+fn pinned_at(x: Int, y: Int) -> Site { Site { ..site_at(30, false), pin: Pin { x, y } } }
+
+test "a pinned label can't be moved, dropped or shortened" {
+  expect suits(pinned_at(4, -5), at(34, 45))
+  expect not suits(pinned_at(4, -5), each(some(at(34, 46)), first_at(35, 45), none))
+
+  short = Label { form: 1, rect: Rect.at(34, 45, 8, 10), pointer: none }
+  expect not suits(pinned_at(4, -5), short)
+    and suits(Site { ..pinned_at(4, -5), only_form: 1 }, short)
+}
+
+test "a pinned label has a line exactly when it's beyond the gap, however far" {
+  expect not suits(pinned_at(4, -5), first_at(34, 45))
+  expect suits(pinned_at(5, -5), first_at(35, 45)) and not suits(pinned_at(5, -5), at(35, 45))
+  expect suits(Site { ..site_at(2, false), pin: Pin { x: 78, y: -5 } }, joined(2, 80, 45))
+}

@@ -1,15 +1,15 @@
 // The rules that let a reader tell which marker a label belongs to, and their part of the check.
 part of layout
 
-// How far beyond the gap a line may take a name that isn't essential. The search has a limit of its
-// own, so that raising that one doesn't quietly change the rule.
+// How far beyond the gap a line may take a name that isn't essential or pinned. The search has a
+// limit of its own, so that raising that one doesn't quietly change the rule.
 const farthest = 48
 
 spec fn belongs_to(scene: Scene, site: Site, label: Label) -> Bool {
   space = space_between(label.rect, site.marker)
   match label.pointer {
     none => space <= scene.gap
-    some(line) => (site.is_essential or space <= scene.gap + farthest)
+    some(line) => (site.is_essential or site.pin is not none or space <= scene.gap + farthest)
       and is_in_or_on(line.from, site.marker)
       and is_in_or_on(line.from, scene.frame)
       and ends_at_near_edge(line, label.rect)
@@ -43,7 +43,8 @@ fn is_attached(scene: Scene, site: Site, label: Label) -> Bool {
   claim if result { belongs_to(scene, site, label) }
 
   line = label.pointer else return label.rect.is_closer_than(scene.gap + 1, site.marker)
-  (site.is_essential or label.rect.is_closer_than(scene.gap + farthest + 1, site.marker))
+  may_go_far = site.is_essential or site.is_pinned()
+  (may_go_far or label.rect.is_closer_than(scene.gap + farthest + 1, site.marker))
     and site.marker.nearest_to(line.from) == line.from
     and scene.frame.nearest_to(line.from) == line.from
     and label.rect.nearest_to(line.to) == line.to

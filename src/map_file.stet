@@ -27,11 +27,16 @@ pub type FormNumber = Int where it >= 0, "can't be negative"
 
 pub type Side = right | left | above | below
 
+// A label's top left corner, in pixels to the right of its dot's center and below it.
+pub data Pin { x: Offset, y: Offset }
+pub type Offset = Int where -max_pixels <= it <= max_pixels
+
 // What the editor has decided for a place. An entry without widths applies wherever no other does.
 pub data Override {
   widths: List<Int>? = none,
   form: FormNumber? = none,
   side: Side? = none,
+  pin: Pin? = none,
   hide: Bool = false,
 }
 
@@ -162,10 +167,11 @@ fn Place.mistake_in_overrides(self, map_widths: Set<Int>) -> Text? {
 
 fn Place.mistake_in(self, entry: Override) -> Text? {
   if entry.hide and @essential { return "is essential, so it can't be hidden" }
-  if entry.hide and (entry.form is not none or entry.side is not none) {
+  if entry.hide and (entry.form is not none or entry.side is not none or entry.pin is not none) {
     return "can't be hidden and also given a form, a side or a pin"
   }
 
+  if entry.pin is not none and entry.side is not none { return "can't have both a pin and a side" }
   if entry.form is some(form) and form > @short_forms.size {
     return "has no form {form}, since its last is {@short_forms.size}"
   }

@@ -69,8 +69,31 @@ test "an override's form is one of the place's" {
 }
 
 test "an entry that hides a place can't also say how to show it" {
-  expect mistake_in(`[{"hide": true, ` + each(`"form": 0`, `"side": "left"`) + "}]")
-    == "places[0] (Port Ellen) can't be hidden and also given a form, a side or a pin"
+  expect mistake_in(
+    `[{"hide": true, ` + each(`"form": 0`, `"side": "left"`, `"pin": {"x": 5, "y": 0}`) + "}]"
+  ) == "places[0] (Port Ellen) can't be hidden and also given a form, a side or a pin"
+}
+
+test "a pin has no side, and is within 1,000,000 pixels" {
+  expect mistake_in(`[{"pin": {"x": 1000000, "y": -1000000}, "form": 1}]`) == "no mistake"
+  expect mistake_in(`[{"pin": {"y": 0, "x": ` + each("1000001", "-1000001") + "}}]")
+    == `"places[0].overrides[0].pin.x": must be -1000000 to 1000000`
+  expect mistake_in(`[{"pin": {"x": 5, "y": 0}, "side": "right"}]`)
+    == "places[0] (Port Ellen) can't have both a pin and a side"
+}
+
+test "a malformed override is refused, and says where it is" {
+  entry = each(
+    `{"pin": {"x": 1.5, "y": 0}}`,
+    `{"pin": {"x": 1}}`,
+    `{"pin": {"x": 1, "y": 0, "z": 0}}`,
+    `{"side": "top"}`,
+    `{"form": "1"}`,
+    `{"hide": 1}`,
+    `{"widths": 320}`,
+    `{"width": [320]}`,
+  )
+  expect mistake_in("[{entry}]").starts_with(`"places[0].overrides[0]`)
 }
 
 test "an entry without widths applies wherever no other does, and isn't merged with them" {

@@ -3,7 +3,7 @@ part scene_spec
 
 import ./geometry { Point, Rect }
 import ./map_file {
-  Extent, Gap, KeepClear, MapFile, MapSize, Measured, Override, Pixels, Place, Position, Side,
+  Extent, Gap, KeepClear, MapFile, MapSize, Measured, Override, Pin, Pixels, Place, Position, Side,
 }
 
 // One approved way to write a name.
@@ -25,6 +25,7 @@ pub data Site {
   place: Size = 0,  // Its position in the editor's list, which has the hidden places too
   only_form: Size? = none,
   side: Side? = none,
+  pin: Pin? = none,
 } where if only_form is some(form) { form < forms.size }
 
 // A place that's hidden at this width has no site, so nothing can take account of it.
@@ -42,6 +43,8 @@ pub data Scene {
 }
 
 pub fn Site.name(self) -> Str { @forms[0].text }
+
+pub fn Site.is_pinned(self) -> Bool { @pin is not none }
 
 pub fn Site.may_show(self, form: Size) -> Bool { @only_form is none or @only_form == form }
 
@@ -145,6 +148,7 @@ fn site_of(place: Place, index: Size, override: Override, across: Axis, down: Ax
     place: index,
     only_form: override.form.map(form => Size(form)),
     side: override.side,
+    pin: override.pin,
   }
 }
 

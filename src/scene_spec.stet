@@ -65,7 +65,7 @@ spec fn has_details_of(place: Place, site: Site) -> Bool {
 }
 
 spec fn carries(site: Site, override: Override) -> Bool {
-  site.only_form == override.form and site.side == override.side
+  site.only_form == override.form and site.side == override.side and site.pin == override.pin
 }
 
 spec fn is_form_for(text: Str, width: F64, height: F64, form: Form) -> Bool {

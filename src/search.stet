@@ -1,10 +1,10 @@
 // Chooses a spot for as many names as it can, the most important first, and moves names that are
 // already placed to make room. Its effort is counted and not timed, so a map always comes out the
 // same.
-part search_clarity, search_essentials, search_priorities, search_sliding
+part search_clarity, search_essentials, search_pins, search_priorities, search_sliding
 
 import random
-import ./board { Board }
+import ./board { Board, Obstacle }
 import ./geometry { Rect }
 import ./grid { Grid }
 import ./layout { Label }
@@ -26,9 +26,12 @@ const enough_options = 24
 
 pub type Search {
   pub readonly board: Board,
+  pub readonly pin_blockers: Map<Size, Obstacle> = Map(),  // For each pin that has no room
   // For each site, the spots that nothing fixed rules out, cheapest first
   options: List<List<Spot>>,
-  order: List<Size>,  // The sites, most important first
+  // The options that pins took, so that they're blamed
+  lost_to_pins: Map<Size, List<Spot>> = Map(),
+  order: List<Size>,  // The sites to arrange, most important first
   weights: List<Int>,  // How much the cost of each site's spot matters
   is_due: List<Bool>,  // Whether each site is worth another try
   may_have_room: List<Bool>,  // Whether each site, if it's omitted, is worth trying at every pixel
@@ -43,10 +46,10 @@ pub type Search {
 
 data Move { site: Size, before: Spot? }
 
-// If an essential name finds no room, this stops there, and the board has no lesser names.
+// Pins come first, and then essential names. If one of either finds no room, this stops there.
 pub fn run(scene: Scene) -> Search {
   var search = Search.new(scene)
-  if not search.place_essentials() { return search }
+  if not (search.place_pins() and search.place_essentials()) { return search }
   search.place_by_priority()
 
   // Where several labels are in a name's way, the board tends to blame the one that was set first,
@@ -60,7 +63,7 @@ pub fn Search.tried(self, site: Size) -> List<Label> {
   claim result.size > 0
 
   var labels = spots.around(@board.scene.sites[site], @board.scene.gap).map(spot => spot.label)
-  for spot in @options[site] { labels.push_unique(spot.label) }
+  for spot in @options[site] + (@lost_to_pins.get(site) else []) { labels.push_unique(spot.label) }
   labels
 }
 

@@ -53,7 +53,7 @@ fn Search.place_essentials(edit self) -> Bool {
 // that has needed many turns gets harder to push out, so the pressure spreads to those with room to
 // give. This leaves the fullest board that it saw, and returns whether that has all the sites.
 fn Search.jostle(edit self, sites: [Size], reach: Reach) -> Bool {
-  var waiting = Deque<Size>(), turns = List.filled(@order.size, 0), rng = random.new(1)
+  var waiting = Deque<Size>(), turns = List.filled(@options.size, 0), rng = random.new(1)
   for site in sites {
     if @board.chosen[site] is none { waiting.push_back(site) }
   }

@@ -75,6 +75,15 @@ pub fn at(site: Site, form: Size, gap: Int, rect: Rect) -> Spot {
   pointed_at(site, form, rect, rect.nearest_to(site.center()))
 }
 
+// Where the site's label is pinned, if it is. There may be no room there.
+pub fn pinned(site: Site, gap: Int) -> Spot? {
+  pin = try site.pin
+  form = site.only_form else 0
+  size = site.forms[form]
+  center = site.center()
+  at(site, form, gap, Rect.at(center.x + pin.x, center.y + pin.y, size.width, size.height))
+}
+
 // Visits every position of this form that's right beside the marker, a pixel at a time.
 pub fn each_beside(site: Site, form: Size, gap: Int, visit: fn(Spot)) {
   width = site.forms[form].width

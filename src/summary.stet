@@ -29,10 +29,12 @@ pub fn headline(outcome: Outcome) -> Text {
       pointed = layout.labels.count(entry => entry is some(label) and label.pointer is not none)
       "{(total - omitted.size).with_commas()} of {total.with_noun("name", "names")} shown, "
         + "{shortened.with_commas()} shortened, {pointed.with_commas()} on a line"
+        + unless_zero(layout.scene.sites.count(site => site.is_pinned()), "pinned")
         + unless_zero(layout.scene.hidden.size, "hidden")
     }
-    :failed(_, unplaced) => {
-      "FAILED, no room found for {unplaced.size.with_noun("essential name", "essential names")}"
+    :failed(scene, unplaced) => {
+      kind = if scene.sites[unplaced[0].site].is_pinned() { "pinned" } else { "essential" }
+      "FAILED, no room found for {unplaced.size.with_noun("{kind} name", "{kind} names")}"
     }
   }
 

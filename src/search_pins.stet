@@ -1,0 +1,28 @@
+// Pinned labels go on the board first. From then on they're fixed obstacles, and the rest of the
+// search has only the other names to arrange.
+part of search
+
+// Returns whether every pin has room.
+fn Search.place_pins(edit self) -> Bool {
+  scene = @board.scene
+  for site in @order {
+    spot = spots.pinned(scene.sites[site], scene.gap) else continue
+    match @board.fixed_obstacle(site, spot.label) {
+      some(obstacle) => @pin_blockers[site] = obstacle
+      none => @board.pin(site, spot)
+    }
+  }
+
+  if not @pin_blockers.is_empty() { return false }
+
+  @clarified = @board
+  @order.retain(site => not scene.sites[site].is_pinned())
+  for site in @order {
+    lost = @options[site].filter(spot => not @board.is_free(spot.label))
+    if lost.is_empty() { continue }
+    @lost_to_pins[site] = lost
+    @options[site] = options_for(@board, site)
+  }
+
+  true
+}
