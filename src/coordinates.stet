@@ -34,6 +34,7 @@ data Written {
   width: Int,
   height: Int,
   pointer: Line?,
+  pinned: Bool?,  // True, or else left out
 }
 
 data Missing { place: Int, name: Text, blocked_by: List<Blocker> }
@@ -113,6 +114,7 @@ fn labels_of(layout: Layout) -> List<Written> {
       width: label.rect.width(),
       height: label.rect.height(),
       pointer: label.pointer,
+      pinned: if site.is_pinned() { true } else { none },
     })
   }
 

@@ -70,6 +70,11 @@ spec fn records_label(written: Written, site: Int, layout: Layout) -> Bool {
     and written.y == label.rect.top
     and is_size_of(written.width, written.height, label.rect)
     and written.pointer == label.pointer
+    and if layout.scene.sites[site].pin is none {
+      written.pinned is none
+    } else {
+      written.pinned == true
+    }
 }
 
 spec fn records_hidden(listed: List<NamedPlace>?, scene: Scene) -> Bool {

@@ -556,3 +556,21 @@ test "the lesser of two crossing pins has no room, and nor has one on its own ma
     "  no room for Cork: blocked by the marker of Cork",
   ])
 }
+
+test "a label is marked and outlined only at the width where it's pinned" with scenarios {
+  pin = `"Kintra", "overrides": [{"widths": [400], "pin": {"x": -132, "y": -5}}]`
+  with_map(strip.replace("[100]", "[400, 500]").replace(`"Kintra"`, pin), () => {
+    expect run_command("map.json out").exit_code == 0
+    expect saved_layout().count("pinned") == 1
+      and saved_layout().contains(
+        `"text":"Kintra","x":260,"y":15,"width":30,"height":10,`
+          + `"pointer":{"from":{"x":390,"y":20},"to":{"x":290,"y":20}},"pinned":true}`
+      )
+
+    picture = saved("out/preview.svg")
+    expect picture.count(`class="pinned"`) == 1
+    expect picture.contains(
+      `class="pinned" x="260" y="15" width="30" height="10" fill="none" stroke=`
+    )
+  })
+}

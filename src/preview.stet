@@ -79,6 +79,14 @@ fn rectangle(class: Str, rect: Rect, title: Str) -> Html {
     """
 }
 
+// This has its own colors, so that the style sheet of a map without pins doesn't mention them.
+fn pin_outline(rect: Rect) -> Html {
+  """
+    <rect class="pinned" x="{rect.left}" y="{rect.top}" width="{rect.width()}" height="{rect.height()}" fill="none" stroke="#1f5fbf"/>
+
+    """
+}
+
 fn circle(class: Str, site: Site, radius: Int) -> Html {
   center = site.center()
   """
@@ -109,6 +117,7 @@ fn name(site: Site, label: Label) -> Html {
   line_height = F64(rect.height()) / F64(lines.size)
   size = (line_height * 0.85).to_fixed(1)
   var parts: List<Html> = [rectangle("box", rect, site.name())]
+  if site.is_pinned() { parts.push(pin_outline(rect)) }
   if label.pointer is some(line) { parts.push(pointer(line)) }
   for index, line in lines {
     baseline = (F64(rect.top) + line_height * (F64(index) + 0.8)).to_fixed(1)
