@@ -2,11 +2,11 @@ import ./geometry { Point, Rect }
 import ./layout { Label }
 import ./map_file
 import ./scene { Form, Site }
-import ./slow_model { room_for, step_of }
+import ./slow_model { pinned_label, pins_in_turn, pins_without_room, room_for, step_of }
 import ./spots
 import ./samples {
-  clustered, coast, crowded, essential, odd, overruled, row, scene_of, solvable, town,
-  with_short_form,
+  carelessly_overruled, clustered, coast, crowded, essential, odd, overruled, pinned, row, scene_of,
+  solvable, town, with_short_form,
 }
 
 fn labels_of(scene: Scene) -> List<Label?> {
@@ -359,7 +359,7 @@ fn expect_no_better_step(scene: Scene) {
   for index, site in scene.sites {
     own = layout.labels[index] else continue
     step = step_of(own, site, scene)
-    if step == (1, 0) { continue }
+    if step == (1, 0) or site.pin is not none { continue }
 
     others = layout.labels.filter_map(label => label).filter(label => label != own)
     room = room_for(site, scene, others)
@@ -390,7 +390,8 @@ test "no name on the earthquake map has free room for a better step" {
 fn labels_not_below(site: Site, scene: Scene, labels: [Label?]) -> List<Label> {
   var kept = List<Label>()
   for index, other in scene.sites {
-    is_below = (other.is_essential, other.priority) < (site.is_essential, site.priority)
+    is_below = other.pin is none
+      and (other.is_essential, other.priority) < (site.is_essential, site.priority)
     if not is_below and labels[index] is some(label) { kept.push(label) }
   }
 
@@ -428,11 +429,12 @@ test "no name is unplaced while it has room that's free or only lesser names hol
   expect_no_room_for_missing_names(Scene { ..scene, sites: scene.sites.map(essential) })
 }
 
-// The same map, except that every name below this priority is too wide to show in any form.
+// The same map, except that every unpinned name below this priority is too wide to show in any
+// form.
 fn without_names_below(priority: Int, scene: Scene) -> Scene {
   too_wide = scene.frame.width() + 1
   sites = scene.sites.map(site => {
-    if site.is_essential or site.priority >= priority { return site }
+    if site.is_essential or site.pin is not none or site.priority >= priority { return site }
     Site { ..site, forms: site.forms.map(form => Form { ..form, width: too_wide }) }
   })
 
@@ -584,4 +586,79 @@ test "with overrides, a name takes the best step that obeys" (seed: u64) {
 test "with overrides, less important names never cost a more important one" (seed: u64) {
   set_time_limit(120s)
   expect_lesser_names_cost_nothing(overruled(seed))
+}
+
+test "of two pins in one spot, an essential one stays, a higher priority, and then the first listed" {
+  (first, second, refused) = each(
+    (town(2, 5, 9), essential(town(46, 5, -9)), 0),
+    (town(2, 5, 1), town(46, 5, 2), 0),
+    (town(2, 5), town(46, 5), 1),
+  )
+  :failed(_, unplaced) = arrange(scene_of(48, 10, [pinned(first, 2, -5), pinned(second, -42, -5)]))
+    else panic("both pins were kept")
+  expect unplaced == [Omission { site: refused, blockers: [:label(1 - refused)] }]
+}
+
+test "a pin doesn't move aside even for an essential name" {
+  expect arrange(scene_of(99, 10, [essential(town(2, 5)), pinned(town(46, 5), -42, -5)]))
+    is :failed(_, [Omission { site: 0, blockers: [:label(1), ..] }])
+}
+
+test "a pinned label that holds the only gap is named, though no regular position is there" {
+  walls = [
+    Rect.at(0, 0, 100, 27),
+    Rect.at(0, 37, 100, 63),
+    Rect.at(0, 0, 23, 100),
+    Rect.at(63, 0, 37, 100),
+  ]
+  expect omissions_of(scene_of(100, 100, [pinned(town(50, 39), -27, -12), town(56, 39, 9)], walls))
+    is [Omission { site: 1, blockers: [:label(0), ..] }]
+}
+
+fn expect_pins_kept_or_reported(scene: Scene) {
+  pins = scene.sites.map(site => pinned_label(site, scene.gap))
+  refused = pins_without_room(scene)
+  match arrange(scene) {
+    :placed(layout, _) => {
+      expect refused == []
+      for site in pins_in_turn(scene) { expect layout.labels[site] == pins[site] }
+    }
+    :failed(_, unplaced) if refused.is_empty() => {
+      expect unplaced.all(omission => pins[omission.site] is none)
+    }
+    :failed(_, unplaced) => {
+      expect unplaced.map(omission => omission.site) == refused
+      var kept: List<Label?> = List.filled(pins.size, none)
+      for site in pins_in_turn(scene) {
+        label = pins[site] else panic("the site is pinned")
+        match unplaced.first_where(omission => omission.site == site) {
+          some(omission) =>
+            expect omission.blockers.all(blocker => is_in_the_way(blocker, label, scene, kept))
+          none => kept[site] = label
+        }
+      }
+    }
+  }
+}
+
+test "pins are kept to the pixel, or just those without room are reported, with true blockers" (
+  seed: u64,
+) {
+  set_time_limit(120s)
+  expect_pins_kept_or_reported(overruled(seed))
+  for index in 0..10 {
+    expect_pins_kept_or_reported(carelessly_overruled(seed *% 10 +% u64(index)))
+  }
+}
+
+test "a packed map still holds its essential names when half are pinned where they were" {
+  var scene = solvable(u64(each(0..20)), 200, 100)
+  for index, entry in labels_of(scene) {
+    if index % 2 == 0 and entry is some(Label { rect, pointer: none, .. }) {
+      center = scene.sites[index].center()
+      scene.sites[index] = pinned(scene.sites[index], rect.left - center.x, rect.top - center.y)
+    }
+  }
+
+  expect arrange(scene) is :placed(_, [])
 }

@@ -1,8 +1,9 @@
 // Scenes for the tests to arrange.
 import random
 import ./geometry { Rect }
-import ./map_file { Side }
+import ./map_file { Pin, Side }
 import ./scene { Area, Form, Scene, Site }
+import ./slow_model
 
 // A place with a 40 by 10 name and a 4 by 4 marker.
 pub fn town(x: Int, y: Int, priority: Int = 0) -> Site {
@@ -145,8 +146,9 @@ pub fn odd(seed: u64) -> Scene {
   Scene { ..scene_of(120, 80, sites, walls), gap: rng.below(6) }
 }
 
-// One of the other kinds of map, in which the editor has overruled some of the names.
-pub fn overruled(seed: u64) -> Scene {
+// One of the other kinds of map, in which the editor has overruled some of the names. Many of the
+// pins have no room.
+pub fn carelessly_overruled(seed: u64) -> Scene {
   var rng = random.new(~seed)
   var scene = match rng.below(4) {
     0 => crowded(seed)
@@ -156,7 +158,17 @@ pub fn overruled(seed: u64) -> Scene {
   }
 
   for edit site in scene.sites {
-    if rng.below(3) == 0 { site.side = rng.choice(Side.all) }
+    match rng.below(3) {
+      0 => site.side = rng.choice(Side.all)
+      1 => site.pin = if rng.below(2) == 0 {
+        // At the gap, or a pixel to either side of it.
+        Pin { x: site.radius() + scene.gap + rng.below(3) - 1, y: -rng.below(15) }
+      } else {
+        Pin { x: rng.below(180) - 110, y: rng.below(60) - 35 }
+      }
+      else => {}
+    }
+
     if rng.below(3) == 0 {
       site = Site { ..site, only_form: rng.below(site.forms.size) }
     }
@@ -164,3 +176,12 @@ pub fn overruled(seed: u64) -> Scene {
 
   scene
 }
+
+// The same, with only the pins that have room.
+pub fn overruled(seed: u64) -> Scene {
+  var scene = carelessly_overruled(seed)
+  for site in slow_model.pins_without_room(scene) { scene.sites[site].pin = none }
+  scene
+}
+
+pub fn pinned(site: Site, x: Int, y: Int) -> Site { Site { ..site, pin: Pin { x, y } } }

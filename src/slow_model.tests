@@ -94,3 +94,38 @@ pub fn step_of(label: Label, site: Site, scene: Scene) -> (Int, Int) {
     (true, some(_)) => (4, 0)
   }
 }
+
+pub fn pinned_label(site: Site, gap: Int) -> Label? {
+  pin = try site.pin
+  form = site.only_form else 0
+  left = (site.marker.left + site.marker.right) / 2 + pin.x
+  top = (site.marker.top + site.marker.bottom) / 2 + pin.y
+  rect = Rect.at(left, top, site.forms[form].width, site.forms[form].height)
+  Label {
+    form,
+    rect,
+    pointer: if space(rect, site.marker) > gap { line_to(rect, site) } else { none },
+  }
+}
+
+// The pinned sites from most to least important, with the first listed ahead among equals.
+pub fn pins_in_turn(scene: Scene) -> List<Size> {
+  all: List<Size> = List.filled_by(scene.sites.size, index => index)
+  all
+    .filter(index => scene.sites[index].pin is not none)
+    .sorted_by(index => (not scene.sites[index].is_essential, -scene.sites[index].priority, index))
+}
+
+// The pins that break a rule, alone or with a pin already kept, in the editor's order.
+pub fn pins_without_room(scene: Scene) -> List<Size> {
+  var kept = List<Label>(), refused = List<Size>()
+  for index in pins_in_turn(scene) {
+    site = scene.sites[index]
+    label = pinned_label(site, scene.gap) else panic("the site is pinned")
+    has_room = is_box_free(label.rect, scene, kept)
+      and not (label.pointer is some(line) and not is_line_free(line, site, scene, kept))
+    if has_room { kept.push(label) } else { refused.push(index) }
+  }
+
+  refused.sorted()
+}
