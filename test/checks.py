@@ -29,21 +29,56 @@ def run(source, exit_code=None, most_cpu_seconds=None):
     for result, panel in zip(results, panels, strict=True):
         height = result["width"] * Fraction(source["map"]["height"]) / Fraction(source["map"]["width"])
         assert abs(result["height"] - height) <= 0.5
+        overrides = [override_at(place, result["width"]) for place in source["places"]]
+        hidden = [
+            {"place": index, "name": place["name"]}
+            for index, place in enumerate(source["places"])
+            if overrides[index].get("hide")
+        ]
+        assert result.get("hidden") == (hidden or None)
         if result["status"] == "placed":
             check_names(source, result)
+            check_overrides(source, result, overrides)
             check_boxes(source, result)
             check_pointers(result)
             check_preview(result, panel)
         else:
             assert result["unplaced"] and "labels" not in result
+            are_pins = "pin" in overrides[result["unplaced"][0]["place"]]
             for entry in result["unplaced"]:
-                assert entry["blocked_by"] and source["places"][entry["place"]]["essential"]
+                assert entry["blocked_by"] and ("pin" in overrides[entry["place"]]) == are_pins
+                assert are_pins or source["places"][entry["place"]]["essential"]
     return results
+
+
+def override_at(place, width):
+    entries = place.get("overrides", [])
+    listed = [entry for entry in entries if width in entry.get("widths", [])]
+    return (listed + [entry for entry in entries if "widths" not in entry] + [{}])[0]
+
+
+def check_overrides(source, result, overrides):
+    visible = [index for index, override in enumerate(overrides) if not override.get("hide")]
+    assert [marker["place"] for marker in result["markers"]] == visible
+    markers = dict(zip(visible, result["markers"]))
+    assert not any("pin" in overrides[entry["place"]] for entry in result["omitted"])
+    for label in result["labels"]:
+        place, override, dot = (table[label["place"]] for table in (source["places"], overrides, markers))
+        x, y = label["x"] - dot["x"], label["y"] - dot["y"]
+        assert label.get("pinned") == ("pin" in override or None)
+        if "pin" in override:
+            assert override["pin"] == {"x": x, "y": y}
+        if "pin" in override or "form" in override:
+            texts = [place["name"]] + [form["text"] for form in place["short_forms"]]
+            assert label["text"] == texts[override.get("form", 0)]
+        if "side" in override:
+            beyond = {"left": -x - label["width"], "right": x, "above": -y - label["height"], "below": y}
+            assert beyond[override["side"]] >= dot["radius"] + source.get("gap", 2)
 
 
 def check_names(source, result):
     places = source["places"]
-    listed = sorted(entry["place"] for entry in result["labels"] + result["omitted"])
+    listed = sorted(entry["place"] for entry in result["labels"] + result["omitted"] + result.get("hidden", []))
     assert listed == list(range(len(places)))
     for entry in result["omitted"]:
         assert entry["blocked_by"] and not places[entry["place"]]["essential"]
@@ -77,7 +112,8 @@ def check_boxes(source, result):
         else:
             x, y, wide, tall = x * across, y * down, wide * across, tall * down
         paint(floor(x), floor(y), ceil(x + wide), ceil(y + tall), margin=0)
-    for place, marker in zip(source["places"], result["markers"], strict=True):
+    for marker in result["markers"]:
+        place = source["places"][marker["place"]]
         x, y, radius = marker["x"], marker["y"], marker["radius"]
         assert abs(x - Fraction(place["x"]) * across) <= 0.5
         assert abs(y - Fraction(place["y"]) * down) <= 0.5

@@ -5,7 +5,7 @@ import random
 import sys
 from pathlib import Path
 
-from checks import run
+from checks import override_at, run
 
 CORNERS = ["top_left", "top_right", "bottom_left", "bottom_right"]
 
@@ -47,12 +47,36 @@ def odd_map(rng):
     }
 
 
+def overrule(source, rng):
+    def entry(place):
+        form = {"form": rng.randint(0, len(place["short_forms"]))}
+        side = {"side": rng.choice(["left", "right", "above", "below"])}
+        x = rng.choice([place["marker_radius"] + source["gap"], rng.randint(-120, 70)])
+        pin = {"pin": {"x": x, "y": rng.randint(-30, 10)}}
+        if rng.random() < 0.12:
+            return rng.choice([pin, pin | form])
+        return rng.choice([{}, form, side, side | form, {"hide": not place["essential"]}])
+
+    for place in source["places"]:
+        scopes = [{}] + [{"widths": [width]} for width in source["widths"]]
+        place["overrides"] = [scope | entry(place) for scope in rng.sample(scopes, rng.randrange(4))]
+    return source
+
+
+def without_numbers(value):
+    """Leaves out the hidden list, and each `place`. The names in these maps are unique."""
+    if isinstance(value, dict):
+        return {key: without_numbers(part) for key, part in value.items() if key not in ("place", "hidden")}
+    return [without_numbers(part) for part in value] if isinstance(value, list) else value
+
+
 def saved():
     return [Path("out", name).read_bytes() for name in ("layout.json", "preview.svg")]
 
 
+seeds = range(int(sys.argv[1]) if sys.argv[1:] else 500)
 results = []
-for seed in range(int(sys.argv[1]) if sys.argv[1:] else 500):
+for seed in seeds:
     print("seed", seed)
     source = odd_map(random.Random(seed))
     first, second = run(source)
@@ -70,3 +94,20 @@ labels = [label for result in results for label in result.get("labels", [])]
 assert sum("pointer" in label for label in labels) >= 100 and len(labels) >= 1000
 assert any(result.get("omitted") for result in results)
 assert any(result["status"] == "failed" for result in results)
+
+results = []
+for seed in seeds:
+    print("seed", seed, "with overrides")
+    rng = random.Random(seed)
+    source = overrule(odd_map(rng), rng)
+    first, second = run(source)
+    results += [first, second]
+
+    # The others are arranged as if the hidden places weren't in the file.
+    visible = [place for place in source["places"] if not override_at(place, first["width"]).get("hide")]
+    alone, _ = run(dict(source, places=visible))
+    assert without_numbers(alone) == without_numbers(first)
+
+pins = [label for result in results for label in result.get("labels", []) if "pinned" in label]
+assert sum("pointer" in pin for pin in pins) >= 20 and sum("pointer" not in pin for pin in pins) >= 20
+assert sum("hidden" in result for result in results) >= 100
