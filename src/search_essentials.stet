@@ -136,5 +136,9 @@ fn Search.far_spots(self, site: Size, wanted: Size, must_be_free: Bool) -> List<
 // Whether other names block every line from the site's marker to the map beyond these bounds.
 fn Search.is_hemmed_in(self, site: Size, bounds: Rect) -> Bool {
   scene = @board.scene
-  not spots.ways_out(scene.sites[site], bounds, scene.frame).any(label => @board.is_free(label))
+  own = scene.sites[site]
+
+  // A line to a label on one side of the marker stays on that side of the dot's center.
+  ahead = own.clip_to_side(scene.frame, gap: -own.radius()) else return true
+  not spots.ways_out(own, bounds, ahead).any(label => @board.is_free(label))
 }
