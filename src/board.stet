@@ -51,15 +51,30 @@ pub fn Board.set(edit self, site: Size, spot: Spot?) {
   @chosen[site] = spot
 }
 
-// Puts the site's label at a spot for good.
-pub fn Board.pin(edit self, site: Size, spot: Spot) {
+// Puts the site's label at a spot for good, or else returns something that's in the way.
+pub fn Board.try_to_pin(edit self, site: Size, spot: Spot) -> Obstacle? {
+  if @scene_obstacle(site, spot.label) is some(obstacle) { return obstacle }
+
+  // Pins' lines may cross the whole map, and a grid would offer each of them once for every cell.
+  for other in 0..@chosen.size {
+    if @clash(spot.label, other) is some(obstacle) { return obstacle }
+  }
+
   @set(site, spot)
   @pins.add(site, spot.label.bounds())
   @fixed.push(spot.label.rect.grown(@scene.gap))
+  none
 }
 
 // Something that rules this label out, however the others are arranged.
 pub fn Board.fixed_obstacle(self, site: Size, label: Label) -> Obstacle? {
+  if @scene_obstacle(site, label) is some(obstacle) { return obstacle }
+  near = label.bounds().grown(@scene.gap)
+  @clash(label, try @pins.find_near(near, other => @clash(label, other) is not none))
+}
+
+// The frame, an area or a marker that rules this label out.
+fn Board.scene_obstacle(self, site: Size, label: Label) -> Obstacle? {
   if not @scene.frame.contains(label.rect) { return :frame }
 
   for index, area in @scene.areas {
@@ -74,12 +89,8 @@ pub fn Board.fixed_obstacle(self, site: Size, label: Label) -> Obstacle? {
   if covered is some(other) { return :marker(other) }
 
   // A line over another marker could mislead, which is a risk to take only for an essential name.
-  if not @scene.sites[site].is_essential and @marker_under_pointer(site, label) is some(other) {
-    return :marker(other)
-  }
-
-  near = label.bounds().grown(@scene.gap)
-  @clash(label, try @pins.find_near(near, other => @clash(label, other) is not none))
+  if @scene.sites[site].is_essential { return none }
+  :marker(try @marker_under_pointer(site, label))
 }
 
 // Markers that overlap the site's own don't count, since its line has to start among them.

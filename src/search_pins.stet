@@ -7,10 +7,7 @@ fn Search.place_pins(edit self) -> Bool {
   scene = @board.scene
   for site in @order {
     spot = spots.pinned(scene.sites[site], scene.gap) else continue
-    match @board.fixed_obstacle(site, spot.label) {
-      some(obstacle) => @pin_blockers[site] = obstacle
-      none => @board.pin(site, spot)
-    }
+    if @board.try_to_pin(site, spot) is some(obstacle) { @pin_blockers[site] = obstacle }
   }
 
   if not @pin_blockers.is_empty() { return false }

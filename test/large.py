@@ -26,3 +26,13 @@ extreme["places"][0].update(width=1_000_000, height=1_000_000, priority=2**63 - 
 extreme["places"][1].update(marker_radius=1_000_000, priority=-(2**63))
 extreme["places"][2].update(essential=True)
 run(extreme, exit_code=1)
+
+# Pins at their limit, and then a thousand with parallel lines right across the largest map.
+for place, offset in zip(extreme["places"], [1_000_000, -1_000_000, 0]):
+    place["overrides"] = [{"pin": {"x": offset, "y": offset}}]
+assert len(run(extreme, exit_code=1)[0]["unplaced"]) == 3
+
+hatched = scattered(1000, 0, [1_000_000]) | {"keep_clear": []}
+for index, place in enumerate(hatched["places"]):
+    place.update(x=index / 5, y=0, overrides=[{"pin": {"x": 690_000, "y": 690_000}}])
+run(hatched, exit_code=0, most_cpu_seconds=15)
