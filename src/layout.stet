@@ -43,15 +43,18 @@ spec fn is_approved(site: Site, label: Label) -> Bool {
 }
 
 spec fn obeys_override(site: Site, label: Label, gap: Int) -> Bool {
-  (if site.only_form is some(form) { label.form == form })
-    and (if site.pin is some(pin) { obeys_pin(site, pin, label, gap) })
-    and match site.side {
-      none => true
-      some(:left) => site.marker.left - label.rect.right >= gap
-      some(:right) => label.rect.left - site.marker.right >= gap
-      some(:above) => site.marker.top - label.rect.bottom >= gap
-      some(:below) => label.rect.top - site.marker.bottom >= gap
-    }
+  obeys_form_and_side(site, label, gap)
+    and if site.pin is some(pin) { obeys_pin(site, pin, label, gap) }
+}
+
+pub spec fn obeys_form_and_side(site: Site, label: Label, gap: Int) -> Bool {
+  (site.only_form is none or site.only_form == label.form) and match site.side {
+    none => true
+    some(:left) => site.marker.left - label.rect.right >= gap
+    some(:right) => label.rect.left - site.marker.right >= gap
+    some(:above) => site.marker.top - label.rect.bottom >= gap
+    some(:below) => label.rect.top - site.marker.bottom >= gap
+  }
 }
 
 spec fn obeys_pin(site: Site, pin: Pin, label: Label, gap: Int) -> Bool {
@@ -106,10 +109,16 @@ fn has_approved_size(site: Site, label: Label) -> Bool {
   label.rect.width() == form.width and label.rect.height() == form.height
 }
 
-pub fn Label.obeys(self, site: Site, gap: Int) -> Bool {
+fn Label.obeys(self, site: Site, gap: Int) -> Bool {
   claim result == obeys_override(site, self, gap)
 
-  site.may_show(@form) and site.clip_to_side(@rect, gap) == @rect and @is_at_pin(site, gap)
+  @has_form_and_side(site, gap) and @is_at_pin(site, gap)
+}
+
+pub fn Label.has_form_and_side(self, site: Site, gap: Int) -> Bool {
+  claim result == obeys_form_and_side(site, self, gap)
+
+  site.may_show(@form) and site.clip_to_side(@rect, gap) == @rect
 }
 
 fn Label.is_at_pin(self, site: Site, gap: Int) -> Bool {

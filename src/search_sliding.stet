@@ -11,7 +11,7 @@ fn Search.slide(edit self, site: Size) -> Bool {
   var open = List<Spot>()
   for form in 0..@forms_to_slide(site) {
     spots.each_beside(own, form, scene.gap, spot => {
-      if not spot.label.obeys(own, scene.gap) { return }
+      if not spot.label.has_form_and_side(own, scene.gap) { return }
       is_taken = @board.has_rival(spot.label, other => {
         other != site and not (is_omitted and own.outranks(scene.sites[other]))
       })

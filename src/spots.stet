@@ -1,6 +1,6 @@
 // The positions that a name may take, and how much worse each reads than the ideal one.
 import ./geometry { Line, Point, Rect }
-import ./layout { Label }
+import ./layout { Label, obeys_form_and_side }
 import ./map_file { Side }
 import ./open_space
 import ./scene { Site }
@@ -36,23 +36,27 @@ const headings = [
   Heading { x: 0, y: 100, quarters_left: 2, quarters_above: 0 },
 ]
 
-// The positions around the marker that obey the site's override, cheapest first.
+// The positions around the marker that obey the name's form and side, cheapest first.
 pub fn around(site: Site, gap: Int) -> List<Spot> {
   claim result.size > 0
 
   var spots = List<Spot>()
   for form in 0..site.forms.size {
+    invariant if form > (site.only_form else 0) {
+      any spot in spots { obeys_form_and_side(site, spot.label, gap) }
+    }
+
     spots.append(beside_marker(site, form, gap))
     spots.append(on_pointers(site, form, gap))
   }
 
-  spots.retain(spot => spot.label.obeys(site, gap))
+  spots.retain(spot => spot.label.has_form_and_side(site, gap))
   spots.sort_by_int(spot => spot.cost)
   spots
 }
 
-// Positions within the bounds that obey the site's override and overlap none of the obstacles,
-// which include the marker.
+// Positions within the bounds that obey the name's form and side, and overlap none of the
+// obstacles, which include the marker.
 pub fn between(site: Site, gap: Int, bounds: Rect, obstacles: [Rect]) -> List<Spot> {
   allowed = site.clip_to_side(bounds, gap) else return []
   center = site.center()
@@ -156,6 +160,10 @@ fn pointer_cost(site: Site) -> Int { form_cost(max(site.forms.size, 2)) + 10 }
 
 // Five positions along each side of the marker, and one off each corner.
 fn beside_marker(site: Site, form: Size, gap: Int) -> List<Spot> {
+  claim if site.may_show(form) {
+    any spot in result { obeys_form_and_side(site, spot.label, gap) }
+  }
+
   width = site.forms[form].width
   height = site.forms[form].height
   center = site.center()
