@@ -12,8 +12,8 @@ That saves `layout.json` and `preview.svg` in tmp/quake, and prints what was omi
       omitted San Bruno: blocked by the label of San Mateo, the label of South San Francisco, the label of Daly City and 17 more
       …
 
-It exits with 0 if every width holds its essential places, 1 if a width failed (the others are still
-saved), 2 for a mistake in the input, and 3 if the results couldn't be written.
+It exits with 0 if every width holds its essential places and pins, 1 if a width failed (the others
+are still saved), 2 for a mistake in the input, and 3 if the results couldn't be written.
 
 ## The map file
 
@@ -42,12 +42,14 @@ saved), 2 for a mistake in the input, and 3 if the results couldn't be written.
 | `priority` | A whole number. Higher ones are kept first. The default is 0. |
 | `essential` | If true, the width fails rather than lose this name. |
 | `marker_radius` | In whole pixels, from 1. The default is 3. |
+| `overrides` | Your own decisions for the place, as below. Optional. |
 | `keep_clear` | Rectangles in the map's units. One with a `corner` (`top_left`, `top_right`, `bottom_left` or `bottom_right`) is in pixels, measured inward from that corner. Optional. |
 | `gap` | The pixels that a label keeps from markers and other labels. The default is 2. |
 
-Less important names never cost you a more important one. A name that would be shown if all the
-lesser ones were too wide to show is shown with them too, unless it gave way to a more important
-name. It may still be moved, shortened, put on a line or made doubtful to save a lesser one.
+Less important names never cost you a more important one, unless you pin them. A name that would be
+shown if all the lesser, unpinned ones were too wide to show is shown with them too, unless it gave
+way to a more important name. It may still be moved, shortened, put on a line or made doubtful to
+save a lesser one.
 
 A label is *doubtful* when another marker is as near to it as its own, or nearer, unless it's on a
 line and at least 6 pixels beyond the gap. Markers of omitted names count, and markers that overlap
@@ -58,19 +60,49 @@ within 48 pixels beyond the gap, with the other labels where they are. A name is
 width never fails, to avoid doubt. The results don't mark these labels, so look at the preview of a
 crowded width.
 
+## Overruling the arrangement
+
+```json
+"overrides": [{"side": "left"},
+  {"widths": [300], "hide": true},
+  {"widths": [480], "form": 1, "pin": {"x": 14, "y": -30}}]
+```
+
+An entry applies at its `widths`, and one without `widths` applies wherever no other does. Entries
+aren't merged, so one with only `widths` leaves the place automatic there.
+
+| Field | Meaning |
+|-|-|
+| `form` | Only this form may be shown. 0 is the full name, and short forms count from 1. |
+| `side` | `left`, `right`, `above` or `below`. The whole label lies at least the gap beyond that edge of its marker. |
+| `pin` | The label's top left corner, in whole pixels right of and below the dot's center, up to 1,000,000 either way. It shows the full name unless there's a `form`, and can't have a `side`. |
+| `hide` | If true, the place has no marker or label, and the others are arranged as if it weren't in the file. It can't go with the three above, or on an essential place. |
+
+With `form` or `side`, a name competes as usual, but only positions that obey count as room.
+
+A pinned label is never moved or dropped, and may be doubtful. It has a line unless it's at exactly
+the gap. Every unpinned name works around it, even if one is then omitted or the width fails. Pins are
+taken from most to least important, and one that breaks a rule, alone or with a pin already kept, fails
+the width. Only those pins are then reported, each with one thing that's in its way:
+
+    300 px: FAILED, no room found for 1 pinned name
+      no room for Castro Valley: blocked by the marker of Dublin
+
 ## The results
 
 `layout.json` has an entry in `widths` for each width, in whole pixels from the frame's top left.
 
 - With `"status": "placed"`, it has `markers` (`x`, `y`, `radius`), `labels` (`text`, `x`, `y`,
-  `width`, `height`, and for some a `pointer` with `from` and `to`) and `omitted`.
-- With `"status": "failed"`, it has no coordinates, and `unplaced` lists the essential names that
-  found no room.
+  `width`, `height`, and for some a `pointer` with `from` and `to`, or `"pinned": true`) and `omitted`.
+- With `"status": "failed"`, it has no coordinates, and `unplaced` lists the pins that have no room,
+  or else the essential names that found none.
+- With either, `hidden` lists any hidden places by `place` and `name`. They appear nowhere else.
 - Each omitted or unplaced name has `blocked_by`, whose kinds are `label`, `pointer`, `marker`,
   `keep_clear` and `frame`. `place` and `area` are positions in your lists, counted from 0.
 
 `preview.svg` shows every width at its real size. Essential places are red, places without their
-names are gray, and on a failed width a ring marks each name that found no room.
+names are gray, and on a failed width a ring marks each name that found no room. Pinned labels have a
+blue outline, and hidden places are left out.
 
 ## What's certain
 
@@ -82,23 +114,28 @@ these rules, the program would stop with an error and save nothing.
 - A label with no line is right beside its own marker, at exactly the gap. It may be just as close to
   another marker.
 - A line starts on its own marker, inside the frame, and ends at the near edge of its own label.
-  Unless the name is essential, that label is at most 48 pixels beyond the gap, both sideways and up
-  or down. A slanted line can be longer than that.
+  Unless the name is essential or pinned, that label is at most 48 pixels beyond the gap, both
+  sideways and up or down. A slanted line can be longer than that.
 - No line crosses or touches another line, or another label. It touches an area only if its marker
   does, and another marker only if that overlaps its own or its name is essential.
-- A width that's placed shows every essential name.
+- A width that's placed shows every essential name and every pinned one.
+- Each label obeys its `form` and `side`. A pinned one is at its pin to the pixel, and has a line
+  exactly when it's beyond the gap.
 - Each label has the size of the name or short form that it shows.
 
 **Proved,** from the map as it was read to the text that's saved as `layout.json`.
 
-- The check is given your map, at each of your widths in order, with every place, short form and
-  area, your gap and your essential places. The frame's height and each point are scaled and go to
-  the nearest pixel, label sizes round up, and areas round outward. Scaling is in 64-bit floating
-  point, and the proof takes that arithmetic as it is.
+- The check is given your map, at each of your widths in order, with every place that isn't hidden
+  there, its short forms and the override that applies, every area, your gap and your essential
+  places. The frame's height and each point are scaled and go to the nearest pixel, label sizes round
+  up, and areas round outward. Scaling is in 64-bit floating point, and the proof takes that
+  arithmetic as it is.
 - `layout.json` has exactly the frame, markers, labels, texts and lines that passed the check. So in
   its own numbers, no label overlaps another, covers a marker or leaves the frame, and no lines cross.
-- A placed width's omitted list has every name that isn't shown, and none that is. A failed width
-  names at least one place, and only essential ones.
+- Just the places that you hid are saved as hidden, and just the labels that you pinned as pinned.
+  Every `place` is a position in your whole list.
+- A placed width's omitted list has every name that's neither shown nor hidden, and no other. A failed
+  width names at least one place, and either only pinned ones or only unpinned, essential ones.
 - Every omitted or unplaced name has at least one blocker.
 
 The proofs say what's true of a layout that's saved. They don't say that one is, or that the program
@@ -109,14 +146,17 @@ never stops with an error.
 - Reading the file's JSON and refusing mistakes, where the results go, and the exit codes.
 - The preview, which is compared with `layout.json`, and what's printed.
 - That the blockers listed are the ones that are really in the way.
+- That a pin fails a width only if it has no room, taken in order of importance, and that its line
+  goes from the dot's rim to the label's nearest point.
+- That hiding a place arranges the others just as deleting it would.
 - That less important names never cost a more important one. The tests excuse a lost name only if a
   newly shown, more important one is in its way, or has pushed another such name into its way.
 - That the same file gives the same results, and that a width's don't depend on the other widths.
 - That no name is omitted or unplaced while it has room, at any pixel beside its marker or on a line,
   that's free or held only by lesser names.
-- That no label is doubtful while there's free room where it would be clear.
-- That a name is beside its marker, in the best form that fits there, if it has free room there that's
-  no less clear.
+- That no unpinned label is doubtful while there's free room where it would be clear.
+- That an unpinned name is beside its marker, in the best form that fits there, if it has free room
+  there that's no less clear.
 - That avoiding doubt costs no name. Room is found without regard to doubt, and labels are made clear
   afterward.
 - That the search finds room, prefers the better positions, and passes the check. It solves all of the
@@ -137,6 +177,7 @@ slowest.
 | 10,000 places in clusters | 5 to 25 |
 | 10,000 places, all essential, on a width that fails | 5 to 20 |
 | 10,000 places on one pixel | about 20 |
+| 10,000 pins | about 1, or 6 with 5.5 GB of memory if every line crosses a map of 1,000,000 pixels |
 
 10,000 places in clusters take about 25 seconds at widths 320, 760 and 1200 together.
 slow/shapes.py times 36 such maps.

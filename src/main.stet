@@ -13,7 +13,7 @@ import ./scene { Scene, is_scaled }
 import ./summary
 
 // Arranges place names on a map at several screen widths. Exits with 1 if a width can't hold every
-// essential place.
+// essential place and every pin.
 data Options {
   map: cli.File,  // the JSON file with the places, widths and areas to keep clear
   out: cli.File,  // the folder for the results
@@ -74,7 +74,7 @@ fn write_results(outcomes: [Outcome], options: Options) {
   io.write_stdout(outcomes.map(summary.of).join(""))
 }
 
-// Returns whether every width holds its essential places.
+// Returns whether every width holds its essential places and its pins.
 fn run(options: Options) -> Bool {
   claim if succeeds {
     any save_layout(_, saved) returned _ {
