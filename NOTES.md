@@ -1,14 +1,16 @@
 # Notes
 
 ## Open questions
-- Should a pin without room list everything that's in its way? I assumed that one blocker is enough,
-  as for any other position. So a pin that's moved off a marker may then be blocked by another pin.
+- Should `hide_below` hide an essential place whose priority is below the entry's? I assumed not, by
+  rule 3, so it stays and isn't a mistake. The earthquake map's three essential places have priority 0.
+- Should `hide_below` hide a place that's pinned at that width? I assumed not, by rules 12 and 13, so
+  it stays at its pin. To hide it, give it an override without a pin at that width.
 
 ## Rules that must always hold
 1. No label overlaps another, covers a marker or an area to keep clear, or leaves the frame, by even
    one pixel.
 2. Pointer lines never cross or touch each other, and never run through another label.
-3. An essential place is never dropped. A width that can't hold it is reported as failed.
+3. An essential place is never dropped or hidden. A width that can't hold it is reported as failed.
 4. A place is shown only by its name or by a short form that I approved, at the size that I gave.
 5. Every name is on the map, or in the omitted list with what blocked it, or listed as hidden.
 6. No name is omitted, or reported as unplaced, while any of its forms has room that's free or held
@@ -36,11 +38,14 @@
     One pixel in its own marker's favor makes a label clear.
 11. A name is never dropped, and a width never fails, to avoid doubt.
 12. A placed width obeys every override, and each pin to the pixel. No override is an exception to
-    rules 1 to 4, 8 or 9.
+    rules 1 to 4, 8 or 9. A `form`, a `side` or `"hide": false` doesn't bring back a hidden place.
 13. A pinned label is never moved or dropped. Pins are taken from most to least important, and one that
     breaks a rule, alone or with a pin already kept, fails the width. Only such pins are then reported.
 14. Where a place is hidden, the others are arranged as if it weren't in the file.
-15. A file without overrides gives the same results, byte for byte, as before there were overrides.
+15. A file without overrides or `hide_below` gives the same results, byte for byte, as before there
+    were overrides. A width that `hide_below` doesn't name gives the same results as without it.
+16. At the width of an entry in `hide_below`, each place whose priority is below the entry's is hidden,
+    just as by `hide`, unless it's essential or pinned there. The entry hides no other place.
 
 ## Other rules
 - An essential place outranks any priority. Among equals, the one listed first is placed first.
@@ -62,7 +67,8 @@
 - A line doesn't pass over another marker, unless that overlaps its own or its name is essential.
   An essential name's line may do so just to be clear, though one that crosses no marker is preferred.
 - A pin without room has one blocker: the frame, an area or a marker if one is in its way, and
-  otherwise a pin that was kept before it.
+  otherwise a pin that was kept before it. So a pin that's moved off a marker may then be blocked by
+  another pin.
 - `"hide": false` is the same as leaving it out. An override's mistakes are refused even if it applies
   at no width.
 - A failed width lists its hidden places too.
