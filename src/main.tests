@@ -574,3 +574,170 @@ test "a label is marked and outlined only at the width where it's pinned" with s
     )
   })
 }
+
+test "hide_below hides lower priorities at its width, and keeps an equal one" with scenarios {
+  source = `
+    {
+      "map": {"width": 400, "height": 10}, "widths": [400, 410],
+      "hide_below": [{"width": 400, "priority": 3}],
+      "places": [
+        {"name": "Alma", "x": 40, "y": 5, "width": 20, "height": 10, "priority": 5},
+        {"name": "Bree", "x": 140, "y": 5, "width": 20, "height": 10, "priority": 3},
+        {"name": "Cole", "x": 240, "y": 5, "width": 20, "height": 10, "priority": 2},
+        {"name": "Dunn", "x": 340, "y": 5, "width": 20, "height": 10}
+      ]
+    }
+    `
+  expect_printed(source, [
+    "400 px: 2 of 2 names shown, 0 shortened, 0 on a line, 2 hidden",
+    "410 px: 4 of 4 names shown, 0 shortened, 0 on a line",
+  ])
+}
+
+test "a place below the cutoff leaves its marker's room to the others" with scenarios {
+  source = `
+    {
+      "map": {"width": 100, "height": 10}, "widths": [100, 101],
+      "hide_below": [{"width": 100, "priority": 2}],
+      "places": [
+        {"name": "Bree", "x": 45, "y": 5, "width": 20, "height": 10, "priority": 1},
+        {"name": "Almaville", "x": 3, "y": 5, "width": 60, "height": 10, "priority": 4,
+          "short_forms": [{"text": "Alma", "width": 20, "height": 10}]}
+      ]
+    }
+    `
+  expect_printed(source, [
+    "100 px: 1 of 1 name shown, 0 shortened, 0 on a line, 1 hidden",
+    "101 px: 2 of 2 names shown, 1 shortened, 0 on a line",
+  ])
+}
+
+test "cutoffs may be zero or negative, and come in any order" with scenarios {
+  source = `
+    {
+      "map": {"width": 300, "height": 10}, "widths": [300, 303, 306],
+      "hide_below": [{"width": 306, "priority": -2}, {"width": 300, "priority": 0},
+        {"width": 303, "priority": -1}],
+      "places": [
+        {"name": "Alma", "x": 40, "y": 5, "width": 20, "height": 10},
+        {"name": "Bree", "x": 140, "y": 5, "width": 20, "height": 10, "priority": -1},
+        {"name": "Cole", "x": 240, "y": 5, "width": 20, "height": 10, "priority": -2}
+      ]
+    }
+    `
+  expect_printed(source, [
+    "300 px: 1 of 1 name shown, 0 shortened, 0 on a line, 2 hidden",
+    "303 px: 2 of 2 names shown, 0 shortened, 0 on a line, 1 hidden",
+    "306 px: 3 of 3 names shown, 0 shortened, 0 on a line",
+  ])
+}
+
+test "a place is hidden once, and no form, side or false hide brings it back" with scenarios {
+  source = `
+    {
+      "map": {"width": 500, "height": 10}, "widths": [500],
+      "hide_below": [{"width": 500, "priority": 2}],
+      "places": [
+        {"name": "Alma", "x": 40, "y": 5, "width": 20, "height": 10, "priority": 9,
+          "overrides": [{"hide": true}]},
+        {"name": "Bree", "x": 140, "y": 5, "width": 20, "height": 10, "priority": 1,
+          "overrides": [{"widths": [500], "hide": true}]},
+        {"name": "Cole", "x": 240, "y": 5, "width": 20, "height": 10, "priority": 1,
+          "overrides": [{"form": 0, "side": "left"}]},
+        {"name": "Dunn", "x": 340, "y": 5, "width": 20, "height": 10, "priority": 1,
+          "overrides": [{"widths": [500], "hide": false}]},
+        {"name": "Erie", "x": 440, "y": 5, "width": 20, "height": 10, "priority": 2}
+      ]
+    }
+    `
+  expect_printed(source, ["500 px: 1 of 1 name shown, 0 shortened, 0 on a line, 4 hidden"])
+}
+
+test "a place at the cutoff may be omitted, and a width with nothing left is placed"
+    with scenarios {
+  source = `
+    {
+      "map": {"width": 100, "height": 10}, "widths": [100, 101],
+      "hide_below": [{"width": 100, "priority": 4}, {"width": 101, "priority": 5}],
+      "places": [
+        {"name": "Bree", "x": 20, "y": 5, "width": 20, "height": 10, "priority": 1},
+        {"name": "Alma", "x": 50, "y": 5, "width": 120, "height": 10, "priority": 4}
+      ]
+    }
+    `
+  expect_printed(source, [
+    "100 px: 0 of 1 name shown, 0 shortened, 0 on a line, 1 hidden",
+    "  omitted Alma: blocked by the frame",
+    "101 px: 0 of 0 names shown, 0 shortened, 0 on a line, 2 hidden",
+  ])
+}
+
+test "an empty hide_below hides nothing" with scenarios {
+  source = `
+    {
+      "map": {"width": 200, "height": 10}, "widths": [200], "hide_below": [],
+      "places": [
+        {"name": "Alma", "x": 40, "y": 5, "width": 20, "height": 10, "priority": -7},
+        {"name": "Bree", "x": 140, "y": 5, "width": 20, "height": 10}
+      ]
+    }
+    `
+  expect_printed(source, ["200 px: 2 of 2 names shown, 0 shortened, 0 on a line"])
+}
+
+test "an unlisted or repeated width in hide_below is refused" with scenarios {
+  (entries, mistake) = each(
+    (`{"width": 777, "priority": 1}`, "777, which the map doesn't list"),
+    (`{"width": 200, "priority": 1}, {"width": 200, "priority": 1}`, "200 twice"),
+  )
+  source = `
+    {
+      "map": {"width": 200, "height": 10}, "widths": [200], "hide_below": [ENTRIES],
+      "places": [{"name": "Alma", "x": 40, "y": 5, "width": 20, "height": 10, "priority": 5}]
+    }
+    `
+  with_map(source.replace("ENTRIES", entries), () => {
+    expect run_command("map.json out") == CommandResult {
+      exit_code: 2,
+      stderr: "maplabels: map.json: hide_below has the width {mistake}\n",
+    }
+  })
+}
+
+test "an essential place below the cutoff is shown, or else fails the width" with scenarios {
+  source = `
+    {
+      "map": {"width": 100, "height": 10}, "widths": [100, 50],
+      "hide_below": [{"width": 100, "priority": 3}, {"width": 50, "priority": 3}],
+      "places": [
+        {"name": "Alma", "x": 4, "y": 5, "width": 60, "height": 10, "essential": true},
+        {"name": "Bree", "x": 50, "y": 5, "width": 20, "height": 10, "priority": 2}
+      ]
+    }
+    `
+  expect_exit(1, source, [
+    "100 px: 1 of 1 name shown, 0 shortened, 0 on a line, 1 hidden",
+    "50 px: FAILED, no room found for 1 essential name",
+    "  no room for Alma: blocked by the frame",
+  ])
+}
+
+test "a place below the cutoff stays only at the widths where it's pinned" with scenarios {
+  source = `
+    {
+      "map": {"width": 100, "height": 10}, "widths": [100, 101, 50],
+      "hide_below": [{"width": 100, "priority": 3}, {"width": 101, "priority": 3},
+        {"width": 50, "priority": 3}],
+      "places": [
+        {"name": "Alma", "x": 4, "y": 5, "width": 60, "height": 10,
+          "overrides": [{"pin": {"x": 5, "y": -5}, "form": 0}, {"widths": [101]}]}
+      ]
+    }
+    `
+  expect_exit(1, source, [
+    "100 px: 1 of 1 name shown, 0 shortened, 0 on a line, 1 pinned",
+    "101 px: 0 of 0 names shown, 0 shortened, 0 on a line, 1 hidden",
+    "50 px: FAILED, no room found for 1 pinned name",
+    "  no room for Alma: blocked by the frame",
+  ])
+}

@@ -71,12 +71,16 @@ pub data KeepClear {
   corner: Corner? = none,
 }
 
+// At this width, places of a lower priority are hidden.
+pub data Cutoff { width: Int, priority: Int }
+
 pub data MapFile {
   map: MapSize,
   widths: Widths,
   places: List<Place>,
   keep_clear: List<KeepClear> = [],
   gap: Gap = 2,
+  hide_below: List<Cutoff> = [],
 }
 
 MapFile is Json
@@ -111,6 +115,23 @@ pub fn Place.override_at(self, width: Int) -> Override {
     else Override {}
 }
 
+// The priority that `hide_below` gives for this width, if it names the width.
+pub fn MapFile.cutoff_at(self, width: Int) -> Int? {
+  claim match result {
+    some(priority) => @hide_below.has(Cutoff { width, priority })
+    none => every entry in @hide_below { entry.width != width }
+  }
+
+  @hide_below.first_where(entry => entry.width == width)?.priority
+}
+
+// Essential places and pinned labels are never dropped, so a cutoff doesn't apply to them.
+pub fn Place.is_hidden_by(self, override: Override, cutoff: Int?) -> Bool {
+  if override.hide { return true }
+  if @essential or override.pin is not none { return false }
+  cutoff is some(priority) and @priority < priority
+}
+
 fn MapFile.validate(self) {
   var seen = Set<Int>()
   for width in @widths {
@@ -124,6 +145,8 @@ fn MapFile.validate(self) {
       fail Mistake { message: "at width {width}, the map isn't 1 to {max_pixels} pixels tall" }
     }
   }
+
+  if @mistake_in_cutoffs(seen) is some(mistake) { fail Mistake { message: "hide_below {mistake}" } }
 
   for index, place in @places {
     if not (0.0 <= place.x <= @map.width and 0.0 <= place.y <= @map.height) {
@@ -140,6 +163,18 @@ fn MapFile.validate(self) {
       fail Mistake { message: "keep_clear[{index}] ({area.name}) is outside the map" }
     }
   }
+}
+
+fn MapFile.mistake_in_cutoffs(self, map_widths: Set<Int>) -> Text? {
+  var seen = Set<Int>()
+  for entry in @hide_below {
+    width = entry.width
+    if not map_widths.has(width) { return "has the width {width}, which the map doesn't list" }
+    if seen.has(width) { return "has the width {width} twice" }
+    seen.add(width)
+  }
+
+  none
 }
 
 fn Place.mistake_in_overrides(self, map_widths: Set<Int>) -> Text? {

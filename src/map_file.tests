@@ -102,6 +102,45 @@ test "an entry without widths applies wherever no other does, and isn't merged w
   expect file.places[0].override_at(320).hide and not file.places[0].override_at(800).hide
 }
 
+fn mistake_in_hide_below(value: Str) -> Text {
+  mistake_with(`"places"`, `"hide_below": ` + value + `, "places"`)
+}
+
+test "a width in hide_below is one of the map's" {
+  width = each(321, 0, -320, 1_000_001)
+  expect mistake_in_hide_below(`[{"priority": 1, "width": ` + "{width}}]")
+    == "hide_below has the width {width}, which the map doesn't list"
+}
+
+test "a width in hide_below is given once" {
+  entries = `{"width": 800, "priority": 1}, {"width": 320, "priority": 1}`
+  expect mistake_in_hide_below("[{entries}]") == "no mistake"
+  expect mistake_in_hide_below("[{entries}, " + `{"width": 800, "priority": 2}]`)
+    == "hide_below has the width 800 twice"
+}
+
+test "hide_below takes any priority that a place may have" {
+  priority = each(Int.min_value(), -1, 0, Int.max_value())
+  expect mistake_in_hide_below(`[{"width": 320, "priority": ` + "{priority}}]") == "no mistake"
+}
+
+test "a malformed hide_below is refused, and says where it is" {
+  value = each(
+    `[{"width": 320}]`,
+    `[{"priority": 1}]`,
+    `[{"width": 320, "priority": 1, "hide": true}]`,
+    `[{"width": 320, "priority": 1.5}]`,
+    `[{"width": 320, "priority": "1"}]`,
+    `[{"width": 320, "priority": null}]`,
+    `[{"width": 320, "priority": 9223372036854775808}]`,
+    `[{"width": 320.5, "priority": 1}]`,
+    `[{"width": [320], "priority": 1}]`,
+    `{"width": 320, "priority": 1}`,
+    `[320]`,
+  )
+  expect mistake_in_hide_below(value).starts_with(`"hide_below`)
+}
+
 test "a damaged file is read or refused, and nothing else" (position: u16, new_byte: u8?) {
   var source = copy sample.bytes
   index = Int(position) % source.size

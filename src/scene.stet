@@ -79,10 +79,11 @@ pub fn Scene.of(file: MapFile, width: Pixels) -> Scene {
   height = file.map.height_at(width) else panic("the height was checked when the file was read")
   across = Axis { units: file.map.width, pixels: width }
   down = Axis { units: file.map.height, pixels: height }
+  cutoff = file.cutoff_at(width)
   var sites = List<Site>(), hidden = List<Hidden>()
   for index, place in file.places {
     override = place.override_at(width)
-    if override.hide {
+    if place.is_hidden_by(override, cutoff) {
       hidden.push(Hidden { place: index, name: place.name })
     } else {
       sites.push(site_of(place, index, override, across, down))

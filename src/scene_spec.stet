@@ -11,18 +11,24 @@ pub spec fn is_scaled(file: MapFile, width: Int, scene: Scene) -> Bool {
     and scene.areas.size == file.keep_clear.size
     and (every site in scene.sites {
       file.places.get(site.place) is some(place)
-        and not place.override_at(scene.frame.right).hide
+        and not hides(file, place, width)
         and carries(site, place.override_at(scene.frame.right))
         and is_site_for(place, file.map, scene.frame, site)
     })
     and (every hidden in scene.hidden {
       file.places.get(hidden.place) is some(place)
-        and place.override_at(scene.frame.right).hide
+        and hides(file, place, width)
         and hidden.name == place.name
     })
     and (every i in 0..file.keep_clear.size {
       is_area_for(file.keep_clear[i], file.map, scene.frame, scene.areas[i])
     })
+}
+
+spec fn hides(file: MapFile, place: Place, width: Int) -> Bool {
+  override = place.override_at(width)
+  is_minor = file.cutoff_at(width) is some(priority) and place.priority < priority
+  override.hide or (is_minor and not place.essential and override.pin is none)
 }
 
 // Each of the first `count` places is in one of the lists, and both keep the editor's order.
