@@ -33,7 +33,7 @@ def run(source, exit_code=None, most_cpu_seconds=None):
         hidden = [
             {"place": index, "name": place["name"]}
             for index, place in enumerate(source["places"])
-            if overrides[index].get("hide")
+            if is_hidden(source, place, result["width"])
         ]
         assert result.get("hidden") == (hidden or None)
         if result["status"] == "placed":
@@ -57,8 +57,16 @@ def override_at(place, width):
     return (listed + [entry for entry in entries if "widths" not in entry] + [{}])[0]
 
 
+def is_hidden(source, place, width):
+    override = override_at(place, width)
+    if place["essential"] or "pin" in override:
+        return False
+    cutoffs = [entry["priority"] for entry in source.get("hide_below", []) if entry["width"] == width]
+    return override.get("hide") or any(place["priority"] < cutoff for cutoff in cutoffs)
+
+
 def check_overrides(source, result, overrides):
-    visible = [index for index, override in enumerate(overrides) if not override.get("hide")]
+    visible = [index for index, place in enumerate(source["places"]) if not is_hidden(source, place, result["width"])]
     assert [marker["place"] for marker in result["markers"]] == visible
     markers = dict(zip(visible, result["markers"]))
     assert not any("pin" in overrides[entry["place"]] for entry in result["omitted"])

@@ -16,6 +16,10 @@ for index, place in enumerate(ranked["places"]):
 [poster] = run(ranked, exit_code=0)
 assert len(poster["labels"]) >= 8000
 
+# On a phone, only the 30 largest are left, with the 20 essential ones.
+[phone] = run(dict(ranked, widths=[400], hide_below=[{"width": 400, "priority": 9970}]), exit_code=0)
+assert len(phone["markers"]) == 50 and len(phone["hidden"]) == 9950
+
 results = run(scattered(300, 300, [1, 320, 1_000_000]), exit_code=1)
 assert [result["status"] for result in results] == ["failed", "failed", "placed"]
 
@@ -26,6 +30,10 @@ extreme["places"][0].update(width=1_000_000, height=1_000_000, priority=2**63 - 
 extreme["places"][1].update(marker_radius=1_000_000, priority=-(2**63))
 extreme["places"][2].update(essential=True)
 run(extreme, exit_code=1)
+
+for cutoff, hidden in [(-(2**63), []), (2**63 - 1, [1])]:
+    [result] = run(dict(extreme, hide_below=[{"width": 1_000_000, "priority": cutoff}]), exit_code=1)
+    assert [entry["place"] for entry in result.get("hidden", [])] == hidden
 
 # Pins at their limit, and then a thousand with parallel lines right across the largest map.
 for place, offset in zip(extreme["places"], [1_000_000, -1_000_000, 0]):

@@ -5,7 +5,7 @@ import random
 import sys
 from pathlib import Path
 
-from checks import override_at, run
+from checks import is_hidden, run
 
 CORNERS = ["top_left", "top_right", "bottom_left", "bottom_right"]
 
@@ -70,6 +70,13 @@ def without_numbers(value):
     return [without_numbers(part) for part in value] if isinstance(value, list) else value
 
 
+def check_as_if_deleted(source, result):
+    """The others are arranged as if the hidden places weren't in the file."""
+    visible = [place for place in source["places"] if not is_hidden(source, place, result["width"])]
+    alone = run(dict(source, places=visible, hide_below=[]))[source["widths"].index(result["width"])]
+    assert without_numbers(alone) == without_numbers(result)
+
+
 def saved():
     return [Path("out", name).read_bytes() for name in ("layout.json", "preview.svg")]
 
@@ -102,12 +109,26 @@ for seed in seeds:
     source = overrule(odd_map(rng), rng)
     first, second = run(source)
     results += [first, second]
-
-    # The others are arranged as if the hidden places weren't in the file.
-    visible = [place for place in source["places"] if not override_at(place, first["width"]).get("hide")]
-    alone, _ = run(dict(source, places=visible))
-    assert without_numbers(alone) == without_numbers(first)
+    check_as_if_deleted(source, first)
 
 pins = [label for result in results for label in result.get("labels", []) if "pinned" in label]
 assert sum("pointer" in pin for pin in pins) >= 20 and sum("pointer" not in pin for pin in pins) >= 20
 assert sum("hidden" in result for result in results) >= 100
+
+spared = []
+for seed in seeds[::2]:
+    print("seed", seed, "with hide_below")
+    rng = random.Random(seed)
+    plain = overrule(odd_map(rng), rng)
+    named, cutoff = rng.randrange(2), rng.randrange(-2, 4)
+    source = dict(plain, hide_below=[{"width": plain["widths"][named], "priority": cutoff}])
+    results = run(source)
+    check_as_if_deleted(source, results[named])
+    labels = results[named].get("labels", [])
+    spared += [label for label in labels if source["places"][label["place"]]["priority"] < cutoff]
+
+    # The width that isn't named gives the same results as without the setting.
+    assert results[1 - named] == run(plain)[1 - named]
+
+# Both pinned and essential names were shown from below a cutoff.
+assert sum("pinned" in label for label in spared) >= 5 and sum("pinned" not in label for label in spared) >= 5
