@@ -26,7 +26,10 @@ type Failure = bad_input(Text) | write_failed(Text)
 
 // Whatever is saved as the layout answers the map that was read, at each of its widths.
 claim before save_layout(_, outcomes) {
-  any map_file.read(_) returned file { answers(outcomes, file) }
+  any map_file.read(_) returned file {
+    answers(outcomes, file)
+      and every outcome in outcomes { shows_essentials_and_pins(outcome, file) }
+  }
 }
 
 claim never uses io.save except [save_layout, save_preview]
@@ -36,6 +39,17 @@ spec fn answers(outcomes: [Outcome], file: MapFile) -> Bool {
   outcomes.size == file.widths.size and every i in 0..outcomes.size {
     scene = outcomes[i].scene()
     is_scaled(file, file.widths[i], scene) and accounts_for(outcomes[i], scene)
+  }
+}
+
+// The layout's check never sees a hidden place, so this goes by the editor's whole list.
+spec fn shows_essentials_and_pins(outcome: Outcome, file: MapFile) -> Bool {
+  :placed(layout, _) = outcome else return true
+  sites = layout.scene.sites
+  every index, place in file.places {
+    if place.essential or place.override_at(layout.scene.frame.right).pin is not none {
+      any i in 0..sites.size { sites[i].place == index and layout.labels[i] is not none }
+    }
   }
 }
 

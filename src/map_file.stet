@@ -87,7 +87,17 @@ MapFile is Json
 
 pub data Mistake { message: Text }
 
+pub spec fn has_no_forbidden_hide(place: Place) -> Bool {
+  every entry in place.overrides {
+    if entry.hide { not place.essential and entry.pin is none }
+  }
+}
+
 pub fn read(source: [u8]) -> MapFile {
+  claim if succeeds {
+    every place in result.places { has_no_forbidden_hide(place) }
+  }
+
   file = json.decode_strict<MapFile>(source) catch e { fail Mistake { message: "{e}" } }
   file.validate()
   file
@@ -178,6 +188,8 @@ fn MapFile.mistake_in_cutoffs(self, map_widths: Set<Int>) -> Text? {
 }
 
 fn Place.mistake_in_overrides(self, map_widths: Set<Int>) -> Text? {
+  claim if result is none { has_no_forbidden_hide(self) }
+
   if @overrides.count(entry => entry.widths is none) > 1 {
     return "has more than one override without widths"
   }
