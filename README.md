@@ -45,6 +45,7 @@ are still saved), 2 for a mistake in the input, and 3 if the results couldn't be
 | `overrides` | Your own decisions for the place, as below. Optional. |
 | `keep_clear` | Rectangles in the map's units. One with a `corner` (`top_left`, `top_right`, `bottom_left` or `bottom_right`) is in pixels, measured inward from that corner. Optional. |
 | `gap` | The pixels that a label keeps from markers and other labels. The default is 2. |
+| `hide_below` | Hides the minor places at some widths, as below. Optional. |
 
 Less important names never cost you a more important one, unless you pin them. A name that would be
 shown if all the lesser, unpinned ones were too wide to show is shown with them too, unless it gave
@@ -87,6 +88,20 @@ the width. Only those pins are then reported, each with one thing that's in its 
 
     300 px: FAILED, no room found for 1 pinned name
       no room for Castro Valley: blocked by the marker of Dublin
+
+## Hiding the minor places
+
+At the top level of the map file:
+
+```json
+"hide_below": [{"width": 300, "priority": 3}, {"width": 480, "priority": 1}]
+```
+
+At an entry's width, places whose priority is below the entry's are hidden, just as by `hide`. A place
+at exactly that priority stays. Each width has to be one of the map's, and may be given only once.
+
+**Essential places stay, and so do places that are pinned at that width,** whatever their priority. A
+`form`, a `side` or `"hide": false` doesn't bring a place back.
 
 ## The results
 
@@ -132,8 +147,10 @@ these rules, the program would stop with an error and save nothing.
   arithmetic as it is.
 - `layout.json` has exactly the frame, markers, labels, texts and lines that passed the check. So in
   its own numbers, no label overlaps another, covers a marker or leaves the frame, and no lines cross.
-- Just the places that you hid are saved as hidden, and just the labels that you pinned as pinned.
-  Every `place` is a position in your whole list.
+- A place is saved as hidden exactly when it has `hide` at that width, or is below that width's
+  `hide_below` priority and is neither essential nor pinned there.
+- On a placed width, no essential place is hidden, and nor is one that's pinned there.
+- Just the labels that you pinned are saved as pinned. Every `place` is a position in your whole list.
 - A placed width's omitted list has every name that's neither shown nor hidden, and no other. A failed
   width names at least one place, and either only pinned ones or only unpinned, essential ones.
 - Every omitted or unplaced name has at least one blocker.
@@ -148,7 +165,8 @@ never stops with an error.
 - That the blockers listed are the ones that are really in the way.
 - That a pin fails a width only if it has no room, taken in order of importance, and that its line
   goes from the dot's rim to the label's nearest point.
-- That hiding a place arranges the others just as deleting it would.
+- That hiding a place arranges the others just as deleting it would, and that `hide_below` changes
+  nothing at a width that it doesn't name.
 - That less important names never cost a more important one. The tests excuse a lost name only if a
   newly shown, more important one is in its way, or has pushed another such name into its way.
 - That the same file gives the same results, and that a width's don't depend on the other widths.
