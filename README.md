@@ -121,18 +121,21 @@ blue outline, and hidden places are left out.
 
 ## What's certain
 
-**Checked on every run, by a check that's proved to miss nothing.** If the search ever broke one of
-these rules, the program would stop with an error and save nothing.
+Here a label is a box of the size that you gave, since the program never measures text. A marker is
+the square around its dot.
 
-- No label shares a pixel with another label, a marker or an area to keep clear, or has one outside
-  the frame. Each keeps the gap from every marker and every other label.
+**Checked on every run, by a check that's proved to miss nothing.** If a placed width ever broke one
+of these rules, the program would stop with an error and save nothing.
+
+- No label overlaps another label, a marker or an area to keep clear, or leaves the frame, by even one
+  pixel. Each keeps the gap from every marker and every other label.
 - A label with no line is right beside its own marker, at exactly the gap. It may be just as close to
   another marker.
 - A line starts on its own marker, inside the frame, and ends at the near edge of its own label.
-  Unless the name is essential or pinned, that label is at most 48 pixels beyond the gap, both
-  sideways and up or down. A slanted line can be longer than that.
-- No line crosses or touches another line, or another label. It touches an area only if its marker
-  does, and another marker only if that overlaps its own or its name is essential.
+- A label is at most 48 pixels beyond the gap, both sideways and up or down, so a slanted line can be
+  longer than that. An essential or pinned name passes the check at any distance.
+- No line crosses or touches another line, or another label. A line touches an area only if its own
+  marker does. It touches another marker only if the two markers overlap, or the name is essential.
 - A width that's placed shows every essential name and every pinned one.
 - Each label obeys its `form` and `side`. A pinned one is at its pin to the pixel, and has a line
   exactly when it's beyond the gap.
@@ -140,23 +143,25 @@ these rules, the program would stop with an error and save nothing.
 
 **Proved,** from the map as it was read to the text that's saved as `layout.json`.
 
-- The check is given your map, at each of your widths in order, with every place that isn't hidden
-  there, its short forms and the override that applies, every area, your gap and your essential
-  places. The frame's height and each point are scaled and go to the nearest pixel, label sizes round
-  up, and areas round outward. Scaling is in 64-bit floating point, and the proof takes that
-  arithmetic as it is.
+- Each of your widths is saved, in your order. A placed one was checked against your own map: every
+  area, your gap, and every place that isn't hidden there, with its short forms and its override.
+- The frame's height and each point are scaled to the nearest pixel. Label sizes round up, and areas
+  round outward. Scaling uses 64-bit floating point, with its tiny errors.
 - `layout.json` has exactly the frame, markers, labels, texts and lines that passed the check. So in
   its own numbers, no label overlaps another, covers a marker or leaves the frame, and no lines cross.
 - A place is saved as hidden exactly when it has `hide` at that width, or is below that width's
   `hide_below` priority and is neither essential nor pinned there.
 - On a placed width, no essential place is hidden, and nor is one that's pinned there.
-- Just the labels that you pinned are saved as pinned. Every `place` is a position in your whole list.
-- A placed width's omitted list has every name that's neither shown nor hidden, and no other. A failed
-  width names at least one place, and either only pinned ones or only unpinned, essential ones.
-- Every omitted or unplaced name has at least one blocker.
+- Just the labels that you pinned are saved as pinned.
+- Each `place` number is that place's position in your list, counting the hidden places too.
+- A placed width's omitted list has every name that's neither shown nor hidden, and no other.
+- A failed width names at least one place. Either all of those are pinned, or all are essential and
+  unpinned.
+- Every omitted or unplaced name has at least one blocker. This too is checked on every run: the
+  program would stop with an error if it found none.
 
-The proofs say what's true of a layout that's saved. They don't say that one is, or that the program
-never stops with an error.
+The proofs cover only what's saved. They don't say that a name had to be omitted, that a width had to
+fail, or that the program never stops with an error.
 
 **Only tested.**
 
@@ -183,6 +188,9 @@ never stops with an error.
 **Not promised.** The search isn't exhaustive. A width could fail although some arrangement exists,
 if it's very tight or many essential places share a point. A name can be dropped although it would
 have fitted if others had moved.
+
+**Known bugs.** An essential name can be put far from its marker though it has room nearby. It can also
+fail a width though it has room far away. A pin gets around either, and REVIEWS.md has the maps.
 
 ## How long it takes
 
