@@ -1,5 +1,6 @@
 // These tests run the real main on a simulated machine.
 import server/scenarios { CommandResult, read_file, run_command, write_file }
+import ./layout { Label }
 
 // A strip that's just tall enough for one row of labels at width 100, and too low for any at 50.
 const strip = `
@@ -740,4 +741,38 @@ test "a place below the cutoff stays only at the widths where it's pinned" with 
     "50 px: FAILED, no room found for 1 pinned name",
     "  no room for Alma: blocked by the frame",
   ])
+}
+
+// The labels at a map's first width.
+fn labels_in(source: Str) -> List<Label?> {
+  file = map_file.read(source)
+  :placed(layout, _) = arrange(Scene.of(file, file.widths[0])) else panic("the width failed")
+  layout.labels
+}
+
+fn top_edge(corks_overrides: Str) -> Text {
+  `
+    {
+      "map": {"width": 320, "height": 240}, "widths": [320],
+      "places": [
+        {"name": "Alma", "x": 86, "y": 3, "width": 54, "height": 14, "priority": 2},
+        {"name": "Bree", "x": 100, "y": 3, "width": 62, "height": 14, "priority": 1},
+        {"name": "Cork", "x": 74, "y": 3, "width": 95, "height": 14, "priority": 2,
+          "overrides": [OVERRIDES]}
+      ]
+    }
+    `.replace("OVERRIDES", corks_overrides)
+}
+
+test "a pin has no room if the line to its nearest point crosses a marker" with scenarios {
+  expect_exit(1, top_edge(`{"pin": {"x": 48, "y": 13}}`), [
+    "320 px: FAILED, no room found for 1 pinned name",
+    "  no room for Cork: blocked by the marker of Alma",
+  ])
+}
+
+test "a label can be pinned where the program put it" {
+  cork = labels_in(top_edge(""))[2] else panic("Cork has room")
+  pin = "\{\"pin\": \{\"x\": {cork.rect.left - 74}, \"y\": {cork.rect.top - 3}}}"
+  expect labels_in(top_edge(pin))[2] == cork
 }
