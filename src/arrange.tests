@@ -662,3 +662,43 @@ test "a packed map still holds its essential names when half are pinned where th
 
   expect arrange(scene) is :placed(_, [])
 }
+
+// The same map, with the chosen sites' labels pinned where they are, in the forms shown.
+fn with_labels_pinned(layout: Layout, is_chosen: fn(Size) -> Bool) -> Scene {
+  var scene = copy layout.scene
+  for index, entry in layout.labels {
+    label = entry else continue
+    if not is_chosen(index) { continue }
+    center = scene.sites[index].center()
+    site = Site { ..scene.sites[index], only_form: label.form, side: none }
+    scene.sites[index] = pinned(site, label.rect.left - center.x, label.rect.top - center.y)
+  }
+
+  scene
+}
+
+fn expect_result_can_be_pinned(scene: Scene, chosen_bits: u64) {
+  :placed(layout, _) = arrange(scene) else return
+  expect labels_of(with_labels_pinned(layout, _ => true)) == layout.labels
+
+  // An essential name that's left unpinned may still fail the width, but no pin may.
+  partly = with_labels_pinned(layout, site => (chosen_bits >> site) & 1 == 1)
+  if arrange(partly) is :failed(_, unplaced) {
+    expect unplaced.all(omission => partly.sites[omission.site].pin is none)
+  }
+}
+
+test "any of a result's labels can be pinned where they are, and keep their lines" (
+  seed: u64,
+  chosen_bits: u64,
+) {
+  set_time_limit(120s)
+  for scene in [crowded(seed), clustered(seed), odd(seed), overruled(seed)] {
+    expect_result_can_be_pinned(scene, chosen_bits)
+  }
+}
+
+test "the earthquake map's labels can be pinned where they are" {
+  scene = Scene.of(map_file.read(quake), each(300, 320, 480, 760))
+  expect_result_can_be_pinned(scene, 0x5555_5555_5555)
+}

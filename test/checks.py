@@ -7,7 +7,7 @@ import resource
 import subprocess
 import xml.etree.ElementTree
 from fractions import Fraction
-from math import ceil, floor
+from math import ceil, floor, isqrt, trunc
 
 
 def run(source, exit_code=None, most_cpu_seconds=None):
@@ -40,6 +40,7 @@ def run(source, exit_code=None, most_cpu_seconds=None):
             check_names(source, result)
             check_overrides(source, result, overrides)
             check_boxes(source, result)
+            check_pointer_ends(source, result)
             check_pointers(result)
             check_preview(result, panel)
         else:
@@ -155,6 +156,22 @@ def check_preview(result, panel):
     ]
     _caption, *texts = panel.findall("{*}text")
     assert [text.text for text in texts] == [label["text"] for label in labels]
+
+
+def check_pointer_ends(source, result):
+    """A label's position decides its line, so pinning it there changes nothing."""
+    dots = {marker["place"]: marker for marker in result["markers"]}
+    for label in result["labels"]:
+        dot = dots[label["place"]]
+        across = min(max(dot["x"], label["x"]), label["x"] + label["width"]) - dot["x"]
+        down = min(max(dot["y"], label["y"]), label["y"] + label["height"]) - dot["y"]
+        share = Fraction(dot["radius"], isqrt(across**2 + down**2))
+        line = {
+            "from": {"x": dot["x"] + trunc(across * share), "y": dot["y"] + trunc(down * share)},
+            "to": {"x": dot["x"] + across, "y": dot["y"] + down},
+        }
+        is_at_gap = max(abs(across), abs(down)) == dot["radius"] + source.get("gap", 2)
+        assert label.get("pointer") == (None if is_at_gap else line), label
 
 
 def check_pointers(result):
