@@ -15,15 +15,15 @@
 5. Every name is on the map, or in the omitted list with what blocked it, or listed as hidden.
 6. No name is omitted, or reported as unplaced, while any of its forms has room that's free or held
    only by less important names. Room is any whole-pixel position beside the marker, or up to 48
-   pixels beyond the gap with a line from the dot's rim to the label's point nearest the dot's center.
-   In every rule, a position is room only if it obeys the name's `form` and `side`, and no pinned
-   label or its line is in the way.
+   pixels beyond the gap with its line. In every rule, a position is room only if it obeys the name's
+   `form` and `side`, and no pinned label or its line is in the way.
 7. Less important names never cost a more important one, unless they're pinned. Take any width and any
    priority, and make every less important, unpinned name too wide to show, with all markers kept.
    Each name that's shown then is also shown on the real map, unless it gave way there to a more
    important name. That one needn't stay in the room that it took.
 8. A label keeps the gap from every marker and every other label.
-9. A label is right beside its own marker, or joined to it by a line.
+9. A label at exactly the gap from its own marker has no line. Any other is joined to it by a line from
+   the dot's rim to the label's point nearest the dot's center.
 10. No unpinned name stays at one step while, with the others where they are, it has free room for a
     better one. From best to worst, a name is:
     1. clear and beside its marker, in the best form that allows it;
@@ -42,10 +42,11 @@
 13. A pinned label is never moved or dropped. Pins are taken from most to least important, and one that
     breaks a rule, alone or with a pin already kept, fails the width. Only such pins are then reported.
 14. Where a place is hidden, the others are arranged as if it weren't in the file.
-15. A file without overrides or `hide_below` gives the same results, byte for byte, as before there
-    were overrides. A width that `hide_below` doesn't name gives the same results as without it.
+15. A width that `hide_below` doesn't name gives the same results as without it.
 16. At the width of an entry in `hide_below`, each place whose priority is below the entry's is hidden,
     just as by `hide`, unless it's essential or pinned there. The entry hides no other place.
+17. Pinning any or all of a placed width's labels where they are, in the forms shown, never leaves a pin
+    without room.
 
 ## Other rules
 - An essential place outranks any priority. Among equals, the one listed first is placed first.

@@ -652,15 +652,8 @@ test "pins are kept to the pixel, or just those without room are reported, with 
 }
 
 test "a packed map still holds its essential names when half are pinned where they were" {
-  var scene = solvable(u64(each(0..20)), 200, 100)
-  for index, entry in labels_of(scene) {
-    if index % 2 == 0 and entry is some(Label { rect, pointer: none, .. }) {
-      center = scene.sites[index].center()
-      scene.sites[index] = pinned(scene.sites[index], rect.left - center.x, rect.top - center.y)
-    }
-  }
-
-  expect arrange(scene) is :placed(_, [])
+  :placed(layout, _) = arrange(solvable(u64(each(0..20)), 200, 100)) else panic("the width failed")
+  expect arrange(with_labels_pinned(layout, site => site % 2 == 0)) is :placed(_, [])
 }
 
 // The same map, with the chosen sites' labels pinned where they are, in the forms shown.

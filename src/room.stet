@@ -66,7 +66,7 @@ pub fn for_omitted(board: Board, site: Size, options: [Spot]) -> Spot? {
 pub data Goal { must_be_clear: Bool = false, ceiling: Int? = none }
 
 // The cheapest spot that meets the goal, with no fixed obstacle in its way and no name that
-// `stays`. The options are tried too, since their lines needn't end at the label's nearest point.
+// `stays`. The options are tried first, since the regular ones beside the marker cost least.
 pub fn cheapest(
   board: Board,
   site: Size,

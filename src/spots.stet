@@ -23,8 +23,8 @@ table side_cost(side: Side) -> Int {
   :below => 5
 }
 
-// A way for a pointer to lead, in hundredths, and how many quarters of the label lie to the left of
-// the pointer's tip and above it.
+// A way to go from the marker, in hundredths, and how many quarters of the label lie to the left of
+// the point that's reached and above it.
 data Heading { x: Int, y: Int, quarters_left: Int, quarters_above: Int }
 
 // From level to upright, down and to the right. The other headings mirror these.
@@ -76,7 +76,7 @@ pub fn between(site: Site, gap: Int, bounds: Rect, obstacles: [Rect]) -> List<Sp
 // The form in this rectangle, with a line unless that's right beside the marker.
 pub fn at(site: Site, form: Size, gap: Int, rect: Rect) -> Spot {
   if rect.grown(gap + 1).overlaps(site.marker) { return squeezed_in(form, rect) }
-  pointed_at(site, form, rect, rect.nearest_to(site.center()))
+  pointed_at(site, form, rect)
 }
 
 // Where the site's label is pinned, if it is. There may be no room there.
@@ -139,9 +139,7 @@ pub fn ways_out(site: Site, bounds: Rect, frame: Rect) -> List<Label> {
     pixels.extend([Rect.at(bounds.left - 1, y, 1, 1), Rect.at(bounds.right, y, 1, 1)])
   }
 
-  pixels
-    .filter(pixel => frame.contains(pixel))
-    .map(pixel => pointed_at(site, 0, pixel, pixel.nearest_to(site.center())).label)
+  pixels.filter(pixel => frame.contains(pixel)).map(pixel => pointed_at(site, 0, pixel).label)
 }
 
 // A label that overlaps this is close enough to the marker for an ordinary pointer.
@@ -210,7 +208,7 @@ fn all_headings() -> List<Heading> {
 
 const compass: List<Heading> = all_headings()
 
-// Positions in 16 directions, at each length of pointer.
+// Positions in 16 directions, at each distance.
 fn on_pointers(site: Site, form: Size, gap: Int) -> List<Spot> {
   width = site.forms[form].width
   height = site.forms[form].height
@@ -219,25 +217,27 @@ fn on_pointers(site: Site, form: Size, gap: Int) -> List<Spot> {
   for heading in compass {
     for length in pointer_lengths {
       distance = site.radius() + gap + length
-      tip = Point {
+      anchor = Point {
         x: center.x + heading.x * distance / 100,
         y: center.y + heading.y * distance / 100,
       }
 
-      left = tip.x - width * heading.quarters_left / 4
-      top = tip.y - height * heading.quarters_above / 4
+      left = anchor.x - width * heading.quarters_left / 4
+      top = anchor.y - height * heading.quarters_above / 4
       rect = Rect.at(left, top, width, height)
 
-      // A short, slanted line doesn't get past the corner of a large marker.
-      if not rect.grown(gap).overlaps(site.marker) { spots.push(pointed_at(site, form, rect, tip)) }
+      // A short, slanted step doesn't get past the corner of a large marker.
+      if not rect.grown(gap).overlaps(site.marker) { spots.push(at(site, form, gap, rect)) }
     }
   }
 
   spots
 }
 
-fn pointed_at(site: Site, form: Size, rect: Rect, tip: Point) -> Spot {
+// The rectangle alone decides the line, so a label that's pinned where it was keeps its room.
+fn pointed_at(site: Site, form: Size, rect: Rect) -> Spot {
   center = site.center()
+  tip = rect.nearest_to(center)
   slant = if tip.x != center.x and tip.y != center.y { slant_cost } else { 0 }
   Spot {
     label: Label { form, rect, pointer: Line { from: rim_toward(site, tip), to: tip } },
