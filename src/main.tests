@@ -1,5 +1,6 @@
 // These tests run the real main on a simulated machine.
 import server/scenarios { CommandResult, read_file, run_command, write_file }
+import ./geometry { Rect }
 import ./layout { Label }
 
 // A strip that's just tall enough for one row of labels at width 100, and too low for any at 50.
@@ -775,4 +776,43 @@ test "a label can be pinned where the program put it" {
   cork = labels_in(top_edge(""))[2] else panic("Cork has room")
   pin = "\{\"pin\": \{\"x\": {cork.rect.left - 74}, \"y\": {cork.rect.top - 3}}}"
   expect labels_in(top_edge(pin))[2] == cork
+}
+
+test "an essential name's line misses another dot if it can" with scenarios {
+  source = `
+    {
+      "map": {"width": 320, "height": 240}, "widths": [320],
+      "places": [
+        {"name": "Epicenter", "x": 3, "y": 13, "width": 99, "height": 14, "essential": true},
+        {"name": "Town", "x": 3, "y": 23, "width": 999, "height": 14}
+      ],
+      "keep_clear": [{"name": "Fire", "x": 29, "y": 3, "width": 72, "height": 49}]
+    }
+    `
+  expect_printed(source, [
+    "320 px: 1 of 2 names shown, 0 shortened, 1 on a line",
+    "  omitted Town: blocked by the frame",
+  ])
+
+  towns_marker = Rect.at(0, 20, 6, 6)
+  expect labels_in(source)[0]?.pointer is some(line) and not line.touches(towns_marker)
+
+  // The line that misses the dot also leaves room for a name that fits.
+  expect labels_in(source.replace("999", "109"))[1] is not none
+}
+
+test "an essential name's line passes over another dot if there's no other way" with scenarios {
+  source = `
+    {
+      "map": {"width": 200, "height": 14}, "widths": [200],
+      "places": [
+        {"name": "Epicenter", "x": 3, "y": 7, "width": 60, "height": 14, "essential": true},
+        {"name": "Town", "x": 40, "y": 7, "width": 999, "height": 14}
+      ]
+    }
+    `
+  expect_printed(source, [
+    "200 px: 1 of 2 names shown, 0 shortened, 1 on a line",
+    "  omitted Town: blocked by the frame",
+  ])
 }
