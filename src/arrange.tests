@@ -2,11 +2,13 @@ import ./geometry { Point, Rect }
 import ./layout { Label }
 import ./map_file
 import ./scene { Form, Site }
-import ./slow_model { pinned_label, pins_in_turn, pins_without_room, room_for, step_of }
+import ./slow_model {
+  is_doubtful, is_over_a_marker, pinned_label, pins_in_turn, pins_without_room, room_for, step_of,
+}
 import ./spots
 import ./samples {
-  carelessly_overruled, clustered, coast, crowded, essential, odd, overruled, pinned, row, scene_of,
-  solvable, town, with_short_form,
+  carelessly_overruled, clustered, coast, cornered, crowded, essential, odd, overruled, pinned, row,
+  scene_of, solvable, town, with_short_form,
 }
 
 fn labels_of(scene: Scene) -> List<Label?> {
@@ -384,6 +386,30 @@ const quake: [u8] = embed "../examples/quake.json"
 
 test "no name on the earthquake map has free room for a better step" {
   expect_no_better_step(Scene.of(map_file.read(quake), each(300, 480, 760)))
+}
+
+fn expect_no_needless_line_over_a_dot(scene: Scene) {
+  :placed(layout, _) = arrange(scene) else return
+  for index, site in scene.sites {
+    own = layout.labels[index] else continue
+    if site.pin is not none or not is_over_a_marker(own.pointer, site, scene) { continue }
+
+    others = layout.labels.filter_map(label => label).filter(label => label != own)
+    as_clear = room_for(site, scene, others)
+      .filter(label => is_doubtful(own, site, scene) or not is_doubtful(label, site, scene))
+    expect as_clear.first_where(label => not is_over_a_marker(label.pointer, site, scene)) is none
+  }
+}
+
+test "a line passes over another dot only if no free room that's as clear avoids it" (seed: u64) {
+  set_time_limit(120s)
+  for scene in [crowded(seed), odd(seed), overruled(seed)] {
+    expect_no_needless_line_over_a_dot(scene)
+  }
+
+  for index in 0..10 {
+    expect_no_needless_line_over_a_dot(cornered(seed *% 10 +% u64(index)))
+  }
 }
 
 // The labels that a name can't push out. Among essential names, priority still counts.

@@ -146,6 +146,32 @@ pub fn odd(seed: u64) -> Scene {
   Scene { ..scene_of(120, 80, sites, walls), gap: rng.below(6) }
 }
 
+// A few places together near an edge, with large areas around them. Many are essential, and their
+// room tends to be far off or down a narrow passage.
+pub fn cornered(seed: u64) -> Scene {
+  var rng = random.new(seed), sites = List<Site>()
+  (x, y) = (rng.below(40), rng.below(90))
+  for _ in 0..1 + rng.below(6) {
+    forms: List<Form> = [
+      Form { text: "Town", width: 30 + rng.below(50), height: 10 + rng.below(25) },
+    ]
+    site = Site {
+      ..town(x + rng.below(30), y + rng.below(30), rng.below(3)),
+      forms,
+      is_essential: rng.below(2) == 0,
+      side: if rng.below(5) == 0 { rng.choice([Side.right, :above, :below]) } else { none },
+    }
+
+    sites.push(if rng.below(6) == 0 { with_short_form(site, 25) } else { site })
+  }
+
+  areas = List.filled_by(3 + rng.below(4), _ => {
+    Rect.at(rng.below(140), rng.below(120) - 10, 5 + rng.below(40), 5 + rng.below(40))
+  })
+
+  Scene { ..scene_of(200, 120, sites, areas), gap: rng.below(3) }
+}
+
 // One of the other kinds of map, in which the editor has overruled some of the names. Many of the
 // pins have no room.
 pub fn carelessly_overruled(seed: u64) -> Scene {

@@ -29,14 +29,17 @@ fn is_box_free(rect: Rect, scene: Scene, others: [Label]) -> Bool {
     and not others.any(other => other.pointer is some(line) and line.touches(rect))
 }
 
+pub fn is_over_a_marker(line: Line?, own: Site, scene: Scene) -> Bool {
+  path = line else return false
+  scene.sites.any(site => path.touches(site.marker) and space(own.marker, site.marker) >= 0)
+}
+
 fn is_line_free(line: Line, own: Site, scene: Scene, others: [Label]) -> Bool {
   if scene.areas.any(area => line.touches(area.rect) and space(own.marker, area.rect) > 0) {
     return false
   }
 
-  is_over_a_marker =
-    scene.sites.any(site => line.touches(site.marker) and space(own.marker, site.marker) >= 0)
-  if is_over_a_marker and not own.is_essential { return false }
+  if is_over_a_marker(line, own, scene) and not own.is_essential { return false }
   not others.any(other => {
     line.touches(other.rect) or (other.pointer is some(theirs) and line.meets(theirs))
   })
