@@ -47,6 +47,8 @@
     just as by `hide`, unless it's essential or pinned there. The entry hides no other place.
 17. Pinning any or all of a placed width's labels where they are, in the forms shown, never leaves a pin
     without room.
+18. An unpinned essential name's line passes over a marker that doesn't overlap its own only if, with the
+    others where they are, the name has no free room within 48 pixels, at least as clear, that avoids this.
 
 ## Other rules
 - An essential place outranks any priority. Among equals, the one listed first is placed first.
@@ -66,7 +68,7 @@
 - A line starts at a whole pixel: the rim's point is rounded toward the dot's center.
 - A line doesn't cross an area to keep clear, unless its own marker is in that area or touches it.
 - A line doesn't pass over another marker, unless that overlaps its own or its name is essential.
-  An essential name's line may do so just to be clear, though one that crosses no marker is preferred.
+  An essential name's line may do so just to be clear, or to stay within 48 pixels.
 - A pin without room has one blocker: the frame, an area or a marker if one is in its way, and
   otherwise a pin that was kept before it. So a pin that's moved off a marker may then be blocked by
   another pin.

@@ -93,14 +93,15 @@ fn Board.scene_obstacle(self, site: Size, label: Label) -> Obstacle? {
   :marker(try @marker_under_pointer(site, label))
 }
 
-// Markers that overlap the site's own don't count, since its line has to start among them.
-fn Board.marker_under_pointer(self, site: Size, label: Label) -> Size? {
+pub fn Board.marker_under_pointer(self, site: Size, label: Label) -> Size? {
   line = try label.pointer
-  own = @scene.sites[site].marker
-  @markers.find_near(label.bounds(), other => {
-    marker = @scene.sites[other].marker
-    line.touches(marker) and not marker.overlaps(own)
-  })
+  @markers.find_near(label.bounds(), other => @passes_over(site, line, other))
+}
+
+// Markers that overlap the site's own don't count, since its line has to start among them.
+pub fn Board.passes_over(self, site: Size, line: Line, other: Size) -> Bool {
+  marker = @scene.sites[other].marker
+  line.touches(marker) and not marker.overlaps(@scene.sites[site].marker)
 }
 
 // What a label within these bounds has to stay off, however the others are arranged.
@@ -238,10 +239,7 @@ pub fn Board.blocks_line(self, obstacle: Obstacle, site: Size, line: Line) -> Bo
       rect = @scene.areas[area].rect
       line.touches(rect) and not own.marker.grown(1).overlaps(rect)
     }
-    :marker(other) => {
-      marker = @scene.sites[other].marker
-      line.touches(marker) and not own.is_essential and not marker.overlaps(own.marker)
-    }
+    :marker(other) => not own.is_essential and @passes_over(site, line, other)
     :label(other) => @chosen[other] is some(spot) and line.touches(spot.label.rect)
     :pointer(other) => @chosen[other]?.label.pointer is some(theirs) and line.meets(theirs)
   }

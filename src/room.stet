@@ -1,7 +1,7 @@
 // Looks for a name's room at every pixel within its reach, with the other labels where they are.
 import ./blocks { Block, Extremes }
 import ./board { Board, Obstacle }
-import ./geometry { Rect }
+import ./geometry { Line, Rect }
 import ./layout { Label }
 import ./scene { Scene }
 import ./spots { Spot }
@@ -18,25 +18,30 @@ pub fn may_open(board: Board, site: Size, mover: Size, left: Label) -> Bool {
   left.bounds().is_closer_than(scene.gap + 1, range(scene, site))
 }
 
-// The best free spot for a shown name, if that's at a better step. From the best, the steps are
-// clear and beside the marker, clear and on a line, and then the same two but doubtful. Beside the
-// marker, a better form counts as a better step.
+// From best to worst: being clear matters more than keeping a line off other markers.
+const standards = [
+  Goal { must_be_clear: true, must_miss_markers: true },
+  Goal { must_be_clear: true },
+  Goal { must_miss_markers: true },
+  Goal {},
+]
+
+// The best free spot for a shown name, if that meets a higher standard, or the same one with a
+// better remedy.
 pub fn for_shown(board: Board, site: Size, options: [Spot]) -> Spot? {
   own = board.scene.sites[site]
   label = (try board.chosen[site]).label
-
-  // Only an essential name is ever out of reach, and any position within it is better.
-  is_far = not is_in_reach(board.scene, site, label)
-  ceiling: Int? = if is_far { none } else { spots.remedy_cost(own, label) }
-  goals: List<Goal> = if is_far or board.is_doubtful(site, label) {
-    [Goal { must_be_clear: true }, Goal { ceiling }]
-  } else {
-    [Goal { must_be_clear: true, ceiling }]
-  }
-
   near = options.filter(spot => is_in_reach(board.scene, site, spot.label))
-  for goal in goals {
-    if cheapest(board, site, near, goal, other => other != site) is some(spot) { return spot }
+  for standard in standards {
+    if not (standard.must_miss_markers or own.is_essential) { continue }
+
+    // Only an essential name is ever out of reach, and any position within it is better.
+    if is_in_reach(board.scene, site, label) and standard.suits(board, site, label) {
+      goal = Goal { ..standard, ceiling: spots.remedy_cost(own, label) }
+      return cheapest(board, site, near, goal, other => other != site)
+    }
+
+    if cheapest(board, site, near, standard, other => other != site) is some(spot) { return spot }
   }
 
   none
@@ -63,7 +68,12 @@ pub fn for_omitted(board: Board, site: Size, options: [Spot]) -> Spot? {
 }
 
 // A spot has to cost less than the ceiling, if there is one.
-pub data Goal { must_be_clear: Bool = false, ceiling: Int? = none }
+pub data Goal { must_be_clear: Bool = false, must_miss_markers: Bool = false, ceiling: Int? = none }
+
+fn Goal.suits(self, board: Board, site: Size, label: Label) -> Bool {
+  not (@must_be_clear and board.is_doubtful(site, label))
+    and not (@must_miss_markers and board.marker_under_pointer(site, label) is not none)
+}
 
 // The cheapest spot that meets the goal, with no fixed obstacle in its way and no name that
 // `stays`. The options are tried first, since the regular ones beside the marker cost least.
@@ -77,7 +87,9 @@ pub fn cheapest(
   var scan = Scan { board, site, goal }
   for spot in options {
     if not scan.would_gain(spot) { break }
-    if scan.suits(spot.label) and not board.has_rival(spot.label, stays) { scan.keep(spot) }
+    if goal.suits(board, site, spot.label) and not board.has_rival(spot.label, stays) {
+      scan.keep(spot)
+    }
   }
 
   own = board.scene.sites[site]
@@ -127,10 +139,6 @@ fn Scan.would_gain(self, spot: Spot) -> Bool {
   not (@goal.ceiling is some(ceiling) and spot.cost >= ceiling)
 }
 
-fn Scan.suits(self, label: Label) -> Bool {
-  not (@goal.must_be_clear and @board.is_doubtful(@site, label))
-}
-
 fn Scan.keep(edit self, spot: Spot) {
   @best = spot
   @goal.ceiling = spot.cost
@@ -138,16 +146,32 @@ fn Scan.keep(edit self, spot: Spot) {
 
 fn Scan.blocks_all(self, obstacle: Obstacle, extremes: Extremes) -> Bool {
   extremes.boxes.all(rect => @board.blocks_box(obstacle, rect))
-    or (extremes.lines is some(fan) and fan.all(line => @board.blocks_line(obstacle, @site, line)))
+    or (extremes.lines is some(fan) and fan.all(line => @blocks_line(obstacle, line)))
 }
 
 fn Scan.blocks(self, obstacle: Obstacle, label: Label) -> Bool {
   @board.blocks_box(obstacle, label.rect)
-    or (label.pointer is some(line) and @board.blocks_line(obstacle, @site, line))
+    or (label.pointer is some(line) and @blocks_line(obstacle, line))
+}
+
+fn Scan.blocks_line(self, obstacle: Obstacle, line: Line) -> Bool {
+  if @goal.must_miss_markers and obstacle is :marker(other) {
+    return @board.passes_over(@site, line, other)
+  }
+
+  @board.blocks_line(obstacle, @site, line)
 }
 
 fn Scan.obstacle(self, label: Label, stays: fn(Size) -> Bool) -> Obstacle? {
-  @board.rival(label, stays) else @board.fixed_obstacle(@site, label)
+  if (@board.rival(label, stays) else @board.fixed_obstacle(@site, label)) is some(obstacle) {
+    return obstacle
+  }
+
+  if @goal.must_miss_markers {
+    :marker(try @board.marker_under_pointer(@site, label))
+  } else {
+    none
+  }
 }
 
 fn Scan.try_spot(edit self, spot: Spot, stays: fn(Size) -> Bool) {
@@ -159,5 +183,5 @@ fn Scan.try_spot(edit self, spot: Spot, stays: fn(Size) -> Bool) {
   }
 
   usable = Spot { label, cost: spot.cost + @board.confusion(@site, label) }
-  if @would_gain(usable) and @suits(label) { @keep(usable) }
+  if @would_gain(usable) and @goal.suits(@board, @site, label) { @keep(usable) }
 }
