@@ -816,3 +816,40 @@ test "an essential name's line passes over another dot if there's no other way" 
     "  omitted Town: blocked by the frame",
   ])
 }
+
+test "an essential name stays near, though a lesser name could use its room" with scenarios {
+  source = `
+    {
+      "map": {"width": 480, "height": 360}, "widths": [480],
+      "places": [
+        {"name": "Epicenter", "x": 208, "y": 156, "width": 62, "height": 32, "essential": true,
+          "overrides": [{"side": "above"}]},
+        {"name": "Town", "x": 207, "y": 131, "width": 69, "height": 14}
+      ],
+      "keep_clear": [{"name": "Fire", "x": 191, "y": 108, "width": 78, "height": 43}]
+    }
+    `
+  expect_printed(source, ["480 px: 2 of 2 names shown, 0 shortened, 2 on a line"])
+  expect labels_in(source)[0] is some(label)
+    and label.rect.space_to(Rect.at(205, 153, 6, 6)) <= 2 + 48
+}
+
+test "an essential name with no side stays near too" {
+  source = `
+    {
+      "map": {"width": 320, "height": 240}, "widths": [320],
+      "places": [
+        {"name": "Epicenter", "x": 70, "y": 152, "width": 107, "height": 32, "essential": true},
+        {"name": "Alma", "x": 143, "y": 169, "width": 61, "height": 14},
+        {"name": "Bree", "x": 151, "y": 195, "width": 76, "height": 14}
+      ],
+      "keep_clear": [
+        {"name": "A", "x": 0, "y": 181, "width": 71, "height": 41},
+        {"name": "B", "x": 94, "y": 107, "width": 80, "height": 50},
+        {"name": "C", "x": 61, "y": 104, "width": 27, "height": 17}
+      ]
+    }
+    `
+  expect labels_in(source) is [some(label), some(_), some(_)]
+    and label.rect.space_to(Rect.at(67, 149, 6, 6)) <= 2 + 48
+}
