@@ -412,6 +412,36 @@ test "a line passes over another dot only if no free room that's as clear avoids
   }
 }
 
+fn is_far(label: Label, site: Site, gap: Int) -> Bool {
+  label.rect.space_to(site.marker) > gap + 48
+}
+
+fn expect_no_needlessly_far_name(scene: Scene) {
+  :placed(layout, _) = arrange(scene) else return
+  for index, site in scene.sites {
+    own = layout.labels[index] else continue
+    if site.pin is not none or not is_far(own, site, scene.gap) { continue }
+
+    var kept = List<Label>()
+    for other, entry in layout.labels {
+      holds_its_room = scene.sites[other].is_essential or scene.sites[other].pin is not none
+      if other != index and holds_its_room and entry is some(label) { kept.push(label) }
+    }
+
+    expect room_for(site, scene, kept).first_items(1) == []
+  }
+}
+
+test "an essential name is far only if essential or pinned names hold all its room nearby" (
+  seed: u64,
+) {
+  set_time_limit(120s)
+  for scene in [crowded(seed), odd(seed), overruled(seed)] { expect_no_needlessly_far_name(scene) }
+  for index in 0..30 {
+    expect_no_needlessly_far_name(cornered(seed *% 30 +% u64(index)))
+  }
+}
+
 // The labels that a name can't push out. Among essential names, priority still counts.
 fn labels_not_below(site: Site, scene: Scene, labels: [Label?]) -> List<Label> {
   var kept = List<Label>()
