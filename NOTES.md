@@ -49,6 +49,8 @@
     without room.
 18. An unpinned essential name's line passes over a marker that doesn't overlap its own only if, with the
     others where they are, the name has no free room within 48 pixels, at least as clear, that avoids this.
+19. No unpinned essential name stays more than 48 pixels beyond the gap while it has room within them that's
+    free, or held only by names that are neither essential nor pinned.
 
 ## Other rules
 - An essential place outranks any priority. Among equals, the one listed first is placed first.

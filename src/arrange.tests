@@ -374,6 +374,7 @@ test "no name stays at one step while there's free room for a better one" (seed:
   set_time_limit(120s)
   for scene in [crowded(seed), clustered(seed), odd(seed)] { expect_no_better_step(scene) }
   for index in 0..10 { expect_no_better_step(coast(seed *% 10 +% u64(index))) }
+  expect_no_better_step(cornered(seed))
 }
 
 test "essential names take the best step that has free room too" (seed: u64) {
@@ -584,7 +585,7 @@ test "less important names never cost a more important one, around a city" (seed
 }
 
 test "less important names never cost a more important one, on an odd little map" (seed: u64) {
-  expect_lesser_names_cost_nothing(crowded(seed))
+  expect_lesser_names_cost_nothing(each(crowded(seed), cornered(seed)))
 }
 
 fn names_shown(scene: Scene) -> Int {

@@ -6,6 +6,8 @@ import ./layout { Label }
 import ./scene { Scene }
 import ./spots { Spot }
 
+const least_essential = (true, Int.min_value())
+
 // Every position that's tried lies within this.
 pub fn range(scene: Scene, site: Size) -> Rect {
   spots.surroundings(scene.sites[site], scene.gap + spots.longest_pointer)
@@ -26,43 +28,46 @@ const standards = [
   Goal {},
 ]
 
-// The best free spot for a shown name, if that meets a higher standard, or the same one with a
-// better remedy.
+// The best free spot for a name that's shown within reach, if that meets a higher standard, or the
+// same one with a better remedy.
 pub fn for_shown(board: Board, site: Size, options: [Spot]) -> Spot? {
   own = board.scene.sites[site]
   label = (try board.chosen[site]).label
-  near = options.filter(spot => is_in_reach(board.scene, site, spot.label))
   for standard in standards {
     if not (standard.must_miss_markers or own.is_essential) { continue }
-
-    // Only an essential name is ever out of reach, and any position within it is better.
-    if is_in_reach(board.scene, site, label) and standard.suits(board, site, label) {
+    if standard.suits(board, site, label) {
       goal = Goal { ..standard, ceiling: spots.remedy_cost(own, label) }
-      return cheapest(board, site, near, goal, other => other != site)
+      return cheapest(board, site, options, goal, other => other != site)
     }
 
-    if cheapest(board, site, near, standard, other => other != site) is some(spot) { return spot }
+    if cheapest(board, site, options, standard, other => other != site) is some(spot) {
+      return spot
+    }
   }
 
   none
 }
 
-fn is_in_reach(scene: Scene, site: Size, label: Label) -> Bool {
-  label.rect.space_to(scene.sites[site].marker) <= scene.gap + spots.longest_pointer
+// Whether the name has no room within reach of its marker: it's omitted, or essential and far away.
+pub fn is_lacking(board: Board, site: Size) -> Bool {
+  spot = board.chosen[site] else return true
+  spot.label.rect.space_to(board.scene.sites[site].marker) > board.scene.gap + spots.longest_pointer
 }
 
-// A spot for an omitted name that's free, or else held by lesser names that matter as little as
-// possible.
-pub fn for_omitted(board: Board, site: Size, options: [Spot]) -> Spot? {
+// A spot for a name that lacks room. It's free, or else held by lesser names that matter as little
+// as possible. A name that's only far away takes no essential name's room.
+pub fn for_lacking(board: Board, site: Size, options: [Spot]) -> Spot? {
   sites = board.scene.sites
-  var found: Spot? = none, limit = sites[site].importance()
+  var found: Spot? = none
+  var limit = if board.chosen[site] is none { sites[site].importance() } else { least_essential }
   loop {
-    spot = cheapest(board, site, options, Goal {}, other => sites[other].importance() >= limit)
-      else return found
+    spot = cheapest(board, site, options, Goal {}, other => {
+      other != site and sites[other].importance() >= limit
+    }) else return found
 
     // Look again, for a spot that spares the most important name that this one would drop.
-    limit =
-      board.all_rivals(spot.label).map(rival => sites[rival].importance()).max() else return spot
+    dropped = board.all_rivals(spot.label).filter(rival => rival != site)
+    limit = dropped.map(rival => sites[rival].importance()).max() else return spot
     found = spot
   }
 }

@@ -26,5 +26,5 @@ test "an omitted name takes the room of the least important name that it can" {
   var board = Board.new(scene)
   board.set(1, spots.at(scene.sites[1], 0, 0, Rect.at(4, 0, 40, 10)))
   board.set(2, spots.at(scene.sites[2], 0, 0, Rect.at(48, 0, 40, 10)))
-  expect for_omitted(board, 0, [])?.label.rect.left == taken
+  expect for_lacking(board, 0, [])?.label.rect.left == taken
 }

@@ -34,7 +34,7 @@ pub type Search {
   order: List<Size>,  // The sites to arrange, most important first
   weights: List<Int>,  // How much the cost of each site's spot matters
   is_due: List<Bool>,  // Whether each site is worth another try
-  may_have_room: List<Bool>,  // Whether each site, if it's omitted, is worth trying at every pixel
+  may_have_room: List<Bool>,  // Whether each site, if it lacks room, is worth trying at every pixel
   territories: Grid,  // Where each site's spots lie, once its priority has been reached
   clarified: Board,  // The board, with names moved out of doubt
   unclarified: List<Size> = [],  // The sites that have changed since that was brought up to date
@@ -180,9 +180,9 @@ fn Search.take_spot(
 }
 
 // A name's spots are only a sample of its positions, so this tries every pixel before it's left
-// out. It drops lesser names if they hold the only room.
+// out or far away. It drops lesser names if they hold the only room.
 fn Search.rescue(edit self, site: Size) -> Bool {
-  spot = room.for_omitted(@board, site, @options[site]) else return false
+  spot = room.for_lacking(@board, site, @options[site]) else return false
   @add_option(site, spot)
   for rival in @board.all_rivals(spot.label) { @move(rival, none) }
   @move(site, spot)

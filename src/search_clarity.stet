@@ -4,7 +4,7 @@
 part of search
 
 // Brings the clarified board up to date, and gives each name there the best step that has free
-// room. Returns whether that opened room for an omitted name, which is then on both boards.
+// room. Returns whether that opened room for a name that lacked it, which has it on both boards.
 fn Search.clarify(edit self, sites: [Size]) -> Bool {
   for site in @clarified.moves_to_match(@board, replace(edit @unclarified, [])) {
     @set_clarified(site, @board.chosen[site])
@@ -14,7 +14,7 @@ fn Search.clarify(edit self, sites: [Size]) -> Bool {
   while sites.any(site => @needs_review[site]) {
     for site in sites {
       if not @needs_review[site] { continue }
-      if @clarified.chosen[site] is none {
+      if room.is_lacking(@clarified, site) {
         if @rescue_on_clarified(site) { has_gained = true }
       } else if room.for_shown(@clarified, site, @options[site]) is some(spot) {
         @set_clarified(site, spot)
@@ -28,7 +28,7 @@ fn Search.clarify(edit self, sites: [Size]) -> Bool {
 }
 
 fn Search.rescue_on_clarified(edit self, site: Size) -> Bool {
-  spot = room.for_omitted(@clarified, site, @options[site]) else return false
+  spot = room.for_lacking(@clarified, site, @options[site]) else return false
   @add_option(site, spot)
   dropped = @clarified.all_rivals(spot.label)
   for rival in dropped { @set_clarified(rival, none) }

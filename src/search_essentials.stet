@@ -38,11 +38,14 @@ fn Search.place_essentials(edit self) -> Bool {
 
   while @improve(essentials, 1) {}
 
-  // Forget the unused far spots, or lesser names could push an essential one across the map.
+  // Forget the far spots, even those in use, so that a name can move only to one within reach.
   for index, site in essentials {
     edit options = @options[site]
     options = near_options[index]
-    if @board.chosen[site] is some(spot) { options.push_unique(spot) }
+    if @board.chosen[site] is some(spot) and not room.is_lacking(@board, site) {
+      options.push_unique(spot)
+    }
+
     options.sort_by_int(option => option.cost)
   }
 

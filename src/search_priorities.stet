@@ -48,16 +48,16 @@ fn Search.settle(edit self, sites: [Size], first_new: Size) {
   }
 
   // Moves open gaps, so go on until none can be used. This ends, since each change either shows a
-  // name at the expense of lesser ones only, or lowers the total cost.
+  // name or brings one near, at the expense of lesser ones only, or lowers the total cost.
   while @pass(sites, 0) {}
 }
 
-// Of the sites that are due, tries to show each omitted name, and then to give each shown one a
-// better spot. Returns whether anything changed.
+// Of the sites that are due, tries to show each omitted or far name near its marker, and then to
+// give each shown one a better spot. Returns whether anything changed.
 fn Search.pass(edit self, sites: [Size], depth: Size) -> Bool {
   var has_changed = false
   for site in sites {
-    if @board.chosen[site] is none and @show(site, depth) { has_changed = true }
+    if room.is_lacking(@board, site) and @show(site, depth) { has_changed = true }
   }
 
   for site in sites {
@@ -69,7 +69,8 @@ fn Search.pass(edit self, sites: [Size], depth: Size) -> Bool {
   has_changed
 }
 
-// Returns whether the omitted name found room: at one of its spots, or else at any pixel.
+// Returns whether the name found the room that it lacked: at one of its spots, or else at any
+// pixel.
 fn Search.show(edit self, site: Size, depth: Size) -> Bool {
   if replace(edit @is_due[site], false) {
     if @attempt(site, depth, none) or (@slide(site) and @attempt(site, depth, none)) { return true }
@@ -81,7 +82,8 @@ fn Search.show(edit self, site: Size, depth: Size) -> Bool {
 // Any label that's in the way of one of the site's positions overlaps or touches this. It's none if
 // the site has no position, however the labels are arranged.
 fn Search.territory(self, site: Size) -> Rect? {
-  if @options[site].is_empty()
+  if @board.chosen[site] is none
+      and @options[site].is_empty()
       and room.cheapest(@board, site, [], room.Goal {}, _ => false) is none {
     return none
   }
