@@ -853,3 +853,22 @@ test "an essential name with no side stays near too" {
   expect labels_in(source) is [some(label), some(_), some(_)]
     and label.rect.space_to(Rect.at(67, 149, 6, 6)) <= 2 + 48
 }
+
+test "an essential name finds far room with a line between two areas" with scenarios {
+  source = `
+    {
+      "map": {"width": 320, "height": 240}, "widths": [320],
+      "places": [
+        {"name": "Epicenter", "x": 45, "y": 232, "width": 125, "height": 16, "essential": true,
+          "overrides": [OVERRIDES]}
+      ],
+      "keep_clear": [
+        {"name": "Fire", "x": 124, "y": 210, "width": 66, "height": 30},
+        {"name": "Flood", "x": 0, "y": 174, "width": 69, "height": 49}
+      ]
+    }
+    `
+  expect_printed(source.replace("OVERRIDES", each("", `{"side": "right"}`)), [
+    "320 px: 1 of 1 name shown, 0 shortened, 1 on a line",
+  ])
+}
