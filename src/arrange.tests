@@ -3,7 +3,8 @@ import ./layout { Label }
 import ./map_file
 import ./scene { Form, Site }
 import ./slow_model {
-  is_doubtful, is_over_a_marker, pinned_label, pins_in_turn, pins_without_room, room_for, step_of,
+  is_doubtful, is_over_a_marker, pinned_label, pins_in_turn, pins_without_room, room_anywhere,
+  room_for, step_of,
 }
 import ./spots
 import ./samples {
@@ -465,7 +466,14 @@ fn expect_no_room_for_missing_names(scene: Scene) {
   labels = search.run(scene).board.chosen.map(spot => spot?.label)
   for omission in missing {
     site = scene.sites[omission.site]
-    expect room_for(site, scene, labels_not_below(site, scene, labels)).first_items(1) == []
+    kept = labels_not_below(site, scene, labels)
+    room = if site.is_essential {
+      room_anywhere(site, scene, kept)
+    } else {
+      room_for(site, scene, kept)
+    }
+
+    expect room.first_items(1) == []
   }
 }
 
@@ -484,6 +492,14 @@ test "no name is unplaced while it has room that's free or only lesser names hol
   set_time_limit(120s)
   scene = clustered(seed)
   expect_no_room_for_missing_names(Scene { ..scene, sites: scene.sites.map(essential) })
+}
+
+test "a width doesn't fail for a name that has room anywhere in the frame" (seed: u64) {
+  set_time_limit(120s)
+  for index in 0..30 {
+    scene = cornered(seed *% 30 +% u64(index))
+    if arrange(scene) is :failed(_, _) { expect_no_room_for_missing_names(scene) }
+  }
 }
 
 // The same map, except that every unpinned name below this priority is too wide to show in any

@@ -57,7 +57,15 @@ fn is_on_its_side(rect: Rect, site: Site, gap: Int) -> Bool {
 // Every position up to 48 pixels beyond the gap that obeys the name's form and side, and is free
 // among these labels.
 pub fn room_for(site: Site, scene: Scene, others: [Label]) -> List<Label> {
-  reach = site.marker.grown(scene.gap + 48)
+  room_touching(site.marker.grown(scene.gap + 48), site, scene, others)
+}
+
+// The same at any distance.
+pub fn room_anywhere(site: Site, scene: Scene, others: [Label]) -> List<Label> {
+  room_touching(scene.frame, site, scene, others)
+}
+
+fn room_touching(reach: Rect, site: Site, scene: Scene, others: [Label]) -> List<Label> {
   var room = List<Label>()
   for form, size in site.forms {
     if site.only_form is some(only) and form != only { continue }
