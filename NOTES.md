@@ -16,7 +16,8 @@
 6. No name is omitted, or reported as unplaced, while any of its forms has room that's free or held
    only by less important names. Room is any whole-pixel position beside the marker, or up to 48
    pixels beyond the gap with its line. In every rule, a position is room only if it obeys the name's
-   `form` and `side`, and no pinned label or its line is in the way.
+   `form` and `side`, and no pinned label or its line is in the way. Before a width fails for an
+   essential name, its room is any such position in the whole frame.
 7. Less important names never cost a more important one, unless they're pinned. Take any width and any
    priority, and make every less important, unpinned name too wide to show, with all markers kept.
    Each name that's shown then is also shown on the real map, unless it gave way there to a more

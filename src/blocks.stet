@@ -16,12 +16,12 @@ pub data Fan { starts: [Point; 4], tips: [Point; 4] }
 pub data Extremes { boxes: [Rect; 4], lines: Fan? }
 
 // Blocks for every position of the form that's in the frame, on the name's side if it has one, and
-// within a line's reach. That may include those on top of the marker.
-pub fn around(scene: Scene, index: Size, form: Size) -> List<Block> {
+// within a line's reach unless it may go far. That may include those on top of the marker.
+pub fn around(scene: Scene, index: Size, form: Size, may_go_far: Bool) -> List<Block> {
   site = scene.sites[index]
   size = site.forms[form]
   reach = spots.within(site, form, scene.gap + spots.longest_pointer).intersection(scene.frame)
-  bounds = site.clip_to_side(reach, scene.gap) else return []
+  bounds = site.clip_to_side(if may_go_far { scene.frame } else { reach }, scene.gap) else return []
   if bounds.width() < size.width or bounds.height() < size.height { return [] }
 
   lefts = [bounds.left, bounds.right - size.width]
@@ -87,6 +87,18 @@ fn corners(a: Point, b: Point) -> [Point; 4] {
   [a, b, Point { x: a.x, y: b.y }, Point { x: b.x, y: a.y }]
 }
 
-pub fn Fan.all(self, holds: fn(Line) -> Bool) -> Bool {
-  @starts.all(from => @tips.all(to => holds(Line { from, to })))
+// Whether these convex obstacles are sure to stop every line in the fan's block.
+pub fn Fan.is_stopped_by<T>(self, obstacles: [T], stops: fn(T, Line) -> Bool) -> Bool {
+  // If no pixel lies between the starts, each may have an obstacle of its own. Otherwise a block
+  // where the start changes would be halved down to single positions, right across the frame.
+  if (@starts[0].x - @starts[1].x).abs() <= 1 and (@starts[0].y - @starts[1].y).abs() <= 1 {
+    return @starts.all(from => {
+      obstacles.any(obstacle => @tips.all(to => stops(obstacle, Line { from, to })))
+    })
+  }
+
+  obstacles.any(obstacle => @starts.all(from => @tips.all(to => stops(obstacle, Line {
+    from,
+    to,
+  }))))
 }

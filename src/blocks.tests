@@ -23,7 +23,7 @@ fn checked_positions(block: Block, site: Site, gap: Int) -> List<Label> {
 
 test "a block's core and fan hold for each of its positions, and halving loses none" (seed: u64) {
   scene = odd(seed)
-  for block in around(scene, 0, 0) {
+  for block in around(scene, 0, 0, may_go_far: each(false, true)) {
     columns = (block.far.left - block.near.left).abs() + 1
     rows = (block.far.top - block.near.top).abs() + 1
     labels = checked_positions(block, scene.sites[0], scene.gap)

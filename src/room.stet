@@ -1,4 +1,4 @@
-// Looks for a name's room at every pixel within its reach, with the other labels where they are.
+// Looks for a name's room at every pixel, with the other labels where they are.
 import ./blocks { Block, Extremes }
 import ./board { Board, Obstacle }
 import ./geometry { Line, Rect }
@@ -8,7 +8,7 @@ import ./spots { Spot }
 
 const least_essential = (true, Int.min_value())
 
-// Every position that's tried lies within this.
+// Every position that's within reach lies in this.
 pub fn range(scene: Scene, site: Size) -> Rect {
   spots.surroundings(scene.sites[site], scene.gap + spots.longest_pointer)
 }
@@ -55,13 +55,15 @@ pub fn is_lacking(board: Board, site: Size) -> Bool {
 }
 
 // A spot for a name that lacks room. It's free, or else held by lesser names that matter as little
-// as possible. A name that's only far away takes no essential name's room.
+// as possible. An essential name that has none at all may go anywhere in the frame. One that's
+// only far away takes no other essential name's room.
 pub fn for_lacking(board: Board, site: Size, options: [Spot]) -> Spot? {
   sites = board.scene.sites
+  goal = Goal { may_go_far: sites[site].is_essential and board.chosen[site] is none }
   var found: Spot? = none
   var limit = if board.chosen[site] is none { sites[site].importance() } else { least_essential }
   loop {
-    spot = cheapest(board, site, options, Goal {}, other => {
+    spot = cheapest(board, site, options, goal, other => {
       other != site and sites[other].importance() >= limit
     }) else return found
 
@@ -73,7 +75,12 @@ pub fn for_lacking(board: Board, site: Size, options: [Spot]) -> Spot? {
 }
 
 // A spot has to cost less than the ceiling, if there is one.
-pub data Goal { must_be_clear: Bool = false, must_miss_markers: Bool = false, ceiling: Int? = none }
+pub data Goal {
+  must_be_clear: Bool = false,
+  must_miss_markers: Bool = false,
+  may_go_far: Bool = false,
+  ceiling: Int? = none,
+}
 
 fn Goal.suits(self, board: Board, site: Size, label: Label) -> Bool {
   not (@must_be_clear and board.is_doubtful(site, label))
@@ -107,7 +114,9 @@ pub fn cheapest(
         other => other.width <= size.width and other.height <= size.height
       )
     if has_smaller and scan.goal.ceiling is none { continue }
-    for block in blocks.around(board.scene, site, form) { scan.visit(block, stays) }
+    for block in blocks.around(board.scene, site, form, goal.may_go_far) {
+      scan.visit(block, stays)
+    }
   }
 
   scan.best
@@ -132,7 +141,7 @@ fn Scan.visit(edit self, block: Block, stays: fn(Size) -> Bool) {
   if block.core() is some(core) and @obstacle(core, stays) is not none { return }
 
   extremes = block.extremes(own, scene.gap)
-  if @met.any(obstacle => @blocks_all(obstacle, extremes)) { return }
+  if @rules_out_all(extremes) { return }
 
   @try_spot(nearest, stays)
   (nearer, farther) = block.halves() else return
@@ -149,9 +158,10 @@ fn Scan.keep(edit self, spot: Spot) {
   @goal.ceiling = spot.cost
 }
 
-fn Scan.blocks_all(self, obstacle: Obstacle, extremes: Extremes) -> Bool {
-  extremes.boxes.all(rect => @board.blocks_box(obstacle, rect))
-    or (extremes.lines is some(fan) and fan.all(line => @blocks_line(obstacle, line)))
+fn Scan.rules_out_all(self, extremes: Extremes) -> Bool {
+  @met.any(obstacle => extremes.boxes.all(rect => @board.blocks_box(obstacle, rect)))
+    or (extremes.lines is some(fan)
+      and fan.is_stopped_by(@met, (obstacle, line) => @blocks_line(obstacle, line)))
 }
 
 fn Scan.blocks(self, obstacle: Obstacle, label: Label) -> Bool {

@@ -1,10 +1,8 @@
-import ./samples { clustered, odd, overruled, scene_of, town }
+import ./samples { clustered, cornered, crowded, odd, overruled, scene_of, town }
 import ./search
-import ./slow_model { room_for }
+import ./slow_model { room_anywhere, room_for }
 
-test "the cheapest spot costs the same as when every pixel is tried" (seed: u64) {
-  set_time_limit(120s)
-  scene = each(if seed % 2 == 0 { odd(seed) } else { clustered(seed) }, overruled(seed))
+fn expect_cheapest_of_every_pixel(scene: Scene, may_go_far: Bool) {
   chosen = copy search.run(scene).board.chosen
   for site, own in scene.sites {
     var board = Board.new(scene)
@@ -12,12 +10,25 @@ test "the cheapest spot costs the same as when every pixel is tried" (seed: u64)
       if other != site { board.set(other, spot) }
     }
 
-    costs = room_for(own, scene, board.chosen.filter_map(spot => spot?.label)).map(label => {
+    others = board.chosen.filter_map(spot => spot?.label)
+    room = if may_go_far { room_anywhere(own, scene, others) } else { room_for(own, scene, others) }
+    costs = room.map(label => {
       spots.at(own, label.form, scene.gap, label.rect).cost + board.confusion(site, label)
     })
 
-    expect cheapest(board, site, [], Goal {}, _ => true)?.cost == costs.min()
+    expect cheapest(board, site, [], Goal { may_go_far }, _ => true)?.cost == costs.min()
   }
+}
+
+test "the cheapest spot costs the same as when every pixel is tried" (seed: u64) {
+  set_time_limit(120s)
+  scene = each(if seed % 2 == 0 { odd(seed) } else { clustered(seed) }, overruled(seed))
+  expect_cheapest_of_every_pixel(scene, may_go_far: false)
+}
+
+test "the cheapest spot in the whole frame does too" (seed: u64) {
+  set_time_limit(120s)
+  expect_cheapest_of_every_pixel(each(cornered(seed), crowded(seed)), may_go_far: true)
 }
 
 test "an omitted name takes the room of the least important name that it can" {

@@ -32,7 +32,11 @@ fn Search.place_essentials(edit self) -> Bool {
       _ = @attempt(site, 0, none)
     }
 
-    while essentials.count(site => @board.chosen[site] is none and @rescue(site)) > 0 {}
+    // One round will do, since a name drops only lesser ones, whose turns are still to come.
+    for site in essentials {
+      if @board.chosen[site] is none { _ = @rescue(site) }
+    }
+
     if essentials.any(site => @board.chosen[site] is none) { return false }
   }
 
