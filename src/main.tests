@@ -872,3 +872,40 @@ test "an essential name finds far room with a line between two areas" with scena
     "320 px: 1 of 1 name shown, 0 shortened, 1 on a line",
   ])
 }
+
+test "the label that holds a name's only room is among its blockers" with scenarios {
+  source = `
+    {
+      "map": {"width": 320, "height": 80}, "widths": [320],
+      "places": [
+        {"name": "Alma", "x": 23, "y": 20, "width": 96, "height": 14, "priority": 1},
+        {"name": "Bree", "x": 27, "y": 3, "width": 63, "height": 14}
+      ],
+      "keep_clear": [{"name": "Fire", "x": 45, "y": 4, "width": 66, "height": 52}]
+    }
+    `
+  expect_printed(source, [
+    "320 px: 1 of 2 names shown, 0 shortened, 1 on a line",
+    "  omitted Bree: blocked by the label of Alma, the frame, the area Fire",
+  ])
+}
+
+test "a lesser name isn't blamed for what a more important one did" with scenarios {
+  source = `
+    {
+      "map": {"width": 320, "height": 240}, "widths": [320],
+      "places": [
+        {"name": "Alma", "x": 37, "y": 32, "width": 35, "height": 14, "priority": 3},
+        {"name": "Bree", "x": 17, "y": 3, "width": 64, "height": 14},
+        {"name": "Cork", "x": 10, "y": 3, "width": 59, "height": 14, "priority": 2}
+      ],
+      "keep_clear": [{"name": "Fire", "x": 3, "y": 3, "width": 92, "height": 48}]
+    }
+    `
+  with_map(source, () => {
+    printed = run_command("map.json out").stdout
+    expect printed.contains(
+      "omitted Cork: blocked by the label of Alma, the frame, the area Fire\n"
+    )
+  })
+}
