@@ -3,8 +3,8 @@ import ./layout { Label }
 import ./map_file
 import ./scene { Form, Site }
 import ./slow_model {
-  is_doubtful, is_over_a_marker, pinned_label, pins_in_turn, pins_without_room, room_anywhere,
-  room_for, step_of,
+  is_doubtful, is_over_a_marker, pinned_label, pins_in_turn, pins_without_room, positions_of,
+  room_anywhere, room_for, rules_out, step_of,
 }
 import ./spots
 import ./samples {
@@ -444,13 +444,15 @@ test "an essential name is far only if essential or pinned names hold all its ro
   }
 }
 
-// The labels that a name can't push out. Among essential names, priority still counts.
+// Whether the site could push the other's name out. Among essential names, priority still counts.
+fn is_below(other: Site, site: Site) -> Bool {
+  other.pin is none and (other.is_essential, other.priority) < (site.is_essential, site.priority)
+}
+
 fn labels_not_below(site: Site, scene: Scene, labels: [Label?]) -> List<Label> {
   var kept = List<Label>()
   for index, other in scene.sites {
-    is_below = other.pin is none
-      and (other.is_essential, other.priority) < (site.is_essential, site.priority)
-    if not is_below and labels[index] is some(label) { kept.push(label) }
+    if not is_below(other, site) and labels[index] is some(label) { kept.push(label) }
   }
 
   kept
@@ -500,6 +502,38 @@ test "a width doesn't fail for a name that has room anywhere in the frame" (seed
     scene = cornered(seed *% 30 +% u64(index))
     if arrange(scene) is :failed(_, _) { expect_no_room_for_missing_names(scene) }
   }
+}
+
+fn expect_enough_blockers(scene: Scene) {
+  missing = match arrange(scene) {
+    :placed(_, omitted) => omitted
+    :failed(_, unplaced) => unplaced
+  }
+
+  labels = search.run(scene).board.chosen.map(spot => spot?.label)
+  for omission in missing {
+    site = scene.sites[omission.site]
+    var left = positions_of(site, scene)
+    for blocker in omission.blockers {
+      if blocker is :label(other) | :pointer(other) and is_below(scene.sites[other], site) {
+        continue
+      }
+
+      left.retain(label => not rules_out(blocker, label, site, scene, labels))
+    }
+
+    expect left.first_items(1) == []
+  }
+}
+
+test "a name's blockers alone leave it no room, even without the lesser names" (seed: u64) {
+  set_time_limit(120s)
+  for scene in [crowded(seed), odd(seed), overruled(seed)] { expect_enough_blockers(scene) }
+  for index in 0..5 { expect_enough_blockers(cornered(seed *% 5 +% u64(index))) }
+}
+
+test "the blockers on the earthquake map are enough" {
+  expect_enough_blockers(Scene.of(map_file.read(quake), each(280, 300)))
 }
 
 // The same map, except that every unpinned name below this priority is too wide to show in any

@@ -1,5 +1,6 @@
 // The owner's rules for where a name has room, tried at every pixel. This shares only the proved
 // geometry with the search.
+import ./board { Obstacle }
 import ./geometry { Line, Point, Rect }
 import ./layout { Label }
 import ./scene { Scene, Site }
@@ -87,6 +88,60 @@ fn room_touching(reach: Rect, site: Site, scene: Scene, others: [Label]) -> List
 
   room
 }
+
+// Where the name could go if nothing else were there, not even the frame. An essential name could
+// also go anywhere in the frame.
+pub fn positions_of(site: Site, scene: Scene) -> List<Label> {
+  reach = site.marker.grown(scene.gap + 48)
+  bounds = if site.is_essential { reach.union(scene.frame) } else { reach }
+  var positions = List<Label>()
+  for form, size in site.forms {
+    if site.only_form is some(only) and form != only { continue }
+    for top in bounds.top - size.height..=bounds.bottom {
+      for left in bounds.left - size.width..=bounds.right {
+        rect = Rect.at(left, top, size.width, size.height)
+        beyond = space(rect, site.marker) - scene.gap
+        if beyond < 0 or (beyond > 48 and not scene.frame.contains(rect)) { continue }
+        if not is_on_its_side(rect, site, scene.gap) { continue }
+        positions.push(Label {
+          form,
+          rect,
+          pointer: if beyond > 0 { line_to(rect, site) } else { none },
+        })
+      }
+    }
+  }
+
+  positions
+}
+
+// Whether this one thing is enough to keep the name from that position.
+pub fn rules_out(
+  obstacle: Obstacle,
+  label: Label,
+  own: Site,
+  scene: Scene,
+  labels: [Label?],
+) -> Bool {
+  match obstacle {
+    :frame => not scene.frame.contains(label.rect)
+    :area(area) => {
+      rect = scene.areas[area].rect
+      space(label.rect, rect) < 0 or (space(own.marker, rect) > 0 and crosses(label, rect))
+    }
+    :marker(site) => {
+      rect = scene.sites[site].marker
+      space(label.rect, rect) < scene.gap
+        or (not own.is_essential and space(own.marker, rect) >= 0 and crosses(label, rect))
+    }
+    :label(site) => labels[site] is some(other)
+      and (space(label.rect, other.rect) < scene.gap or crosses(label, other.rect))
+    :pointer(site) => labels[site]?.pointer is some(theirs)
+      and (theirs.touches(label.rect) or (label.pointer is some(line) and line.meets(theirs)))
+  }
+}
+
+fn crosses(label: Label, rect: Rect) -> Bool { label.pointer is some(line) and line.touches(rect) }
 
 pub fn is_doubtful(label: Label, site: Site, scene: Scene) -> Bool {
   to_own = space(label.rect, site.marker)
