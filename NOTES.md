@@ -12,7 +12,9 @@
 2. Pointer lines never cross or touch each other, and never run through another label.
 3. An essential place is never dropped or hidden. A width that can't hold it is reported as failed.
 4. A place is shown only by its name or by a short form that I approved, at the size that I gave.
-5. Every name is on the map, or in the omitted list with what blocked it, or listed as hidden.
+5. Every name is on the map, or in the omitted list with what blocked it, or listed as hidden. The listed
+   things alone leave an omitted or unplaced name no room, even without the labels and lines of less
+   important, unpinned names.
 6. No name is omitted, or reported as unplaced, while any of its forms has room that's free or held
    only by less important names. Room is any whole-pixel position beside the marker, or up to 48
    pixels beyond the gap with its line. In every rule, a position is room only if it obeys the name's
@@ -72,6 +74,8 @@
 - A line doesn't cross an area to keep clear, unless its own marker is in that area or touches it.
 - A line doesn't pass over another marker, unless that overlaps its own or its name is essential.
   An essential name's line may do so just to be clear, or to stay within 48 pixels.
+- The label or line of a less important, unpinned name is never listed as a blocker. An unplaced
+  essential name's list covers the whole frame. Labels and lines come first in a list.
 - A pin without room has one blocker: the frame, an area or a marker if one is in its way, and
   otherwise a pin that was kept before it. So a pin that's moved off a marker may then be blocked by
   another pin.

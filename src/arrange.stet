@@ -1,10 +1,11 @@
 // Arranges one width: the search proposes, and the layout's check decides.
 import ./board { Obstacle }
 import ./layout { Layout }
+import ./room
 import ./scene { Scene }
 import ./search { Search }
 
-// A name that isn't on the map. Each position that was tried is ruled out by a blocker.
+// A name that isn't on the map. Its blockers alone leave it no room.
 pub type Omission { pub readonly site: Size, pub readonly blockers: List<Obstacle> }
   claim @blockers.size > 0
 
@@ -66,20 +67,20 @@ fn explain(finished: Search, sites: [Size]) -> List<Omission> {
 }
 
 // Other names come first, since they hold the positions that this one could have used. After that,
-// whatever rules out more positions comes earlier.
+// whatever rules out more of the positions that were tried comes earlier.
 fn blockers_of(finished: Search, site: Size) -> List<Obstacle> {
   claim result.size > 0
 
   if finished.pin_blockers.get(site) is some(blocker) { return [blocker] }
 
   var counts = Map<Obstacle, Int>()
-  for label in finished.tried(site) {
-    counts.increment(
-      finished.board.obstacle(site, label) else panic("the search left a free spot unused")
-    )
-  }
+  for label in finished.tried(site) { counts.increment(finished.board.blame(site, label)) }
 
-  counts.entry_list()
+  var blockers = counts.entry_list()
     .sorted_by(entry => (entry.key.is_fixed(), -entry.value))
     .map(entry => entry.key)
+
+  // Those positions are only a sample, and something else may hold the room between them.
+  room.complete_blockers(finished.board, site, edit blockers)
+  blockers.sorted_by(blocker => blocker.is_fixed())
 }

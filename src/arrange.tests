@@ -287,7 +287,15 @@ fn expect_true_blockers(scene: Scene, missing: [Omission]) {
     blockers = omission.blockers
     own: List<Obstacle> = [:marker(omission.site), :label(omission.site), :pointer(omission.site)]
     expect not blockers.any(blocker => own.has(blocker))
-    expect blockers.all(blocker => tried.any(label => is_in_the_way(blocker, label, scene, labels)))
+
+    site = scene.sites[omission.site]
+    positions = tried + positions_of(site, scene)
+    for blocker in blockers {
+      expect positions.any(label => rules_out(blocker, label, site, scene, labels))
+      expect not (blocker is :label(other) | :pointer(other) and is_below(scene.sites[other], site))
+    }
+
+    expect blockers.map(blocker => blocker.is_fixed()).is_sorted()
     expect tried.all(label => blockers.any(blocker => is_in_the_way(blocker, label, scene, labels)))
   }
 }

@@ -89,16 +89,23 @@ fn corners(a: Point, b: Point) -> [Point; 4] {
 
 // Whether these convex obstacles are sure to stop every line in the fan's block.
 pub fn Fan.is_stopped_by<T>(self, obstacles: [T], stops: fn(T, Line) -> Bool) -> Bool {
-  // If no pixel lies between the starts, each may have an obstacle of its own. Otherwise a block
-  // where the start changes would be halved down to single positions, right across the frame.
-  if (@starts[0].x - @starts[1].x).abs() <= 1 and (@starts[0].y - @starts[1].y).abs() <= 1 {
-    return @starts.all(from => {
-      obstacles.any(obstacle => @tips.all(to => stops(obstacle, Line { from, to })))
+  (first, last) = (@starts[0], @starts[1])
+  if (first.x - last.x).abs() > 1 or (first.y - last.y).abs() > 1 {
+    return obstacles.any(obstacle => {
+      @starts.all(from => @tips.all(to => stops(obstacle, Line { from, to })))
     })
   }
 
-  obstacles.any(obstacle => @starts.all(from => @tips.all(to => stops(obstacle, Line {
-    from,
-    to,
-  }))))
+  // With so few starts, each may have an obstacle of its own. Otherwise a block where the start
+  // changes would be halved down to single positions, right across the frame.
+  for x in min(first.x, last.x)..=max(first.x, last.x) {
+    for y in min(first.y, last.y)..=max(first.y, last.y) {
+      from = Point { x, y }
+      if not obstacles.any(obstacle => @tips.all(to => stops(obstacle, Line { from, to }))) {
+        return false
+      }
+    }
+  }
+
+  true
 }

@@ -212,9 +212,13 @@ fn Board.clash_with(self, label: Label, other: Size, theirs: Label) -> Obstacle?
   none
 }
 
-// What rules this label out as things stand. Another name is blamed only if nothing fixed is there.
-pub fn Board.obstacle(self, site: Size, label: Label) -> Obstacle? {
-  @fixed_obstacle(site, label) else @clash(label, try @all_rivals(label).first())
+// What keeps a missing name from this label. Another name is blamed only if nothing fixed is there,
+// and a lesser one never is, since it would have had to give way.
+pub fn Board.blame(self, site: Size, label: Label) -> Obstacle {
+  sites = @scene.sites
+  @fixed_obstacle(site, label)
+    else @rival(label, other => not sites[site].outranks(sites[other]))
+    else panic("the search left out a name that has room")
 }
 
 // Whether the obstacle keeps a label out of this rectangle.

@@ -905,7 +905,7 @@ test "a lesser name isn't blamed for what a more important one did" with scenari
   with_map(source, () => {
     printed = run_command("map.json out").stdout
     expect printed.contains(
-      "omitted Cork: blocked by the label of Alma, the frame, the area Fire\n"
+      "omitted Cork: blocked by the label of Alma, the frame, the area Fire and 1 more\n"
     )
   })
 }

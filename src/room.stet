@@ -3,8 +3,11 @@ import ./blocks { Block, Extremes }
 import ./board { Board, Obstacle }
 import ./geometry { Line, Rect }
 import ./layout { Label }
-import ./scene { Scene }
+import ./scene { Scene, Site }
 import ./spots { Spot }
+
+// How many obstacles a scan keeps at hand. Neighboring positions tend to meet the same few.
+const obstacles_kept = 8
 
 const least_essential = (true, Int.min_value())
 
@@ -105,15 +108,9 @@ pub fn cheapest(
   }
 
   own = board.scene.sites[site]
-  for form, size in reverse own.forms {
+  for form in reverse 0..own.forms.size {
     if not own.may_show(form) { continue }
-
-    // Wherever a form has room, a smaller one has room on the same line.
-    has_smaller = own.only_form is none
-      and own.forms[form + 1..].any(
-        other => other.width <= size.width and other.height <= size.height
-      )
-    if has_smaller and scan.goal.ceiling is none { continue }
+    if has_smaller_form(own, form) and scan.goal.ceiling is none { continue }
     for block in blocks.around(board.scene, site, form, goal.may_go_far) {
       scan.visit(block, stays)
     }
@@ -122,7 +119,33 @@ pub fn cheapest(
   scan.best
 }
 
-// The obstacles that have been met so far rule out most positions, so the board is seldom asked.
+// Wherever a form has room, a smaller one has room on the same line.
+fn has_smaller_form(site: Site, form: Size) -> Bool {
+  size = site.forms[form]
+  site.only_form is none
+    and site.forms[form + 1..].any(
+      other => other.width <= size.width and other.height <= size.height
+    )
+}
+
+// Adds to a missing name's blockers until they alone leave it no room.
+pub fn complete_blockers(board: Board, site: Size, edit blockers: List<Obstacle>) {
+  scene = board.scene
+  own = scene.sites[site]
+  var scan = Scan { board, site, goal: Goal {} }
+  for form in 0..own.forms.size {
+    if not own.may_show(form) { continue }
+    reach = own.clip_to_side(spots.within(own, form, scene.gap + spots.longest_pointer), scene.gap)
+    if reach is some(bounds) and not scene.frame.contains(bounds) { blockers.push_unique(:frame) }
+
+    if has_smaller_form(own, form) { continue }
+    for block in blocks.around(scene, site, form, may_go_far: own.is_essential) {
+      scan.explain(block, edit blockers)
+    }
+  }
+}
+
+// The obstacles that were met last rule out most positions, so the board is seldom asked.
 type Scan {
   board: read Board,
   site: Size,
@@ -147,6 +170,34 @@ fn Scan.visit(edit self, block: Block, stays: fn(Size) -> Bool) {
   (nearer, farther) = block.halves() else return
   @visit(nearer, stays)
   @visit(farther, stays)
+}
+
+// Halves the block until each part is all behind one obstacle. A blocker is added only for a
+// position that the others leave open.
+fn Scan.explain(edit self, block: Block, edit blockers: List<Obstacle>) {
+  scene = @board.scene
+  own = scene.sites[@site]
+  if @rules_out_all(block.extremes(own, scene.gap)) { return }
+
+  // A box on the name's own marker isn't a position, and needs no blocker.
+  if block.far.is_closer_than(scene.gap, own.marker) { return }
+
+  label = spots.at(own, block.form, scene.gap, block.far).label
+  if not @met.any(obstacle => @blocks(obstacle, label)) {
+    obstacle = blockers.first_where(known => @blocks(known, label)) else @board.blame(@site, label)
+    @meet(obstacle)
+    blockers.push_unique(obstacle)
+  }
+
+  // The farther half goes first, since one label across its lines can stand for many markers.
+  (nearer, farther) = block.halves() else return
+  @explain(farther, edit blockers)
+  @explain(nearer, edit blockers)
+}
+
+fn Scan.meet(edit self, obstacle: Obstacle) {
+  @met.insert(0, obstacle)
+  @met.truncate(obstacles_kept)
 }
 
 fn Scan.would_gain(self, spot: Spot) -> Bool {
@@ -193,7 +244,7 @@ fn Scan.try_spot(edit self, spot: Spot, stays: fn(Size) -> Bool) {
   label = spot.label
   if @met.any(obstacle => @blocks(obstacle, label)) { return }
   if @obstacle(label, stays) is some(obstacle) {
-    @met.push(obstacle)
+    @meet(obstacle)
     return
   }
 

@@ -29,8 +29,6 @@ pub type Search {
   pub readonly pin_blockers: Map<Size, Obstacle> = Map(),  // For each pin that has no room
   // For each site, the spots that nothing fixed rules out, cheapest first
   options: List<List<Spot>>,
-  // The options that pins took, so that they're blamed
-  lost_to_pins: Map<Size, List<Spot>> = Map(),
   order: List<Size>,  // The sites to arrange, most important first
   weights: List<Int>,  // How much the cost of each site's spot matters
   is_due: List<Bool>,  // Whether each site is worth another try
@@ -58,12 +56,12 @@ pub fn run(scene: Scene) -> Search {
   search
 }
 
-// Every position that was considered for the site's name.
+// The site's regular positions, and any others among its spots.
 pub fn Search.tried(self, site: Size) -> List<Label> {
   claim result.size > 0
 
   var labels = spots.around(@board.scene.sites[site], @board.scene.gap).map(spot => spot.label)
-  for spot in @options[site] + (@lost_to_pins.get(site) else []) { labels.push_unique(spot.label) }
+  for spot in @options[site] { labels.push_unique(spot.label) }
   labels
 }
 

@@ -58,7 +58,7 @@ test "which label is blamed doesn't depend on the order of the search's moves" (
   for site in search.order {
     if search.board.chosen[site] is not none { continue }
     for label in search.tried(site) {
-      expect search.board.obstacle(site, label) == fresh.obstacle(site, label)
+      expect search.board.blame(site, label) == fresh.blame(site, label)
     }
   }
 }

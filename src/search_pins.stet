@@ -15,9 +15,7 @@ fn Search.place_pins(edit self) -> Bool {
   @clarified = @board
   @order.retain(site => not scene.sites[site].is_pinned())
   for site in @order {
-    lost = @options[site].filter(spot => not @board.is_free(spot.label))
-    if lost.is_empty() { continue }
-    @lost_to_pins[site] = lost
+    if @options[site].all(spot => @board.is_free(spot.label)) { continue }
     @options[site] = options_for(@board, site)
   }
 
