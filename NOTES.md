@@ -70,6 +70,8 @@
 - An unpinned label stays within 48 pixels of its marker, beyond the gap. An essential one may go
   anywhere in the frame, if the width would otherwise fail, and needn't be at the nearest such
   position. It never goes there just to be clear.
+- A far essential name takes its room nearby whenever that opens, even if it opens because another name
+  moved to be clear or to save a lesser one. A name that's dropped then has given way to it.
 - A line starts at a whole pixel: the rim's point is rounded toward the dot's center.
 - A line doesn't cross an area to keep clear, unless its own marker is in that area or touches it.
 - A line doesn't pass over another marker, unless that overlaps its own or its name is essential.

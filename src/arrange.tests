@@ -8,8 +8,8 @@ import ./slow_model {
 }
 import ./spots
 import ./samples {
-  carelessly_overruled, clustered, coast, cornered, crowded, essential, odd, overruled, pinned, row,
-  scene_of, solvable, town, with_short_form,
+  carelessly_overruled, clustered, coast, cornered, crowded, essential, knotted, odd, overruled,
+  pinned, row, scene_of, solvable, town, with_short_form,
 }
 
 fn labels_of(scene: Scene) -> List<Label?> {
@@ -413,7 +413,7 @@ fn expect_no_needless_line_over_a_dot(scene: Scene) {
 
 test "a line passes over another dot only if no free room that's as clear avoids it" (seed: u64) {
   set_time_limit(120s)
-  for scene in [crowded(seed), odd(seed), overruled(seed)] {
+  for scene in [crowded(seed), knotted(seed), odd(seed), overruled(seed)] {
     expect_no_needless_line_over_a_dot(scene)
   }
 
@@ -446,7 +446,10 @@ test "an essential name is far only if essential or pinned names hold all its ro
   seed: u64,
 ) {
   set_time_limit(120s)
-  for scene in [crowded(seed), odd(seed), overruled(seed)] { expect_no_needlessly_far_name(scene) }
+  for scene in [crowded(seed), knotted(seed), odd(seed), overruled(seed)] {
+    expect_no_needlessly_far_name(scene)
+  }
+
   for index in 0..30 {
     expect_no_needlessly_far_name(cornered(seed *% 30 +% u64(index)))
   }
@@ -562,15 +565,20 @@ fn is_name_in_the_way(site: Size, label: Label, scene: Scene, labels: [Label?]) 
 }
 
 // Whether a name that's shown `before` and not `after` gave way to a more important one. That has
-// to be newly shown, and hold a position that the lost name could use, or else have pushed a more
-// important name into one.
+// to be newly shown or newly brought near, and hold a position that the lost name could use, or
+// else have pushed a more important name into one.
 fn has_given_way(lost: Size, scene: Scene, before: [Label?], after: [Label?]) -> Bool {
   var betters = List<Size>()
   for index, site in scene.sites {
     if is_above(site, scene.sites[lost]) and after[index] is not none { betters.push(index) }
   }
 
-  var intruders = betters.filter(site => before[site] is none)
+  var intruders = betters.filter(site => {
+    had = before[site] else return true
+    own = scene.sites[site]
+    is_far(had, own, scene.gap) and after[site] is some(has) and not is_far(has, own, scene.gap)
+  })
+
   loop {
     pushed = betters.first_where(site => {
       not intruders.has(site)
@@ -628,6 +636,10 @@ test "where a name is lost, it gave way to a more important one" {
     1691, 1913, 1945, 2516, 2973, 3037, 4158, 4855, 5156, 5472, 6868, 7547, 8090, 16322, 67937,
   ]
   expect_lesser_names_cost_nothing(clustered(u64(each(seeds))))
+}
+
+test "a name may give way to a far essential one, whose room a lesser name opened" {
+  expect_lesser_names_cost_nothing(knotted(12738))
 }
 
 test "less important names never cost a more important one, in a row" (seed: u64) {
@@ -809,4 +821,10 @@ test "any of a result's labels can be pinned where they are, and keep their line
 test "the earthquake map's labels can be pinned where they are" {
   scene = Scene.of(map_file.read(quake), each(300, 320, 480, 760))
   expect_result_can_be_pinned(scene, 0x5555_5555_5555)
+}
+
+test "a far essential name takes room that opens only after lesser names are placed" {
+  for seed in [904, 4338, 5577, 7535, 13760, 13930, 12738] {
+    expect_no_needlessly_far_name(knotted(u64(seed)))
+  }
 }

@@ -172,6 +172,33 @@ pub fn cornered(seed: u64) -> Scene {
   Scene { ..scene_of(200, 120, sites, areas), gap: rng.below(3) }
 }
 
+// Essential places so close together that some names go far, with lesser places all around them.
+pub fn knotted(seed: u64) -> Scene {
+  var rng = random.new(seed), sites = List<Site>()
+  (x, y) = (rng.below(40), rng.below(90))
+  for _ in 0..6 + rng.below(10) {
+    forms: List<Form> = [
+      Form { text: "Town", width: 30 + rng.below(50), height: 10 + rng.below(20) },
+    ]
+    is_essential = rng.below(5) < 2
+    spread = if is_essential { 30 } else { 90 }
+    site = Site {
+      ..town(x + rng.below(spread), min(y + rng.below(spread), 160), rng.below(4)),
+      forms,
+      is_essential,
+      side: if rng.below(8) == 0 { rng.choice([Side.right, :above, :below]) } else { none },
+    }
+
+    sites.push(if rng.below(6) == 0 { with_short_form(site, 25) } else { site })
+  }
+
+  areas = List.filled_by(rng.below(4), _ => {
+    Rect.at(rng.below(140), rng.below(120) - 10, 5 + rng.below(40), 5 + rng.below(40))
+  })
+
+  Scene { ..scene_of(260, 160, sites, areas), gap: rng.below(3) }
+}
+
 // One of the other kinds of map, in which the editor has overruled some of the names. Many of the
 // pins have no room.
 pub fn carelessly_overruled(seed: u64) -> Scene {

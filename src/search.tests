@@ -1,4 +1,4 @@
-import ./samples { clustered, crowded, odd, row, with_short_form }
+import ./samples { clustered, crowded, knotted, odd, row, with_short_form }
 
 fn sample(seed: u64) -> Scene {
   match seed % 3 {
@@ -25,15 +25,16 @@ test "trying only the names that are due leaves no name a better spot to take" (
 
 fn shown_on(board: Board) -> List<Bool> { board.chosen.map(spot => spot is not none) }
 
-// How many names of each priority are shown, from the most important.
+// How many names of each priority are shown within reach, from the most important. An essential one
+// that's brought near is a gain, whatever names give way to it.
 fn Search.tally(self) -> List<Int> {
-  @priority_ranges().map(((start, end)) => {
-    @order[start..end].count(site => @board.chosen[site] is not none)
+  @priority_ranges().flat_map(((start, end)) => {
+    near = @order[start..end].filter(site => not room.is_lacking(@board, site))
+    [near.count(site => @board.scene.sites[site].is_essential), near.size]
   })
 }
 
-test "the first difference that minding doubt makes to the names is always a gain" (seed: u64) {
-  scene = each(sample(seed), odd(seed))
+fn expect_first_difference_is_a_gain(scene: Scene) {
   var search = Search.new(scene)
   if not search.place_essentials() { return }
 
@@ -46,6 +47,14 @@ test "the first difference that minding doubt makes to the names is always a gai
     if search.tally() > heedless.tally() { return }
     expect shown_on(search.clarified) == shown_on(heedless.board)
   }
+}
+
+test "the first difference that minding doubt makes to the names is always a gain" (seed: u64) {
+  expect_first_difference_is_a_gain(each(sample(seed), odd(seed)))
+}
+
+test "a move out of doubt may bring a far essential name near, at a lesser one's expense" {
+  expect_first_difference_is_a_gain(knotted(u64(each(904, 4338, 5577))))
 }
 
 test "which label is blamed doesn't depend on the order of the search's moves" (seed: u64) {
