@@ -77,6 +77,18 @@ def check_as_if_deleted(source, result):
     assert without_numbers(alone) == without_numbers(result)
 
 
+def check_can_be_pinned(source, result):
+    """Pins every label where it is, as README.md says to."""
+    places = [dict(place, overrides=[]) for place in source["places"]]
+    for label in result["labels"]:
+        place, dot = places[label["place"]], result["markers"][label["place"]]
+        texts = [place["name"]] + [form["text"] for form in place["short_forms"]]
+        pin = {axis: label[axis] - dot[axis] for axis in "xy"}
+        place["overrides"] = [{"form": texts.index(label["text"]), "pin": pin}]
+    [kept] = run(dict(source, places=places, widths=[result["width"]]), exit_code=0)
+    assert kept["labels"] == [dict(label, pinned=True) for label in result["labels"]]
+
+
 def saved():
     return [Path("out", name).read_bytes() for name in ("layout.json", "preview.svg")]
 
@@ -95,6 +107,9 @@ for seed in seeds:
         run(source)
         assert saved() == before
         assert run(dict(source, widths=source["widths"][1:])) == [second]
+
+    if seed % 5 == 1 and first["status"] == "placed":
+        check_can_be_pinned(source, first)
 
 # A program that placed nothing would pass the checks, so see that they had work to do.
 labels = [label for result in results for label in result.get("labels", [])]
