@@ -1,10 +1,7 @@
 # Notes
 
 ## Open questions
-- Should `hide_below` hide an essential place whose priority is below the entry's? I assumed not, by
-  rule 3, so it stays and isn't a mistake. The earthquake map's three essential places have priority 0.
-- Should `hide_below` hide a place that's pinned at that width? I assumed not, by rules 12 and 13, so
-  it stays at its pin. To hide it, give it an override without a pin at that width.
+None.
 
 ## Rules that must always hold
 1. No label overlaps another, covers a marker or an area to keep clear, or leaves the frame, by even
@@ -76,8 +73,7 @@
 - A line doesn't cross an area to keep clear, unless its own marker is in that area or touches it.
 - A line doesn't pass over another marker, unless that overlaps its own or its name is essential.
   An essential name's line may do so just to be clear, or to stay within 48 pixels.
-- The label or line of a less important, unpinned name is never listed as a blocker. An unplaced
-  essential name's list covers the whole frame. Labels and lines come first in a list.
+- An unplaced essential name's list covers the whole frame, so it can be long.
 - A pin without room has one blocker: the frame, an area or a marker if one is in its way, and
   otherwise a pin that was kept before it. So a pin that's moved off a marker may then be blocked by
   another pin.

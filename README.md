@@ -8,7 +8,7 @@ connects it by a line, and drops it only if it finds no room in any of those way
 
 That saves `layout.json` and `preview.svg` in tmp/quake, and prints what was omitted:
 
-    300 px: 35 of 38 names shown, 5 shortened, 11 on a line
+    300 px: 36 of 38 names shown, 5 shortened, 13 on a line
       omitted San Bruno: blocked by the label of San Mateo, the label of South San Francisco, the label of Daly City and 17 more
       …
 
@@ -58,8 +58,14 @@ its own don't. A name is moved, shortened or put on a line, in that order, to ma
 
 **Doubtful labels can remain.** That happens when no form of the name has a free, clear position
 within 48 pixels beyond the gap, with the other labels where they are. A name is never dropped, and a
-width never fails, to avoid doubt. The results don't mark these labels, so look at the preview of a
-crowded width.
+width never fails, to avoid doubt.
+
+An unpinned essential name has two freedoms that others don't:
+
+- It may go more than 48 pixels beyond the gap, but only if it has no room nearer, other than room that
+  essential or pinned names hold. A width fails for it only if it has no free room in the whole frame.
+- Its line may pass over another dot, but only if no free room within 48 pixels, at least as clear,
+  avoids that.
 
 ## Overruling the arrangement
 
@@ -89,6 +95,10 @@ the width. Only those pins are then reported, each with one thing that's in its 
     300 px: FAILED, no room found for 1 pinned name
       no room for Castro Valley: blocked by the marker of Dublin
 
+**To keep a result,** pin any or all of its labels where they are, in the forms shown. The pin is the
+label's `x` and `y` in `layout.json`, less its marker's. Those pins always have room, since every line
+goes from the dot's rim to the label's point nearest the dot's center, pinned or not.
+
 ## Hiding the minor places
 
 At the top level of the map file:
@@ -114,6 +124,8 @@ at exactly that priority stays. Each width has to be one of the map's, and may b
 - With either, `hidden` lists any hidden places by `place` and `name`. They appear nowhere else.
 - Each omitted or unplaced name has `blocked_by`, whose kinds are `label`, `pointer`, `marker`,
   `keep_clear` and `frame`. `place` and `area` are positions in your lists, counted from 0.
+- Except for a pin, which has one blocker, the listed things alone leave the name no room. Labels and
+  lines come first, and those of less important, unpinned names aren't listed.
 
 `preview.svg` shows every width at its real size. Essential places are red, places without their
 names are gray, and on a failed width a ring marks each name that found no room. Pinned labels have a
@@ -167,16 +179,19 @@ fail, or that the program never stops with an error.
 
 - Reading the file's JSON and refusing mistakes, where the results go, and the exit codes.
 - The preview, which is compared with `layout.json`, and what's printed.
-- That the blockers listed are the ones that are really in the way.
-- That a pin fails a width only if it has no room, taken in order of importance, and that its line
-  goes from the dot's rim to the label's nearest point.
+- That each blocker listed is really in the way, and that together they leave the name no room.
+- That a pin fails a width only if it has no room, taken in order of importance.
+- That every line goes from the dot's rim to the label's nearest point, that an unpinned label at
+  exactly the gap has none, and that labels can be pinned where they are.
+- That an essential name goes far away, or has its line over another dot, only as described above.
 - That hiding a place arranges the others just as deleting it would, and that `hide_below` changes
   nothing at a width that it doesn't name.
 - That less important names never cost a more important one. The tests excuse a lost name only if a
-  newly shown, more important one is in its way, or has pushed another such name into its way.
+  more important one that's newly shown, or newly within 48 pixels, is in its way, or has pushed another
+  such name into its way.
 - That the same file gives the same results, and that a width's don't depend on the other widths.
 - That no name is omitted or unplaced while it has room, at any pixel beside its marker or on a line,
-  that's free or held only by lesser names.
+  that's free or held only by lesser names. For an essential name, that's anywhere in the frame.
 - That no unpinned label is doubtful while there's free room where it would be clear.
 - That an unpinned name is beside its marker, in the best form that fits there, if it has free room
   there that's no less clear.
@@ -185,12 +200,14 @@ fail, or that the program never stops with an error.
 - That the search finds room, prefers the better positions, and passes the check. It solves all of the
   tests' packed maps that are built to have a solution.
 
-**Not promised.** The search isn't exhaustive. A width could fail although some arrangement exists,
-if it's very tight or many essential places share a point. A name can be dropped although it would
-have fitted if others had moved.
+## Limits
 
-**Known bugs.** An essential name can be put far from its marker though it has room nearby. It can also
-fail a width though it has room far away. A pin gets around either, and REVIEWS.md has the maps.
+- Doubtful labels and lines over other dots aren't marked, so look at the preview of a crowded width.
+- The search isn't exhaustive. A name can be dropped, or a width can fail, although some arrangement
+  has room, above all if it's very tight or many essential places share a point. So the order of your
+  list can decide whether a width fails, and a failed width can report names that might have fitted.
+- A link that leads out of the results folder is refused, whether it's the map file or a result.
+- Crowded essential names with large labels are slow, as the table below shows.
 
 ## How long it takes
 
@@ -199,11 +216,12 @@ slowest.
 
 | Map | Seconds |
 |-|-|
-| 100 places | under 1, or up to 3 if dozens of them are essential and crowded |
+| 100 places | under 1, or up to 15 if dozens of them are essential and crowded |
+| The same crowd with labels of 2 to 4 times the usual size, at 3,840 to 8,000 px | up to about 80 |
 | 10,000 places in clusters | 5 to 25 |
-| 10,000 places, all essential, on a width that fails | 5 to 20 |
-| 10,000 places on one pixel | about 20 |
+| 10,000 places, all essential, on a width that fails | 10 to 90, and `layout.json` can reach 350 MB |
+| 10,000 places on one pixel | about 25 |
 | 10,000 pins | about 1, or 6 with 5.5 GB of memory if every line crosses a map of 1,000,000 pixels |
 
-10,000 places in clusters take about 25 seconds at widths 320, 760 and 1200 together.
+10,000 places in clusters take about 35 seconds at widths 320, 760 and 1200 together.
 slow/shapes.py times 36 such maps.

@@ -1,5 +1,8 @@
 # Reviews
 
+The four bugs below are fixed, and so is pinning a label where the program put it. The other points
+for the owner stay, as the limits in README.md.
+
 ## 2027-01-07, at 91afc3a
 
 Two bugs, both in where an essential name goes. None was found in `hide_below`.

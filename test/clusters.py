@@ -5,7 +5,7 @@ import resource
 
 from checks import run, scattered
 
-# This takes about 25 seconds, and once took over four minutes. The rest is for a slower machine.
+# This takes about 35 seconds, and once took over four minutes. The rest is for a slower machine.
 MOST_CPU_SECONDS = 120
 
 rng = random.Random(1)
