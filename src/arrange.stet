@@ -1,6 +1,6 @@
 // Arranges one width: the search proposes, and the layout's check decides.
-import ./board { Obstacle }
 import ./layout { Layout }
+import ./obstacles { Obstacle }
 import ./room
 import ./scene { Scene }
 import ./search { Search }
@@ -77,10 +77,10 @@ fn blockers_of(finished: Search, site: Size) -> List<Obstacle> {
   for label in finished.tried(site) { counts.increment(finished.board.blame(site, label)) }
 
   var blockers = counts.entry_list()
-    .sorted_by(entry => (entry.key.is_fixed(), -entry.value))
+    .sorted_by(entry => (entry.key.is_scenery(), -entry.value))
     .map(entry => entry.key)
 
   // Those positions are only a sample, and something else may hold the room between them.
   room.complete_blockers(finished.board, site, edit blockers)
-  blockers.sorted_by(blocker => blocker.is_fixed())
+  blockers.sorted_by(blocker => blocker.is_scenery())
 }

@@ -295,7 +295,7 @@ fn expect_true_blockers(scene: Scene, missing: [Omission]) {
       expect not (blocker is :label(other) | :pointer(other) and is_below(scene.sites[other], site))
     }
 
-    expect blockers.map(blocker => blocker.is_fixed()).is_sorted()
+    expect blockers.map(blocker => blocker.is_scenery()).is_sorted()
     expect tried.all(label => blockers.any(blocker => is_in_the_way(blocker, label, scene, labels)))
   }
 }
@@ -347,7 +347,7 @@ test "an omitted name wouldn't fit even if every lesser name were dropped" (seed
   finished = search.run(scene)
   for omission in omitted {
     site = scene.sites[omission.site]
-    var equals_or_betters = omission.blockers.filter(blocker => blocker.is_fixed())
+    var equals_or_betters = omission.blockers.filter(blocker => blocker.is_scenery())
     for index, other in scene.sites {
       if other.is_essential or other.priority >= site.priority {
         equals_or_betters.extend([:label(index), :pointer(index)])

@@ -1,7 +1,9 @@
-// A layout in progress, which can say quickly what's in the way of a label.
-import ./geometry { Line, Rect }
+// A layout in progress, which can say quickly what's in the way of a label. A *fixed* obstacle
+// is one that the search can't move: scenery, or a pinned label or its line.
+import ./geometry { Rect }
 import ./grid { Grid }
 import ./layout { Label }
+import ./obstacles { Obstacle, Shape }
 import ./scene { Scene }
 import ./spots { Spot }
 
@@ -11,11 +13,6 @@ const shortest_visible_line = 6
 const close_distance = 4
 const close_marker_cost = 14
 const line_over_marker_cost = 80
-
-// Each number is a position in the scene's areas or sites.
-pub type Obstacle = frame | area(Size) | marker(Size) | label(Size) | pointer(Size)
-
-pub fn Obstacle.is_fixed(self) -> Bool { self is :frame | :area(_) | :marker(_) }
 
 pub type Board {
   pub readonly scene: read Scene,
@@ -53,11 +50,11 @@ pub fn Board.set(edit self, site: Size, spot: Spot?) {
 
 // Puts the site's label at a spot for good, or else returns something that's in the way.
 pub fn Board.try_to_pin(edit self, site: Size, spot: Spot) -> Obstacle? {
-  if @scene_obstacle(site, spot.label) is some(obstacle) { return obstacle }
+  if @scenery_obstacle(site, spot.label) is some(obstacle) { return obstacle }
 
   // Pins' lines may cross the whole map, and a grid would offer each of them once for every cell.
   for other in 0..@chosen.size {
-    if @clash(spot.label, other) is some(obstacle) { return obstacle }
+    if @clash(site, spot.label, other) is some(obstacle) { return obstacle }
   }
 
   @set(site, spot)
@@ -66,45 +63,42 @@ pub fn Board.try_to_pin(edit self, site: Size, spot: Spot) -> Obstacle? {
   none
 }
 
-// Something that rules this label out, however the others are arranged.
+// A fixed obstacle that rules this label out.
 pub fn Board.fixed_obstacle(self, site: Size, label: Label) -> Obstacle? {
-  if @scene_obstacle(site, label) is some(obstacle) { return obstacle }
+  if @scenery_obstacle(site, label) is some(obstacle) { return obstacle }
   near = label.bounds().grown(@scene.gap)
-  @clash(label, try @pins.find_near(near, other => @clash(label, other) is not none))
+  @clash(site, label, try @pins.find_near(near, other => @clash(site, label, other) is not none))
 }
 
 // The frame, an area or a marker that rules this label out.
-fn Board.scene_obstacle(self, site: Size, label: Label) -> Obstacle? {
-  if not @scene.frame.contains(label.rect) { return :frame }
+fn Board.scenery_obstacle(self, site: Size, label: Label) -> Obstacle? {
+  own = @scene.sites[site]
+  gap = @scene.gap
+  if Shape.frame(@scene.frame).blocks(own, label, gap) { return :frame }
 
   for index, area in @scene.areas {
-    if label.rect.overlaps(area.rect) { return :area(index) }
-    if label.pointer is some(line) and @blocks_line(:area(index), site, line) {
-      return :area(index)
-    }
+    if Shape.area(area.rect).blocks(own, label, gap) { return :area(index) }
   }
 
-  padded = label.rect.grown(@scene.gap)
-  covered = @markers.find_near(padded, other => padded.overlaps(@scene.sites[other].marker))
-  if covered is some(other) { return :marker(other) }
+  covered = @markers.find_near(label.rect.grown(gap), other => {
+    Shape.marker(@scene.sites[other].marker).blocks_box(label.rect, gap)
+  })
 
-  // A line over another marker could mislead, which is a risk to take only for an essential name.
-  if @scene.sites[site].is_essential { return none }
+  if covered is some(other) { return :marker(other) }
+  if obstacles.may_pass_over_markers(own) { return none }
   :marker(try @marker_under_pointer(site, label))
 }
 
 pub fn Board.marker_under_pointer(self, site: Size, label: Label) -> Size? {
   line = try label.pointer
-  @markers.find_near(label.bounds(), other => @passes_over(site, line, other))
+  own = @scene.sites[site]
+  @markers.find_near(label.bounds(), other => {
+    obstacles.passes_over(own, line, @scene.sites[other].marker)
+  })
 }
 
-// Markers that overlap the site's own don't count, since its line has to start among them.
-pub fn Board.passes_over(self, site: Size, line: Line, other: Size) -> Bool {
-  marker = @scene.sites[other].marker
-  line.touches(marker) and not marker.overlaps(@scene.sites[site].marker)
-}
-
-// What a label within these bounds has to stay off, however the others are arranged.
+// Where the fixed obstacles lie within these bounds, with their gap. This only suggests where to
+// look for room, since it leaves out lines.
 pub fn Board.fixed_rects(self, bounds: Rect) -> List<Rect> {
   @fixed.filter(rect => rect.overlaps(bounds))
 }
@@ -149,11 +143,12 @@ pub fn Board.is_doubtful(self, site: Size, label: Label) -> Bool {
   }) is not none
 }
 
-// The sites whose labels are in the way of this one, or none if there are more than `most`.
-pub fn Board.rivals(self, label: Label, most: Size) -> List<Size>? {
+// The sites whose labels are in the way of this one, or none if there are more than `most`. If the
+// site has a label already, it can be its own rival.
+pub fn Board.rivals(self, site: Size, label: Label, most: Size) -> List<Size>? {
   var rivals = List<Size>()
   one_too_many = @labels.find_near(label.bounds().grown(@scene.gap), other => {
-    if rivals.has(other) or @clash(label, other) is none { return false }
+    if rivals.has(other) or @clash(site, label, other) is none { return false }
     if rivals.size == most { return true }
     rivals.push(other)
     false
@@ -162,22 +157,26 @@ pub fn Board.rivals(self, label: Label, most: Size) -> List<Size>? {
   if one_too_many is none { rivals } else { none }
 }
 
-pub fn Board.all_rivals(self, label: Label) -> List<Size> {
-  @rivals(label, @chosen.size) else panic("there can't be more rivals than sites")
+pub fn Board.all_rivals(self, site: Size, label: Label) -> List<Size> {
+  @rivals(site, label, @chosen.size) else panic("there can't be more rivals than sites")
 }
 
 // A label or line that's in the way of this label, and belongs to a site that `counts`.
-pub fn Board.rival(self, label: Label, counts: fn(Size) -> Bool) -> Obstacle? {
-  near = label.bounds().grown(@scene.gap)
-  rival = try @labels.find_near(near, other => @clash(label, other) is not none and counts(other))
-  @clash(label, rival)
+pub fn Board.rival(self, site: Size, label: Label, counts: fn(Size) -> Bool) -> Obstacle? {
+  rival = try @labels.find_near(label.bounds().grown(@scene.gap), other => {
+    @clash(site, label, other) is not none and counts(other)
+  })
+
+  @clash(site, label, rival)
 }
 
-pub fn Board.has_rival(self, label: Label, counts: fn(Size) -> Bool) -> Bool {
-  @rival(label, counts) is not none
+pub fn Board.has_rival(self, site: Size, label: Label, counts: fn(Size) -> Bool) -> Bool {
+  @rival(site, label, counts) is not none
 }
 
-pub fn Board.is_free(self, label: Label) -> Bool { not @has_rival(label, _ => true) }
+pub fn Board.is_free(self, site: Size, label: Label) -> Bool {
+  not @has_rival(site, label, _ => true)
+}
 
 // The sites that have to take their spots from the other board if these do: these themselves, those
 // in the way of their new spots, and so on.
@@ -186,29 +185,32 @@ pub fn Board.moves_to_match(self, other: Board, sites: [Size]) -> List<Size> {
   while waiting.pop() is some(site) {
     if moving.has(site) { continue }
     moving.add(site)
-    if other.chosen[site] is some(spot) { waiting.append(@all_rivals(spot.label)) }
+    if other.chosen[site] is some(spot) { waiting.append(@all_rivals(site, spot.label)) }
   }
 
   moving.keys()
 }
 
 // The part of the other site's label that's in the way of this one.
-fn Board.clash(self, label: Label, other: Size) -> Obstacle? {
-  @clash_with(label, other, (try @chosen[other]).label)
+inline fn Board.clash(self, site: Size, label: Label, other: Size) -> Obstacle? {
+  @clash_with(site, label, other, (try @chosen[other]).label)
 }
 
 // Whether the other site was in the way of this label when it had the label `left`, and isn't now.
-pub fn Board.has_made_way(self, label: Label, other: Size, left: Label) -> Bool {
-  @clash_with(label, other, left) is not none and @clash(label, other) is none
+pub fn Board.has_made_way(self, site: Size, label: Label, other: Size, left: Label) -> Bool {
+  @clash_with(site, label, other, left) is not none and @clash(site, label, other) is none
 }
 
-fn Board.clash_with(self, label: Label, other: Size, theirs: Label) -> Obstacle? {
-  if label.rect.grown(@scene.gap).overlaps(theirs.rect) { return :label(other) }
-  if label.pointer is some(line) and line.touches(theirs.rect) { return :label(other) }
-
-  their_line = try theirs.pointer
-  if their_line.touches(label.rect) { return :pointer(other) }
-  if label.pointer is some(line) and line.meets(their_line) { return :pointer(other) }
+inline fn Board.clash_with(
+  self,
+  site: Size,
+  label: Label,
+  other: Size,
+  theirs: Label,
+) -> Obstacle? {
+  own = @scene.sites[site]
+  if Shape.label(theirs.rect).blocks(own, label, @scene.gap) { return :label(other) }
+  if Shape.pointer(try theirs.pointer).blocks(own, label, @scene.gap) { return :pointer(other) }
   none
 }
 
@@ -217,34 +219,17 @@ fn Board.clash_with(self, label: Label, other: Size, theirs: Label) -> Obstacle?
 pub fn Board.blame(self, site: Size, label: Label) -> Obstacle {
   sites = @scene.sites
   @fixed_obstacle(site, label)
-    else @rival(label, other => not sites[site].outranks(sites[other]))
+    else @rival(site, label, other => not sites[site].outranks(sites[other]))
     else panic("the search left out a name that has room")
 }
 
-// Whether the obstacle keeps a label out of this rectangle.
-pub fn Board.blocks_box(self, obstacle: Obstacle, rect: Rect) -> Bool {
+// The obstacle has to be on the board.
+pub fn Board.shape_of(self, obstacle: Obstacle) -> Shape {
   match obstacle {
-    :frame => not @scene.frame.contains(rect)
-    :area(area) => rect.overlaps(@scene.areas[area].rect)
-    :marker(other) => rect.is_closer_than(@scene.gap, @scene.sites[other].marker)
-    :label(other) =>
-      @chosen[other] is some(spot) and rect.is_closer_than(@scene.gap, spot.label.rect)
-    :pointer(other) => @chosen[other]?.label.pointer is some(theirs) and theirs.touches(rect)
-  }
-}
-
-// Whether the obstacle keeps the site's name from having this line.
-pub fn Board.blocks_line(self, obstacle: Obstacle, site: Size, line: Line) -> Bool {
-  own = @scene.sites[site]
-  match obstacle {
-    :frame => false
-    :area(area) => {
-      // A place in an area or on its edge has to be allowed a line out of it.
-      rect = @scene.areas[area].rect
-      line.touches(rect) and not own.marker.grown(1).overlaps(rect)
-    }
-    :marker(other) => not own.is_essential and @passes_over(site, line, other)
-    :label(other) => @chosen[other] is some(spot) and line.touches(spot.label.rect)
-    :pointer(other) => @chosen[other]?.label.pointer is some(theirs) and line.meets(theirs)
+    :frame => :frame(@scene.frame)
+    :area(area) => :area(@scene.areas[area].rect)
+    :marker(site) => :marker(@scene.sites[site].marker)
+    :label(site) => :label(@chosen[site]?.label.rect else panic("the site has a label"))
+    :pointer(site) => :pointer(@chosen[site]?.label.pointer else panic("the site has a line"))
   }
 }

@@ -3,9 +3,9 @@ part coordinates_spec
 
 import json { Json }
 import ./arrange { Omission, Outcome }
-import ./board { Obstacle }
 import ./geometry { Line, Rect, has_pixel, share_a_point }
 import ./layout { Label, Layout }
+import ./obstacles { Obstacle }
 import ./scene { Scene, Site }
 
 data Document { widths: List<Width> }

@@ -1,8 +1,9 @@
 // Looks for a name's room at every pixel, with the other labels where they are.
 import ./blocks { Block, Extremes }
-import ./board { Board, Obstacle }
+import ./board { Board }
 import ./geometry { Line, Rect }
 import ./layout { Label }
+import ./obstacles { Obstacle, Shape }
 import ./scene { Scene, Site }
 import ./spots { Spot }
 
@@ -37,7 +38,7 @@ pub fn for_shown(board: Board, site: Size, options: [Spot]) -> Spot? {
   own = board.scene.sites[site]
   label = (try board.chosen[site]).label
   for standard in standards {
-    if not (standard.must_miss_markers or own.is_essential) { continue }
+    if not (standard.must_miss_markers or obstacles.may_pass_over_markers(own)) { continue }
     if standard.suits(board, site, label) {
       goal = Goal { ..standard, ceiling: spots.remedy_cost(own, label) }
       return cheapest(board, site, options, goal, other => other != site)
@@ -71,7 +72,7 @@ pub fn for_lacking(board: Board, site: Size, options: [Spot]) -> Spot? {
     }) else return found
 
     // Look again, for a spot that spares the most important name that this one would drop.
-    dropped = board.all_rivals(spot.label).filter(rival => rival != site)
+    dropped = board.all_rivals(site, spot.label).filter(rival => rival != site)
     limit = dropped.map(rival => sites[rival].importance()).max() else return spot
     found = spot
   }
@@ -102,7 +103,7 @@ pub fn cheapest(
   var scan = Scan { board, site, goal }
   for spot in options {
     if not scan.would_gain(spot) { break }
-    if goal.suits(board, site, spot.label) and not board.has_rival(spot.label, stays) {
+    if goal.suits(board, site, spot.label) and not board.has_rival(site, spot.label, stays) {
       scan.keep(spot)
     }
   }
@@ -146,13 +147,7 @@ pub fn complete_blockers(board: Board, site: Size, edit blockers: List<Obstacle>
 }
 
 // The obstacles that were met last rule out most positions, so the board is seldom asked.
-type Scan {
-  board: read Board,
-  site: Size,
-  goal: Goal,
-  best: Spot? = none,
-  met: List<Obstacle> = [],
-}
+type Scan { board: read Board, site: Size, goal: Goal, best: Spot? = none, met: List<Shape> = [] }
 
 // Halves the block until each part has nothing better to offer, or is all behind one obstacle.
 fn Scan.visit(edit self, block: Block, stays: fn(Size) -> Bool) {
@@ -183,8 +178,9 @@ fn Scan.explain(edit self, block: Block, edit blockers: List<Obstacle>) {
   if block.far.is_closer_than(scene.gap, own.marker) { return }
 
   label = spots.at(own, block.form, scene.gap, block.far).label
-  if not @met.any(obstacle => @blocks(obstacle, label)) {
-    obstacle = blockers.first_where(known => @blocks(known, label)) else @board.blame(@site, label)
+  if not @met.any(shape => @blocks(shape, label)) {
+    obstacle = blockers.first_where(known => @blocks(@board.shape_of(known), label))
+      else @board.blame(@site, label)
     @meet(obstacle)
     blockers.push_unique(obstacle)
   }
@@ -196,7 +192,7 @@ fn Scan.explain(edit self, block: Block, edit blockers: List<Obstacle>) {
 }
 
 fn Scan.meet(edit self, obstacle: Obstacle) {
-  @met.insert(0, obstacle)
+  @met.insert(0, @board.shape_of(obstacle))
   @met.truncate(obstacles_kept)
 }
 
@@ -210,26 +206,28 @@ fn Scan.keep(edit self, spot: Spot) {
 }
 
 fn Scan.rules_out_all(self, extremes: Extremes) -> Bool {
-  @met.any(obstacle => extremes.boxes.all(rect => @board.blocks_box(obstacle, rect)))
+  @met.any(shape => extremes.boxes.all(rect => shape.blocks_box(rect, @board.scene.gap)))
     or (extremes.lines is some(fan)
-      and fan.is_stopped_by(@met, (obstacle, line) => @blocks_line(obstacle, line)))
+      and fan.is_stopped_by(@met, (shape, line) => @blocks_line(shape, line)))
 }
 
-fn Scan.blocks(self, obstacle: Obstacle, label: Label) -> Bool {
-  @board.blocks_box(obstacle, label.rect)
-    or (label.pointer is some(line) and @blocks_line(obstacle, line))
+fn Scan.blocks(self, shape: Shape, label: Label) -> Bool {
+  shape.blocks_box(label.rect, @board.scene.gap)
+    or (label.pointer is some(line) and @blocks_line(shape, line))
 }
 
-fn Scan.blocks_line(self, obstacle: Obstacle, line: Line) -> Bool {
-  if @goal.must_miss_markers and obstacle is :marker(other) {
-    return @board.passes_over(@site, line, other)
+fn Scan.blocks_line(self, shape: Shape, line: Line) -> Bool {
+  own = @board.scene.sites[@site]
+  if @goal.must_miss_markers and shape is :marker(marker) {
+    return obstacles.passes_over(own, line, marker)
   }
 
-  @board.blocks_line(obstacle, @site, line)
+  shape.blocks_line(own, line)
 }
 
 fn Scan.obstacle(self, label: Label, stays: fn(Size) -> Bool) -> Obstacle? {
-  if (@board.rival(label, stays) else @board.fixed_obstacle(@site, label)) is some(obstacle) {
+  if (@board.rival(@site, label, stays) else @board.fixed_obstacle(@site, label))
+      is some(obstacle) {
     return obstacle
   }
 
@@ -242,7 +240,7 @@ fn Scan.obstacle(self, label: Label, stays: fn(Size) -> Bool) -> Obstacle? {
 
 fn Scan.try_spot(edit self, spot: Spot, stays: fn(Size) -> Bool) {
   label = spot.label
-  if @met.any(obstacle => @blocks(obstacle, label)) { return }
+  if @met.any(shape => @blocks(shape, label)) { return }
   if @obstacle(label, stays) is some(obstacle) {
     @meet(obstacle)
     return

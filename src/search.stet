@@ -4,10 +4,11 @@
 part search_clarity, search_essentials, search_pins, search_priorities, search_sliding
 
 import random
-import ./board { Board, Obstacle }
+import ./board { Board }
 import ./geometry { Rect }
 import ./grid { Grid }
 import ./layout { Label }
+import ./obstacles { Obstacle }
 import ./room
 import ./scene { Scene }
 import ./spots { Spot }
@@ -146,7 +147,7 @@ fn Search.fit(edit self, site: Size, depth: Size, ceiling: Int?) -> Bool {
     if depth > 0 and @spots_left <= 0 { break }
     @spots_left -= 1
 
-    rivals = @board.rivals(spot.label, if depth > 0 { most_rivals } else { 0 }) else continue
+    rivals = @board.rivals(site, spot.label, if depth > 0 { most_rivals } else { 0 }) else continue
     if rivals.any(rival => @moves.any(move => move.site == rival)) { continue }
     if @take_spot(site, spot, rivals, depth, ceiling) { return true }
   }
@@ -182,7 +183,7 @@ fn Search.take_spot(
 fn Search.rescue(edit self, site: Size) -> Bool {
   spot = room.for_lacking(@board, site, @options[site]) else return false
   @add_option(site, spot)
-  for rival in @board.all_rivals(spot.label) { @move(rival, none) }
+  for rival in @board.all_rivals(site, spot.label) { @move(rival, none) }
   @move(site, spot)
   @keep_moves()
   true

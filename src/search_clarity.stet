@@ -30,7 +30,7 @@ fn Search.clarify(edit self, sites: [Size]) -> Bool {
 fn Search.rescue_on_clarified(edit self, site: Size) -> Bool {
   spot = room.for_lacking(@clarified, site, @options[site]) else return false
   @add_option(site, spot)
-  dropped = @clarified.all_rivals(spot.label)
+  dropped = @clarified.all_rivals(site, spot.label)
   for rival in dropped { @set_clarified(rival, none) }
   @set_clarified(site, spot)
 

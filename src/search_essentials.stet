@@ -77,7 +77,7 @@ fn Search.jostle(edit self, sites: [Size], reach: Reach) -> Bool {
       continue
     }
 
-    for rival in @board.all_rivals(spot.label) {
+    for rival in @board.all_rivals(site, spot.label) {
       @set(rival, none)
       waiting.push_back(rival)
     }
@@ -98,7 +98,7 @@ fn Search.easiest_spot(self, site: Size, turns: [Int], edit rng: random.Rng) -> 
 
   var easiest = List<Spot>(), least = Int.max_value()
   for spot in @options[site] {
-    resistance = @board.all_rivals(spot.label).sum(rival => 1 + turns[rival])
+    resistance = @board.all_rivals(site, spot.label).sum(rival => 1 + turns[rival])
     if resistance < least { (easiest, least) = ([], resistance) }
     if resistance == least { easiest.push(spot) }
   }
@@ -131,7 +131,7 @@ fn Search.far_spots(self, site: Size, wanted: Size, must_be_free: Bool) -> List<
     var obstacles = @board.fixed_rects(bounds)
     if must_be_free { obstacles.append(@board.label_rects(bounds)) }
     in_gaps = spots.between(own, scene.gap, bounds, obstacles)
-      .filter(spot => not must_be_free or @board.is_free(spot.label))
+      .filter(spot => not must_be_free or @board.is_free(site, spot.label))
 
     found = @board.usable(site, in_gaps)
     is_last_look = bounds == scene.frame or (must_be_free and @is_hemmed_in(site, bounds))
@@ -147,5 +147,5 @@ fn Search.is_hemmed_in(self, site: Size, bounds: Rect) -> Bool {
 
   // A line to a label on one side of the marker stays on that side of the dot's center.
   ahead = own.clip_to_side(scene.frame, gap: -own.radius()) else return true
-  not spots.ways_out(own, bounds, ahead).any(label => @board.is_free(label))
+  not spots.ways_out(own, bounds, ahead).any(label => @board.is_free(site, label))
 }

@@ -15,7 +15,7 @@ fn Search.place_pins(edit self) -> Bool {
   @clarified = @board
   @order.retain(site => not scene.sites[site].is_pinned())
   for site in @order {
-    if @options[site].all(spot => @board.is_free(spot.label)) { continue }
+    if @options[site].all(spot => @board.is_free(site, spot.label)) { continue }
     @options[site] = options_for(@board, site)
   }
 

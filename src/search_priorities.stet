@@ -114,7 +114,7 @@ fn Search.could_gain(self, site: Size, mover: Size, left: Label) -> Bool {
 
   @options[site].any(spot => {
     not (@board.chosen[site] is some(current) and current.cost <= spot.cost)
-      and @board.has_made_way(spot.label, mover, left)
-      and @board.rivals(spot.label, most_rivals) is not none
+      and @board.has_made_way(site, spot.label, mover, left)
+      and @board.rivals(site, spot.label, most_rivals) is not none
   })
 }

@@ -12,7 +12,7 @@ fn Search.slide(edit self, site: Size) -> Bool {
   for form in 0..@forms_to_slide(site) {
     spots.each_beside(own, form, scene.gap, spot => {
       if not spot.label.has_form_and_side(own, scene.gap) { return }
-      is_taken = @board.has_rival(spot.label, other => {
+      is_taken = @board.has_rival(site, spot.label, other => {
         other != site and not (is_omitted and own.outranks(scene.sites[other]))
       })
 
@@ -21,7 +21,7 @@ fn Search.slide(edit self, site: Size) -> Bool {
   }
 
   usable = @board.usable(site, open)
-  best = usable.min_by(spot => @board.all_rivals(spot.label).count(rival => rival != site))
+  best = usable.min_by(spot => @board.all_rivals(site, spot.label).count(rival => rival != site))
     else return false
   @add_option(site, best)
   true

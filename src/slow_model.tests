@@ -1,8 +1,8 @@
 // The owner's rules for where a name has room, tried at every pixel. This shares only the proved
 // geometry with the search.
-import ./board { Obstacle }
 import ./geometry { Line, Point, Rect }
 import ./layout { Label }
+import ./obstacles { Obstacle }
 import ./scene { Scene, Site }
 
 fn space(a: Rect, b: Rect) -> Int {

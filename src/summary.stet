@@ -1,6 +1,6 @@
 // What the editor reads in the terminal: how each width went, and what's missing from it.
 import ./arrange { Omission, Outcome }
-import ./board { Obstacle }
+import ./obstacles { Obstacle }
 import ./printable
 import ./scene { Scene }
 
