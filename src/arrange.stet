@@ -1,7 +1,7 @@
 // Arranges one width: the search proposes, and the layout's check decides.
+import ./blockers
 import ./layout { Layout }
 import ./obstacles { Obstacle }
-import ./room
 import ./scene { Scene }
 import ./search { Search }
 
@@ -51,36 +51,17 @@ pub fn arrange(scene: Scene) -> Outcome {
   }
 
   blocked_pins = missing.filter(site => scene.sites[site].is_pinned())
-  if not blocked_pins.is_empty() { return :failed(scene, explain(finished, blocked_pins)) }
+  if not blocked_pins.is_empty() { return :failed(scene, with_blockers(finished, blocked_pins)) }
 
   unplaced = missing.filter(site => scene.sites[site].is_essential)
-  if not unplaced.is_empty() { return :failed(scene, explain(finished, unplaced)) }
+  if not unplaced.is_empty() { return :failed(scene, with_blockers(finished, unplaced)) }
 
   layout = Layout.of(scene, labels) else panic("the search broke a rule of the layout")
-  :placed(layout, explain(finished, missing))
+  :placed(layout, with_blockers(finished, missing))
 }
 
-fn explain(finished: Search, sites: [Size]) -> List<Omission> {
+fn with_blockers(finished: Search, sites: [Size]) -> List<Omission> {
   claim result.size == sites.size and every i in 0..sites.size { result[i].site == sites[i] }
 
-  sites.map(site => Omission { site, blockers: blockers_of(finished, site) })
-}
-
-// Other names come first, since they hold the positions that this one could have used. After that,
-// whatever rules out more of the positions that were tried comes earlier.
-fn blockers_of(finished: Search, site: Size) -> List<Obstacle> {
-  claim result.size > 0
-
-  if finished.pin_blockers.get(site) is some(blocker) { return [blocker] }
-
-  var counts = Map<Obstacle, Int>()
-  for label in finished.tried(site) { counts.increment(finished.board.blame(site, label)) }
-
-  var blockers = counts.entry_list()
-    .sorted_by(entry => (entry.key.is_scenery(), -entry.value))
-    .map(entry => entry.key)
-
-  // Those positions are only a sample, and something else may hold the room between them.
-  room.complete_blockers(finished.board, site, edit blockers)
-  blockers.sorted_by(blocker => blocker.is_scenery())
+  sites.map(site => Omission { site, blockers: blockers.of(finished, site) })
 }

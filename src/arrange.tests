@@ -282,21 +282,21 @@ fn expect_true_blockers(scene: Scene, missing: [Omission]) {
   finished = search.run(scene)
   labels = finished.board.chosen.map(spot => spot?.label)
   for omission in missing {
-    tried = finished.tried(omission.site)
+    tried = blockers.sample(finished, omission.site)
     expect spots.around(scene.sites[omission.site], scene.gap).all(spot => tried.has(spot.label))
-    blockers = omission.blockers
+    listed = omission.blockers
     own: List<Obstacle> = [:marker(omission.site), :label(omission.site), :pointer(omission.site)]
-    expect not blockers.any(blocker => own.has(blocker))
+    expect not listed.any(blocker => own.has(blocker))
 
     site = scene.sites[omission.site]
     positions = tried + positions_of(site, scene)
-    for blocker in blockers {
+    for blocker in listed {
       expect positions.any(label => rules_out(blocker, label, site, scene, labels))
       expect not (blocker is :label(other) | :pointer(other) and is_below(scene.sites[other], site))
     }
 
-    expect blockers.map(blocker => blocker.is_scenery()).is_sorted()
-    expect tried.all(label => blockers.any(blocker => is_in_the_way(blocker, label, scene, labels)))
+    expect listed.map(blocker => blocker.is_scenery()).is_sorted()
+    expect tried.all(label => listed.any(blocker => is_in_the_way(blocker, label, scene, labels)))
   }
 }
 
@@ -355,7 +355,7 @@ test "an omitted name wouldn't fit even if every lesser name were dropped" (seed
     }
 
     regular = spots.around(site, scene.gap).map(spot => spot.label)
-    for label in regular + finished.tried(omission.site) {
+    for label in regular + blockers.sample(finished, omission.site) {
       expect equals_or_betters.any(obstacle => is_in_the_way(obstacle, label, scene, layout.labels))
     }
   }
@@ -590,7 +590,7 @@ fn has_given_way(lost: Size, scene: Scene, before: [Label?], after: [Label?]) ->
   }
 
   finished = search.run(scene)
-  finished.tried(lost).any(label => {
+  blockers.sample(finished, lost).any(label => {
     finished.board.fixed_obstacle(lost, label) is none
       and intruders.any(site => is_name_in_the_way(site, label, scene, after))
   })

@@ -214,15 +214,6 @@ inline fn Board.clash_with(
   none
 }
 
-// What keeps a missing name from this label. Another name is blamed only if nothing fixed is there,
-// and a lesser one never is, since it would have had to give way.
-pub fn Board.blame(self, site: Size, label: Label) -> Obstacle {
-  sites = @scene.sites
-  @fixed_obstacle(site, label)
-    else @rival(site, label, other => not sites[site].outranks(sites[other]))
-    else panic("the search left out a name that has room")
-}
-
 // The obstacle has to be on the board.
 pub fn Board.shape_of(self, obstacle: Obstacle) -> Shape {
   match obstacle {

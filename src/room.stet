@@ -1,14 +1,12 @@
 // Looks for a name's room at every pixel, with the other labels where they are.
-import ./blocks { Block, Extremes }
+import ./blocks { Block }
 import ./board { Board }
-import ./geometry { Line, Rect }
+import ./geometry { Rect }
 import ./layout { Label }
-import ./obstacles { Obstacle, Shape }
-import ./scene { Scene, Site }
+import ./obstacles { Obstacle }
+import ./recent { Recent }
+import ./scene { Scene }
 import ./spots { Spot }
-
-// How many obstacles a scan keeps at hand. Neighboring positions tend to meet the same few.
-const obstacles_kept = 8
 
 const least_essential = (true, Int.min_value())
 
@@ -38,6 +36,7 @@ pub fn for_shown(board: Board, site: Size, options: [Spot]) -> Spot? {
   own = board.scene.sites[site]
   label = (try board.chosen[site]).label
   for standard in standards {
+    // If the name's line may never pass over a marker, this would only repeat the standard before.
     if not (standard.must_miss_markers or obstacles.may_pass_over_markers(own)) { continue }
     if standard.suits(board, site, label) {
       goal = Goal { ..standard, ceiling: spots.remedy_cost(own, label) }
@@ -100,7 +99,9 @@ pub fn cheapest(
   goal: Goal,
   stays: fn(Size) -> Bool,
 ) -> Spot? {
-  var scan = Scan { board, site, goal }
+  own = board.scene.sites[site]
+  recent = Recent.new(own, board.scene.gap, goal.must_miss_markers)
+  var scan = Scan { board, site, goal, recent }
   for spot in options {
     if not scan.would_gain(spot) { break }
     if goal.suits(board, site, spot.label) and not board.has_rival(site, spot.label, stays) {
@@ -108,10 +109,13 @@ pub fn cheapest(
     }
   }
 
-  own = board.scene.sites[site]
   for form in reverse 0..own.forms.size {
     if not own.may_show(form) { continue }
-    if has_smaller_form(own, form) and scan.goal.ceiling is none { continue }
+
+    // No ceiling means that nothing was found yet, and that nothing was passed over for its cost.
+    // So the smaller form, which went first, has no room, and this one can't have any. Under a
+    // ceiling this one may still win, since an earlier form costs less.
+    if own.has_smaller_form(form) and scan.goal.ceiling is none { continue }
     for block in blocks.around(board.scene, site, form, goal.may_go_far) {
       scan.visit(block, stays)
     }
@@ -120,34 +124,8 @@ pub fn cheapest(
   scan.best
 }
 
-// Wherever a form has room, a smaller one has room on the same line.
-fn has_smaller_form(site: Site, form: Size) -> Bool {
-  size = site.forms[form]
-  site.only_form is none
-    and site.forms[form + 1..].any(
-      other => other.width <= size.width and other.height <= size.height
-    )
-}
-
-// Adds to a missing name's blockers until they alone leave it no room.
-pub fn complete_blockers(board: Board, site: Size, edit blockers: List<Obstacle>) {
-  scene = board.scene
-  own = scene.sites[site]
-  var scan = Scan { board, site, goal: Goal {} }
-  for form in 0..own.forms.size {
-    if not own.may_show(form) { continue }
-    reach = own.clip_to_side(spots.within(own, form, scene.gap + spots.longest_pointer), scene.gap)
-    if reach is some(bounds) and not scene.frame.contains(bounds) { blockers.push_unique(:frame) }
-
-    if has_smaller_form(own, form) { continue }
-    for block in blocks.around(scene, site, form, may_go_far: own.is_essential) {
-      scan.explain(block, edit blockers)
-    }
-  }
-}
-
-// The obstacles that were met last rule out most positions, so the board is seldom asked.
-type Scan { board: read Board, site: Size, goal: Goal, best: Spot? = none, met: List<Shape> = [] }
+// One search for the cheapest spot. Its goal's ceiling comes down as it finds better ones.
+type Scan { board: read Board, site: Size, goal: Goal, recent: Recent, best: Spot? = none }
 
 // Halves the block until each part has nothing better to offer, or is all behind one obstacle.
 fn Scan.visit(edit self, block: Block, stays: fn(Size) -> Bool) {
@@ -157,43 +135,12 @@ fn Scan.visit(edit self, block: Block, stays: fn(Size) -> Bool) {
   if not @would_gain(nearest) { return }
 
   if block.core() is some(core) and @obstacle(core, stays) is not none { return }
-
-  extremes = block.extremes(own, scene.gap)
-  if @rules_out_all(extremes) { return }
+  if @recent.blocks_all(block.extremes(own, scene.gap)) { return }
 
   @try_spot(nearest, stays)
   (nearer, farther) = block.halves() else return
   @visit(nearer, stays)
   @visit(farther, stays)
-}
-
-// Halves the block until each part is all behind one obstacle. A blocker is added only for a
-// position that the others leave open.
-fn Scan.explain(edit self, block: Block, edit blockers: List<Obstacle>) {
-  scene = @board.scene
-  own = scene.sites[@site]
-  if @rules_out_all(block.extremes(own, scene.gap)) { return }
-
-  // A box on the name's own marker isn't a position, and needs no blocker.
-  if block.far.is_closer_than(scene.gap, own.marker) { return }
-
-  label = spots.at(own, block.form, scene.gap, block.far).label
-  if not @met.any(shape => @blocks(shape, label)) {
-    obstacle = blockers.first_where(known => @blocks(@board.shape_of(known), label))
-      else @board.blame(@site, label)
-    @meet(obstacle)
-    blockers.push_unique(obstacle)
-  }
-
-  // The farther half goes first, since one label across its lines can stand for many markers.
-  (nearer, farther) = block.halves() else return
-  @explain(farther, edit blockers)
-  @explain(nearer, edit blockers)
-}
-
-fn Scan.meet(edit self, obstacle: Obstacle) {
-  @met.insert(0, @board.shape_of(obstacle))
-  @met.truncate(obstacles_kept)
 }
 
 fn Scan.would_gain(self, spot: Spot) -> Bool {
@@ -203,26 +150,6 @@ fn Scan.would_gain(self, spot: Spot) -> Bool {
 fn Scan.keep(edit self, spot: Spot) {
   @best = spot
   @goal.ceiling = spot.cost
-}
-
-fn Scan.rules_out_all(self, extremes: Extremes) -> Bool {
-  @met.any(shape => extremes.boxes.all(rect => shape.blocks_box(rect, @board.scene.gap)))
-    or (extremes.lines is some(fan)
-      and fan.is_stopped_by(@met, (shape, line) => @blocks_line(shape, line)))
-}
-
-fn Scan.blocks(self, shape: Shape, label: Label) -> Bool {
-  shape.blocks_box(label.rect, @board.scene.gap)
-    or (label.pointer is some(line) and @blocks_line(shape, line))
-}
-
-fn Scan.blocks_line(self, shape: Shape, line: Line) -> Bool {
-  own = @board.scene.sites[@site]
-  if @goal.must_miss_markers and shape is :marker(marker) {
-    return obstacles.passes_over(own, line, marker)
-  }
-
-  shape.blocks_line(own, line)
 }
 
 fn Scan.obstacle(self, label: Label, stays: fn(Size) -> Bool) -> Obstacle? {
@@ -240,9 +167,9 @@ fn Scan.obstacle(self, label: Label, stays: fn(Size) -> Bool) -> Obstacle? {
 
 fn Scan.try_spot(edit self, spot: Spot, stays: fn(Size) -> Bool) {
   label = spot.label
-  if @met.any(shape => @blocks(shape, label)) { return }
+  if @recent.blocks(label) { return }
   if @obstacle(label, stays) is some(obstacle) {
-    @meet(obstacle)
+    @recent.add(@board.shape_of(obstacle))
     return
   }
 

@@ -48,6 +48,14 @@ pub fn Site.is_pinned(self) -> Bool { @pin is not none }
 
 pub fn Site.may_show(self, form: Size) -> Bool { @only_form is none or @only_form == form }
 
+// Whether a later form that the name may show is no larger. Wherever this form has room, that one
+// has room on the same line.
+pub fn Site.has_smaller_form(self, form: Size) -> Bool {
+  size = @forms[form]
+  @only_form is none
+    and @forms[form + 1..].any(other => other.width <= size.width and other.height <= size.height)
+}
+
 pub fn Site.importance(self) -> (Bool, Int) { (@is_essential, @priority) }
 
 pub fn Site.outranks(self, other: Site) -> Bool { @importance() > other.importance() }

@@ -29,7 +29,7 @@ pub type Search {
   pub readonly board: Board,
   pub readonly pin_blockers: Map<Size, Obstacle> = Map(),  // For each pin that has no room
   // For each site, the spots that nothing fixed rules out, cheapest first
-  options: List<List<Spot>>,
+  pub readonly options: List<List<Spot>>,
   order: List<Size>,  // The sites to arrange, most important first
   weights: List<Int>,  // How much the cost of each site's spot matters
   is_due: List<Bool>,  // Whether each site is worth another try
@@ -55,15 +55,6 @@ pub fn run(scene: Scene) -> Search {
   // so take them all from the clarified board in order of importance.
   for site in copy search.order { search.set(site, search.clarified.chosen[site]) }
   search
-}
-
-// The site's regular positions, and any others among its spots.
-pub fn Search.tried(self, site: Size) -> List<Label> {
-  claim result.size > 0
-
-  var labels = spots.around(@board.scene.sites[site], @board.scene.gap).map(spot => spot.label)
-  for spot in @options[site] { labels.push_unique(spot.label) }
-  labels
 }
 
 fn Search.new(scene: Scene) -> Search {

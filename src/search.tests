@@ -1,3 +1,4 @@
+import ./blockers
 import ./samples { clustered, crowded, knotted, odd, row, with_short_form }
 
 fn sample(seed: u64) -> Scene {
@@ -66,8 +67,8 @@ test "which label is blamed doesn't depend on the order of the search's moves" (
   for site in search.order { fresh.set(site, search.board.chosen[site]) }
   for site in search.order {
     if search.board.chosen[site] is not none { continue }
-    for label in search.tried(site) {
-      expect search.board.blame(site, label) == fresh.blame(site, label)
+    for label in blockers.sample(search, site) {
+      expect blockers.blame(search.board, site, label) == blockers.blame(fresh, site, label)
     }
   }
 }
