@@ -3,6 +3,7 @@ import ./blocks { Block }
 import ./board { Board }
 import ./layout { Label }
 import ./obstacles { Obstacle }
+import ./reach
 import ./recent { Recent }
 import ./search { Search }
 import ./spots
@@ -60,8 +61,8 @@ fn complete(board: Board, site: Size, edit blockers: List<Obstacle>) {
     if not own.may_show(form) { continue }
 
     // Blocks have only the positions in the frame, so the frame is blamed here for the others.
-    reach = own.clip_to_side(spots.within(own, form, scene.gap + spots.longest_pointer), scene.gap)
-    if reach is some(bounds) and not scene.frame.contains(bounds) { blockers.push_unique(:frame) }
+    nearby = own.clip_to_side(reach.of_form(own, form, scene.gap), scene.gap)
+    if nearby is some(bounds) and not scene.frame.contains(bounds) { blockers.push_unique(:frame) }
 
     // What leaves a smaller form no room leaves this one none.
     if own.has_smaller_form(form) { continue }

@@ -1,6 +1,7 @@
 // A name has tens of thousands of positions. A block stands for many of them at once.
 import ./geometry { Line, Point, Rect }
 import ./layout { Label }
+import ./reach
 import ./scene { Scene, Site }
 import ./spots
 
@@ -16,12 +17,13 @@ pub data Fan { starts: [Point; 4], tips: [Point; 4] }
 pub data Extremes { boxes: [Rect; 4], lines: Fan? }
 
 // Blocks for every position of the form that's in the frame, on the name's side if it has one, and
-// within a line's reach unless it may go far. That may include those on top of the marker.
+// within reach unless it may go far. That may include those on top of the marker.
 pub fn around(scene: Scene, index: Size, form: Size, may_go_far: Bool) -> List<Block> {
   site = scene.sites[index]
   size = site.forms[form]
-  reach = spots.within(site, form, scene.gap + spots.longest_pointer).intersection(scene.frame)
-  bounds = site.clip_to_side(if may_go_far { scene.frame } else { reach }, scene.gap) else return []
+  nearby = reach.of_form(site, form, scene.gap).intersection(scene.frame)
+  bounds =
+    site.clip_to_side(if may_go_far { scene.frame } else { nearby }, scene.gap) else return []
   if bounds.width() < size.width or bounds.height() < size.height { return [] }
 
   lefts = [bounds.left, bounds.right - size.width]

@@ -1,25 +1,19 @@
 // Looks for a name's room at every pixel, with the other labels where they are.
 import ./blocks { Block }
 import ./board { Board }
-import ./geometry { Rect }
 import ./layout { Label }
 import ./obstacles { Obstacle }
+import ./reach
 import ./recent { Recent }
-import ./scene { Scene }
 import ./spots { Spot }
 
 const least_essential = (true, Int.min_value())
-
-// Every position that's within reach lies in this.
-pub fn range(scene: Scene, site: Size) -> Rect {
-  spots.surroundings(scene.sites[site], scene.gap + spots.longest_pointer)
-}
 
 // Whether the mover, by leaving that label, may have made room for the site's name.
 pub fn may_open(board: Board, site: Size, mover: Size, left: Label) -> Bool {
   scene = board.scene
   if board.chosen[site] is none and scene.sites[site].outranks(scene.sites[mover]) { return false }
-  left.bounds().is_closer_than(scene.gap + 1, range(scene, site))
+  left.bounds().is_closer_than(scene.gap + 1, reach.of_name(scene.sites[site], scene.gap))
 }
 
 // From best to worst: being clear matters more than keeping a line off other markers.
@@ -54,7 +48,7 @@ pub fn for_shown(board: Board, site: Size, options: [Spot]) -> Spot? {
 // Whether the name has no room within reach of its marker: it's omitted, or essential and far away.
 pub fn is_lacking(board: Board, site: Size) -> Bool {
   spot = board.chosen[site] else return true
-  spot.label.rect.space_to(board.scene.sites[site].marker) > board.scene.gap + spots.longest_pointer
+  reach.is_far(board.scene.sites[site], spot.label, board.scene.gap)
 }
 
 // A spot for a name that lacks room. It's free, or else held by lesser names that matter as little

@@ -1,4 +1,6 @@
+import ./geometry { Rect }
 import ./samples { clustered, cornered, crowded, odd, overruled, scene_of, town }
+import ./scene { Scene }
 import ./search
 import ./slow_model { room_anywhere, room_for }
 

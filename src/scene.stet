@@ -66,6 +66,22 @@ pub fn Site.center(self) -> Point {
   Point { x: @marker.left + @radius(), y: @marker.top + @radius() }
 }
 
+// The form lies in this exactly when it's at most `space` pixels from the marker.
+pub fn Site.form_bounds(self, form: Size, space: Int) -> Rect {
+  size = @forms[form]
+  near = @marker.grown(space)
+  near
+    .extended_to(Point { x: near.left - size.width, y: near.top - size.height })
+    .extended_to(Point { x: near.right + size.width, y: near.bottom + size.height })
+}
+
+// Every label that's at most `space` pixels from the marker lies in this.
+pub fn Site.surroundings(self, space: Int) -> Rect {
+  var bounds = @marker
+  for form in 0..@forms.size { bounds = bounds.union(@form_bounds(form, space)) }
+  bounds
+}
+
 // The part of these bounds that's on the name's side of its marker, and beyond the gap. That's all
 // of them if it may take any side.
 pub fn Site.clip_to_side(self, bounds: Rect, gap: Int) -> Rect? {
@@ -120,7 +136,7 @@ fn Axis.cover(self, start: Position, length: Extent) -> (Int, Int) {
 }
 
 // The same for a stretch that's given in pixels from an edge, and may run past the other one.
-fn Axis.pin(self, offset: Position, length: Extent, from_far_edge: Bool) -> (Int, Int) {
+fn Axis.cover_from_edge(self, offset: Position, length: Extent, from_far_edge: Bool) -> (Int, Int) {
   claim if from_far_edge {
     covers(@pixels - result.1, @pixels - result.0, offset, length)
   } else {
@@ -171,8 +187,8 @@ fn area_of(area: KeepClear, across: Axis, down: Axis) -> Area {
   ((left, right), (top, bottom)) = match area.corner {
     none => (across.cover(area.x, area.width), down.cover(area.y, area.height))
     some(corner) => (
-      across.pin(area.x, area.width, from_far_edge: corner.is_right),
-      down.pin(area.y, area.height, from_far_edge: corner.is_bottom),
+      across.cover_from_edge(area.x, area.width, from_far_edge: corner.is_right),
+      down.cover_from_edge(area.y, area.height, from_far_edge: corner.is_bottom),
     )
   }
 

@@ -9,6 +9,7 @@ import ./geometry { Rect }
 import ./grid { Grid }
 import ./layout { Label }
 import ./obstacles { Obstacle }
+import ./reach
 import ./room
 import ./scene { Scene }
 import ./spots { Spot }
@@ -92,12 +93,12 @@ fn options_for(board: Board, index: Size) -> List<Spot> {
   regular = board.usable(index, spots.around(site, scene.gap))
   if regular.size >= enough_options { return regular }
 
-  reach = spots.reach(site, scene.gap)
+  nearby = reach.around_marker(site, scene.gap)
   longest =
     site.forms.map(form => max(form.width, form.height)).max() else panic("a site has a name")
-  bounds = reach.grown(longest).intersection(scene.frame)
+  bounds = nearby.grown(longest).intersection(scene.frame)
   in_gaps = spots.between(site, scene.gap, bounds, board.fixed_rects(bounds))
-    .filter(spot => spot.label.rect.overlaps(reach))
+    .filter(spot => spot.label.rect.overlaps(nearby))
   (regular + board.usable(index, in_gaps).first_items(enough_options)).sorted_by(spot => spot.cost)
 }
 

@@ -2,8 +2,9 @@
 // harder for them before it lets a width fail.
 part of search
 
-// How far from its marker a name may go, and how many turns without progress end the trying.
-table Reach | patience: Int {
+// Names jostle for the spots near their markers, and then for those anywhere in the frame. A stage
+// ends after this many turns without progress.
+table Stage | patience: Int {
   near      | 3000
   anywhere  | 1000
 }
@@ -59,15 +60,15 @@ fn Search.place_essentials(edit self) -> Bool {
 // Names with no spot take turns to grab one, and those that they push out join the line. A name
 // that has needed many turns gets harder to push out, so the pressure spreads to those with room to
 // give. This leaves the fullest board that it saw, and returns whether that has all the sites.
-fn Search.jostle(edit self, sites: [Size], reach: Reach) -> Bool {
+fn Search.jostle(edit self, sites: [Size], stage: Stage) -> Bool {
   var waiting = Deque<Size>(), turns = List.filled(@options.size, 0), rng = random.new(1)
   for site in sites {
     if @board.chosen[site] is none { waiting.push_back(site) }
   }
 
   var best = sites.map(site => @board.chosen[site]), fewest = waiting.size, wasted_turns = 0
-  while wasted_turns < reach.patience and waiting.pop_front() is some(site) {
-    if reach is :anywhere { @look_farther(site, is_first_turn: turns[site] == 0) }
+  while wasted_turns < stage.patience and waiting.pop_front() is some(site) {
+    if stage is :anywhere { @look_farther(site, is_first_turn: turns[site] == 0) }
     turns[site] += 1
     wasted_turns += 1
 
@@ -127,7 +128,7 @@ fn Search.far_spots(self, site: Size, wanted: Size, must_be_free: Bool) -> List<
   own = scene.sites[site]
   var margin = first_far_margin
   loop {
-    bounds = spots.surroundings(own, scene.gap).grown(margin).intersection(scene.frame)
+    bounds = own.surroundings(scene.gap).grown(margin).intersection(scene.frame)
     var obstacles = @board.fixed_rects(bounds)
     if must_be_free { obstacles.append(@board.label_rects(bounds)) }
     in_gaps = spots.between(own, scene.gap, bounds, obstacles)

@@ -88,7 +88,7 @@ fn Search.territory(self, site: Size) -> Rect? {
     return none
   }
 
-  var bounds = room.range(@board.scene, site)
+  var bounds = reach.of_name(@board.scene.sites[site], @board.scene.gap)
   for spot in @options[site] { bounds = bounds.union(spot.label.bounds()) }
   bounds.grown(@board.scene.gap)
 }

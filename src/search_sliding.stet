@@ -39,5 +39,5 @@ fn Search.forms_to_slide(self, site: Size) -> Size {
 fn Search.could_slide_into(self, site: Size, left: Label) -> Bool {
   gap = @board.scene.gap
   @forms_to_slide(site) > 0
-    and left.bounds().is_closer_than(gap + 1, spots.surroundings(@board.scene.sites[site], gap))
+    and left.bounds().is_closer_than(gap + 1, @board.scene.sites[site].surroundings(gap))
 }

@@ -3,6 +3,7 @@ import ./geometry { Line, Point, Rect }
 import ./layout { Label, obeys_form_and_side }
 import ./map_file { Side }
 import ./open_space
+import ./reach
 import ./scene { Site }
 
 pub data Spot { label: Label, cost: Int }
@@ -13,8 +14,8 @@ const corner_cost = 12
 const next_form_cost = 30  // More than the worst position, even with another marker close by
 const slant_cost = 4
 
-pub const longest_pointer = 48
-const pointer_lengths = [10, 20, 32, longest_pointer]
+// How far beyond the gap the regular positions on a line lie.
+const pointer_steps = [10, 20, 32, reach.beyond_gap]
 
 table side_cost(side: Side) -> Int {
   :right => 0
@@ -111,22 +112,6 @@ fn squeezed_in(form: Size, rect: Rect) -> Spot {
   Spot { label: Label { form, rect, pointer: none }, cost: form_cost(form) + corner_cost }
 }
 
-// Every position that's right beside the marker lies within this.
-pub fn surroundings(site: Site, gap: Int) -> Rect {
-  var bounds = site.marker
-  for form in 0..site.forms.size { bounds = bounds.union(within(site, form, gap)) }
-  bounds
-}
-
-// The form lies in this exactly when it's at most `space` pixels from the marker.
-pub fn within(site: Site, form: Size, space: Int) -> Rect {
-  size = site.forms[form]
-  near = site.marker.grown(space)
-  near
-    .extended_to(Point { x: near.left - size.width, y: near.top - size.height })
-    .extended_to(Point { x: near.right + size.width, y: near.bottom + size.height })
-}
-
 // A label of one pixel, on a line, for each of the frame's pixels that border these bounds. The
 // marker has to be clear of those.
 pub fn ways_out(site: Site, bounds: Rect, frame: Rect) -> List<Label> {
@@ -141,9 +126,6 @@ pub fn ways_out(site: Site, bounds: Rect, frame: Rect) -> List<Label> {
 
   pixels.filter(pixel => frame.contains(pixel)).map(pixel => pointed_at(site, 0, pixel).label)
 }
-
-// A label that overlaps this is close enough to the marker for an ordinary pointer.
-pub fn reach(site: Site, gap: Int) -> Rect { site.marker.grown(gap + longest_pointer) }
 
 // Spots with a better remedy than this label's cost less than this, and no others do.
 pub fn remedy_cost(site: Site, label: Label) -> Int {
@@ -215,8 +197,8 @@ fn on_pointers(site: Site, form: Size, gap: Int) -> List<Spot> {
   center = site.center()
   var spots = List<Spot>()
   for heading in compass {
-    for length in pointer_lengths {
-      distance = site.radius() + gap + length
+    for step in pointer_steps {
+      distance = site.radius() + gap + step
       anchor = Point {
         x: center.x + heading.x * distance / 100,
         y: center.y + heading.y * distance / 100,
