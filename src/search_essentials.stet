@@ -21,40 +21,45 @@ const random_turn_odds = 20
 // Returns whether every essential name is on the board.
 fn Search.place_essentials(edit self) -> Bool {
   essentials = @order.filter(site => @board.scene.sites[site].is_essential)
-  for site in essentials { _ = @attempt(site, longest_chain, none) }
-
   near_options = essentials.map(site => @options[site])
-  has_room = @jostle(essentials, :near) or @jostle(essentials, :anywhere)
-  if not has_room {
-    // Use any room that's left, so that each name that's reported really is blocked.
-    for site in essentials {
-      if @board.chosen[site] is not none { continue }
-      _ = @slide(site)
-      _ = @attempt(site, 0, none)
-    }
-
-    // One round will do, since a name drops only lesser ones, whose turns are still to come.
-    for site in essentials {
-      if @board.chosen[site] is none { _ = @rescue(site) }
-    }
-
-    if essentials.any(site => @board.chosen[site] is none) { return false }
-  }
+  if not @find_room_for_all(essentials) { return false }
 
   while @improve(essentials, 1) {}
+  for index, site in essentials { @forget_far_spots(site, near_options[index]) }
+  true
+}
 
-  // Forget the far spots, even those in use, so that a name can move only to one within reach.
-  for index, site in essentials {
-    edit options = @options[site]
-    options = near_options[index]
-    if @board.chosen[site] is some(spot) and not room.is_lacking(@board, site) {
-      options.push_unique(spot)
-    }
+// Tries harder and harder, until every one of these names is on the board. Returns whether they
+// are.
+fn Search.find_room_for_all(edit self, sites: [Size]) -> Bool {
+  for site in sites { _ = @attempt(site, longest_chain, none) }
+  @jostle(sites, :near) or @jostle(sites, :anywhere) or @salvage(sites)
+}
 
-    options.sort_by_int(option => option.cost)
+// Uses any room that's left on a width that's about to fail, so that each name that's reported
+// really is blocked. Returns whether that was enough for all of them.
+fn Search.salvage(edit self, sites: [Size]) -> Bool {
+  for site in sites {
+    if @board.chosen[site] is not none { continue }
+    _ = @slide(site)
+    _ = @attempt(site, 0, none)
   }
 
-  true
+  // One round will do, since a name drops only lesser ones, whose turns are still to come.
+  for site in sites {
+    if @board.chosen[site] is none { _ = @rescue(site) }
+  }
+
+  sites.all(site => @board.chosen[site] is not none)
+}
+
+// Leaves the site the spots that it began with, and the one that it's at unless that's far. From
+// then on it can move only to a spot within reach.
+fn Search.forget_far_spots(edit self, site: Size, near_options: [Spot]) {
+  @options[site] = near_options
+  if @board.chosen[site] is some(spot) and not room.is_lacking(@board, site) {
+    @add_option(site, spot)
+  }
 }
 
 // Names with no spot take turns to grab one, and those that they push out join the line. A name
