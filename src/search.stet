@@ -27,7 +27,7 @@ const pass_depths = [longest_chain, longest_chain, 1]
 const enough_options = 24
 
 pub type Search {
-  pub readonly board: Board,
+  pub readonly board: Board,  // The working board, where names look for room
   pub readonly pin_blockers: Map<Size, Obstacle> = Map(),  // For each pin that has no room
   // For each site, the spots that nothing fixed rules out, cheapest first
   pub readonly options: List<List<Spot>>,
@@ -45,6 +45,10 @@ pub type Search {
 }
 
 data Move { site: Size, before: Spot? }
+data Change { site: Size, after: Spot? }
+
+// One of the search's two boards.
+type Layer = working | clarified
 
 // Pins come first, and then essential names. If one of either finds no room, this stops there.
 pub fn run(scene: Scene) -> Search {
@@ -170,13 +174,24 @@ fn Search.take_spot(
   true
 }
 
-// A name's spots are only a sample of its positions, so this tries every pixel before it's left
-// out or far away. It drops lesser names if they hold the only room.
-fn Search.rescue(edit self, site: Size) -> Bool {
-  spot = room.for_lacking(@board, site, @options[site]) else return false
+// A name's spots are only a sample of its positions, so this tries every pixel of one board before
+// the name is left out or far away. It drops lesser names if they hold the only room.
+fn Search.rescue(edit self, site: Size, on: Layer) -> Bool {
+  board = match on {
+    :working => @board
+    :clarified => @clarified
+  }
+
+  spot = room.for_lacking(board, site, @options[site]) else return false
+  var changes = board.all_rivals(site, spot.label).map(rival => Change { site: rival, after: none })
+  changes.push(Change { site, after: spot })
   @add_option(site, spot)
-  for rival in @board.all_rivals(site, spot.label) { @move(rival, none) }
-  @move(site, spot)
+
+  match on {
+    :working => for change in changes { @move(change.site, change.after) }
+    :clarified => @change_both_boards(changes)
+  }
+
   @keep_moves()
   true
 }

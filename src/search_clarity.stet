@@ -15,7 +15,7 @@ fn Search.clarify(edit self, sites: [Size]) -> Bool {
     for site in sites {
       if not @needs_review[site] { continue }
       if room.is_lacking(@clarified, site) {
-        if @rescue_on_clarified(site) { has_gained = true }
+        if @rescue(site, on: :clarified) { has_gained = true }
       } else if room.for_shown(@clarified, site, @options[site]) is some(spot) {
         @set_clarified(site, spot)
       }
@@ -27,19 +27,13 @@ fn Search.clarify(edit self, sites: [Size]) -> Bool {
   has_gained
 }
 
-fn Search.rescue_on_clarified(edit self, site: Size) -> Bool {
-  spot = room.for_lacking(@clarified, site, @options[site]) else return false
-  @add_option(site, spot)
-  dropped = @clarified.all_rivals(site, spot.label)
-  for rival in dropped { @set_clarified(rival, none) }
-  @set_clarified(site, spot)
-
-  for other in @board.moves_to_match(@clarified, dropped + [site]) {
-    @move(other, @clarified.chosen[other])
+// Makes these changes to the clarified board, and moves as many names on the working board as it
+// takes to make them there too.
+fn Search.change_both_boards(edit self, changes: [Change]) {
+  for change in changes { @set_clarified(change.site, change.after) }
+  for site in @board.moves_to_match(@clarified, changes.map(change => change.site)) {
+    @move(site, @clarified.chosen[site])
   }
-
-  @keep_moves()
-  true
 }
 
 // The name needs a review, and so do those that might use the room that it left.

@@ -47,7 +47,7 @@ fn Search.salvage(edit self, sites: [Size]) -> Bool {
 
   // One round will do, since a name drops only lesser ones, whose turns are still to come.
   for site in sites {
-    if @board.chosen[site] is none { _ = @rescue(site) }
+    if @board.chosen[site] is none { _ = @rescue(site, on: :working) }
   }
 
   sites.all(site => @board.chosen[site] is not none)

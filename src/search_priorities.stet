@@ -76,7 +76,7 @@ fn Search.show(edit self, site: Size, depth: Size) -> Bool {
     if @attempt(site, depth, none) or (@slide(site) and @attempt(site, depth, none)) { return true }
   }
 
-  replace(edit @may_have_room[site], false) and @rescue(site)
+  replace(edit @may_have_room[site], false) and @rescue(site, on: :working)
 }
 
 // Any label that's in the way of one of the site's positions overlaps or touches this. It's none if
