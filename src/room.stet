@@ -9,13 +9,6 @@ import ./spots { Spot }
 
 const least_essential = (true, Int.min_value())
 
-// Whether the mover, by leaving that label, may have made room for the site's name.
-pub fn may_open(board: Board, site: Size, mover: Size, left: Label) -> Bool {
-  scene = board.scene
-  if board.chosen[site] is none and scene.sites[site].outranks(scene.sites[mover]) { return false }
-  left.bounds().is_closer_than(scene.gap + 1, reach.of_name(scene.sites[site], scene.gap))
-}
-
 // From best to worst: being clear matters more than keeping a line off other markers.
 const standards = [
   Goal { must_be_clear: true, must_miss_markers: true },

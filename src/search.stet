@@ -1,7 +1,12 @@
 // Chooses a spot for as many names as it can, the most important first, and moves names that are
 // already placed to make room. Its effort is counted and not timed, so a map always comes out the
 // same.
-part search_clarity, search_essentials, search_pins, search_priorities, search_sliding
+part search_agenda
+part search_clarity
+part search_essentials
+part search_pins
+part search_priorities
+part search_sliding
 
 import random
 import ./board { Board }
@@ -31,14 +36,12 @@ pub type Search {
   pub readonly pin_blockers: Map<Size, Obstacle> = Map(),  // For each pin that has no room
   // For each site, the spots that nothing fixed rules out, cheapest first
   pub readonly options: List<List<Spot>>,
-  order: List<Size>,  // The sites to arrange, most important first
+  order: List<Size>,   // The sites to arrange, most important first
   weights: List<Int>,  // How much the cost of each site's spot matters
-  is_due: List<Bool>,  // Whether each site is worth another try
-  may_have_room: List<Bool>,  // Whether each site, if it lacks room, is worth trying at every pixel
-  territories: Grid,  // Where each site's spots lie, once its priority has been reached
-  clarified: Board,  // The board, with names moved out of doubt
+  agenda: Agenda,
+  territories: Grid,             // Where each site's spots lie, once its priority has been reached
+  clarified: Board,              // The board, with names moved out of doubt
   unclarified: List<Size> = [],  // The sites that have changed since that was brought up to date
-  needs_review: List<Bool>,  // Whether each site may have a better step there
   total_cost: Int = 0,
   moves: List<Move> = [],  // The moves of the current attempt, so that they can be undone
   spots_left: Int = 0,     // How many more spots the current attempt may look at
@@ -76,16 +79,13 @@ fn Search.new(scene: Scene) -> Search {
     10 + 30 * lesser / order.size
   })
 
-  is_due = List.filled(order.size, false)
   Search {
     board,
     options,
     order,
     weights,
-    is_due,
-    may_have_room: is_due,
+    agenda: Agenda.new(order.size),
     clarified: board,
-    needs_review: is_due,
     territories: Grid.new(scene.frame),
   }
 }
@@ -211,6 +211,11 @@ fn Search.set(edit self, site: Size, spot: Spot?) {
 fn Search.move(edit self, site: Size, spot: Spot?) {
   @moves.push(Move { site, before: @board.chosen[site] })
   @set(site, spot)
+}
+
+// Makes the current attempt's moves final.
+fn Search.keep_moves(edit self) {
+  for move in replace(edit @moves, []) { @note_move(move) }
 }
 
 fn Search.undo_to(edit self, move_count: Size) {

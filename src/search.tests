@@ -19,8 +19,11 @@ test "trying only the names that are due leaves no name a better spot to take" (
   if not search.place_essentials() { return }
   search.place_by_priority()
 
-  expect not search.is_due.has(true)
-  search.is_due = List.filled(scene.sites.size, true)
+  for site in 0..scene.sites.size {
+    expect not search.agenda.has(:attempt, site)
+    search.agenda.add(:attempt, site)
+  }
+
   expect not search.pass(copy search.order, 0)
 }
 

@@ -11,20 +11,24 @@ fn Search.clarify(edit self, sites: [Size]) -> Bool {
   }
 
   var has_gained = false
-  while sites.any(site => @needs_review[site]) {
+  while sites.any(site => @agenda.has(:review, site)) {
     for site in sites {
-      if not @needs_review[site] { continue }
-      if room.is_lacking(@clarified, site) {
-        if @rescue(site, on: :clarified) { has_gained = true }
-      } else if room.for_shown(@clarified, site, @options[site]) is some(spot) {
-        @set_clarified(site, spot)
-      }
+      if not @agenda.has(:review, site) { continue }
+      if @review(site) { has_gained = true }
 
-      @needs_review[site] = false
+      // This comes last, since the name's own move doesn't call for another review.
+      _ = @agenda.take_off(:review, site)
     }
   }
 
   has_gained
+}
+
+// Returns whether the name found room that it lacked.
+fn Search.review(edit self, site: Size) -> Bool {
+  if room.is_lacking(@clarified, site) { return @rescue(site, on: :clarified) }
+  if room.for_shown(@clarified, site, @options[site]) is some(spot) { @set_clarified(site, spot) }
+  false
 }
 
 // Makes these changes to the clarified board, and moves as many names on the working board as it
@@ -36,14 +40,7 @@ fn Search.change_both_boards(edit self, changes: [Change]) {
   }
 }
 
-// The name needs a review, and so do those that might use the room that it left.
 fn Search.set_clarified(edit self, site: Size, spot: Spot?) {
-  if @clarified.chosen[site] is some(left) {
-    for other in @territories.all_near(left.label.bounds()) {
-      if room.may_open(@clarified, other, site, left.label) { @needs_review[other] = true }
-    }
-  }
-
+  @note_clarified_move(Move { site, before: @clarified.chosen[site] })
   @clarified.set(site, spot)
-  @needs_review[site] = true
 }

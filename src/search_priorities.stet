@@ -31,19 +31,14 @@ fn Search.priority_ranges(self) -> List<(Size, Size)> {
   ranges
 }
 
-// Adds the sites from `first_new` on to those before them. This leaves none of them due, so adding
+// Adds the sites from `first_new` on to those before them. This leaves no attempt due, so adding
 // names that fit nowhere changes nothing.
 fn Search.settle(edit self, sites: [Size], first_new: Size) {
   newcomers = sites[first_new..]
-  for site in newcomers {
-    territory = @territory(site) else continue
-    @territories.add(site, territory)
-    @may_have_room[site] = true
-    @unclarified.push(site)
-  }
+  for site in newcomers { @admit(site) }
 
   for depth in pass_depths {
-    for site in newcomers { @is_due[site] = true }
+    @note_newcomers(newcomers)
     _ = @pass(sites, depth)
   }
 
@@ -61,8 +56,7 @@ fn Search.pass(edit self, sites: [Size], depth: Size) -> Bool {
   }
 
   for site in sites {
-    if not @is_due[site] or @board.chosen[site] is none { continue }
-    @is_due[site] = false
+    if @board.chosen[site] is none or not @agenda.take_off(:attempt, site) { continue }
     if @improve([site], depth) or (@slide(site) and @improve([site], 0)) { has_changed = true }
   }
 
@@ -72,49 +66,9 @@ fn Search.pass(edit self, sites: [Size], depth: Size) -> Bool {
 // Returns whether the name found the room that it lacked: at one of its spots, or else at any
 // pixel.
 fn Search.show(edit self, site: Size, depth: Size) -> Bool {
-  if replace(edit @is_due[site], false) {
+  if @agenda.take_off(:attempt, site) {
     if @attempt(site, depth, none) or (@slide(site) and @attempt(site, depth, none)) { return true }
   }
 
-  replace(edit @may_have_room[site], false) and @rescue(site, on: :working)
-}
-
-// Any label that's in the way of one of the site's positions overlaps or touches this. It's none if
-// the site has no position, however the labels are arranged.
-fn Search.territory(self, site: Size) -> Rect? {
-  if @board.chosen[site] is none
-      and @options[site].is_empty()
-      and room.cheapest(@board, site, [], room.Goal {}, _ => false) is none {
-    return none
-  }
-
-  var bounds = reach.of_name(@board.scene.sites[site], @board.scene.gap)
-  for spot in @options[site] { bounds = bounds.union(spot.label.bounds()) }
-  bounds.grown(@board.scene.gap)
-}
-
-// Makes the moves final. The names that moved become due, and so do those that could use the room
-// that they left. Trying only these keeps a map fast when every place has a priority of its own.
-fn Search.keep_moves(edit self) {
-  for move in replace(edit @moves, []) {
-    @is_due[move.site] = true
-    @unclarified.push(move.site)
-    left = move.before else continue
-    for site in @territories.all_near(left.label.bounds()) {
-      if not @is_due[site] and @could_gain(site, move.site, left.label) { @is_due[site] = true }
-      if room.may_open(@board, site, move.site, left.label) { @may_have_room[site] = true }
-    }
-  }
-}
-
-// Whether the mover, by leaving that label, may have got out of the way of a spot that the site
-// would prefer.
-fn Search.could_gain(self, site: Size, mover: Size, left: Label) -> Bool {
-  if @could_slide_into(site, left) { return true }
-
-  @options[site].any(spot => {
-    not (@board.chosen[site] is some(current) and current.cost <= spot.cost)
-      and @board.has_made_way(site, spot.label, mover, left)
-      and @board.rivals(site, spot.label, most_rivals) is not none
-  })
+  @agenda.take_off(:rescue, site) and @rescue(site, on: :working)
 }
