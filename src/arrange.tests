@@ -3,21 +3,15 @@ import ./layout { Label }
 import ./map_file
 import ./scene { Form, Site }
 import ./slow_model {
-  is_doubtful, is_over_a_marker, pinned_label, pins_in_turn, pins_without_room, positions_of,
-  room_anywhere, room_for, rules_out, step_of,
+  is_below, is_doubtful, is_far, is_over_a_marker, pinned_label, pins_in_turn, pins_without_room,
+  positions_of, room_anywhere, room_for, rules_out, step_of,
 }
 import ./spots
+import ./outcomes { labels_except, labels_of, missing_from, omissions_of, searched_labels, shown }
 import ./samples {
   carelessly_overruled, clustered, coast, cornered, crowded, essential, knotted, odd, overruled,
-  pinned, row, scene_of, solvable, town, with_short_form,
+  pinned, quake_at, row, scene_of, solvable, town, walled_in, with_short_form,
 }
-
-fn labels_of(scene: Scene) -> List<Label?> {
-  :placed(layout, _) = arrange(scene) else panic("the width failed")
-  layout.labels
-}
-
-fn shown(scene: Scene) -> List<Bool> { labels_of(scene).map(label => label is not none) }
 
 test "a name goes to the right of its marker, or else moves" {
   expect labels_of(scene_of(100, 50, [town(58, 25)]))[0]?.rect == Rect.at(60, 20, 40, 10)
@@ -60,13 +54,7 @@ test "only an essential name's line may pass over another marker" {
 }
 
 test "a name uses a gap nearby that none of the regular positions fits" {
-  walls = [
-    Rect.at(0, 0, 100, 27),
-    Rect.at(0, 37, 100, 63),
-    Rect.at(0, 0, 23, 100),
-    Rect.at(63, 0, 37, 100),
-  ]
-  expect labels_of(scene_of(100, 100, [town(50, 39)], walls))[0]
+  expect labels_of(walled_in([town(50, 39)]))[0]
     == Label { form: 0, rect: Rect.at(23, 27, 40, 10), pointer: none }
 }
 
@@ -200,11 +188,6 @@ test "a packed map that's known to hold its essential names doesn't fail" {
   expect arrange(solvable(u64(each(0..20)), 200, 100)) is :placed(_, [])
 }
 
-fn omissions_of(scene: Scene) -> List<Omission> {
-  :placed(_, omitted) = arrange(scene) else panic("the width failed")
-  omitted
-}
-
 test "an omitted name lists the label, marker or area that took its place" {
   expect omissions_of(scene_of(48, 10, [town(2, 5, 1), town(46, 5, 2)]))
     == [Omission { site: 0, blockers: [:label(1), :frame] }]
@@ -249,33 +232,11 @@ test "painted pixel by pixel, labels land on empty map and keep their gap" (seed
 }
 
 test "a label that holds the only gap is named, though it's in none of the regular positions" {
-  walls = [
-    Rect.at(0, 0, 100, 27),
-    Rect.at(0, 37, 100, 63),
-    Rect.at(0, 0, 23, 100),
-    Rect.at(63, 0, 37, 100),
-  ]
-  [omission] = omissions_of(scene_of(100, 100, [town(50, 39), town(56, 39)], walls)) else {
+  [omission] = omissions_of(walled_in([town(50, 39), town(56, 39)])) else {
     panic("one name should be omitted")
   }
 
   expect omission.blockers[0] == :label(0)
-}
-
-fn runs_into(label: Label, gap: Int, rect: Rect) -> Bool {
-  label.rect.grown(gap).overlaps(rect) or (label.pointer is some(line) and line.touches(rect))
-}
-
-fn is_in_the_way(obstacle: Obstacle, label: Label, scene: Scene, labels: [Label?]) -> Bool {
-  match obstacle {
-    :frame => not scene.frame.contains(label.rect)
-    :area(area) => runs_into(label, 0, scene.areas[area].rect)
-    :marker(site) => runs_into(label, scene.gap, scene.sites[site].marker)
-    :label(site) => labels[site] is some(other) and runs_into(label, scene.gap, other.rect)
-    :pointer(site) => labels[site] is some(other)
-      and other.pointer is some(theirs)
-      and (theirs.touches(label.rect) or (label.pointer is some(line) and line.meets(theirs)))
-  }
 }
 
 fn expect_true_blockers(scene: Scene, missing: [Omission]) {
@@ -296,7 +257,7 @@ fn expect_true_blockers(scene: Scene, missing: [Omission]) {
     }
 
     expect listed.map(blocker => blocker.is_scenery()).is_sorted()
-    expect tried.all(label => listed.any(blocker => is_in_the_way(blocker, label, scene, labels)))
+    expect tried.all(label => listed.any(blocker => rules_out(blocker, label, site, scene, labels)))
   }
 }
 
@@ -310,9 +271,7 @@ type WideGap = Int where 0 <= it <= 40
 
 test "blockers are true however far a name has to keep from its point" (seed: u64, gap: WideGap) {
   scene = Scene { ..crowded(seed), gap }
-  match arrange(scene) {
-    :placed(_, missing) | :failed(_, missing) => expect_true_blockers(scene, missing)
-  }
+  expect_true_blockers(scene, missing_from(scene))
 }
 
 test "on a failed width too, every blocker is in a name's way" {
@@ -356,13 +315,11 @@ test "an omitted name wouldn't fit even if every lesser name were dropped" (seed
 
     regular = spots.around(site, scene.gap).map(spot => spot.label)
     for label in regular + blockers.sample(finished, omission.site) {
-      expect equals_or_betters.any(obstacle => is_in_the_way(obstacle, label, scene, layout.labels))
+      expect equals_or_betters.any(
+        obstacle => rules_out(obstacle, label, site, scene, layout.labels)
+      )
     }
   }
-}
-
-fn is_above(site: Site, other: Site) -> Bool {
-  not other.is_essential and (site.is_essential or site.priority > other.priority)
 }
 
 fn expect_no_better_step(scene: Scene) {
@@ -372,7 +329,7 @@ fn expect_no_better_step(scene: Scene) {
     step = step_of(own, site, scene)
     if step == (1, 0) or site.pin is not none { continue }
 
-    others = layout.labels.filter_map(label => label).filter(label => label != own)
+    others = labels_except(own, layout)
     room = room_for(site, scene, others)
     expect room.filter(label => step_of(label, site, scene) < step).first_items(1) == []
     expect room.is_empty() or own.rect.is_closer_than(scene.gap + 49, site.marker)
@@ -392,10 +349,8 @@ test "essential names take the best step that has free room too" (seed: u64) {
   expect_no_better_step(Scene { ..scene, sites: scene.sites.map(essential) })
 }
 
-const quake: [u8] = embed "../examples/quake.json"
-
 test "no name on the earthquake map has free room for a better step" {
-  expect_no_better_step(Scene.of(map_file.read(quake), each(300, 480, 760)))
+  expect_no_better_step(quake_at(each(300, 480, 760)))
 }
 
 fn expect_no_needless_line_over_a_dot(scene: Scene) {
@@ -404,7 +359,7 @@ fn expect_no_needless_line_over_a_dot(scene: Scene) {
     own = layout.labels[index] else continue
     if site.pin is not none or not is_over_a_marker(own.pointer, site, scene) { continue }
 
-    others = layout.labels.filter_map(label => label).filter(label => label != own)
+    others = labels_except(own, layout)
     as_clear = room_for(site, scene, others)
       .filter(label => is_doubtful(own, site, scene) or not is_doubtful(label, site, scene))
     expect as_clear.first_where(label => not is_over_a_marker(label.pointer, site, scene)) is none
@@ -420,10 +375,6 @@ test "a line passes over another dot only if no free room that's as clear avoids
   for index in 0..10 {
     expect_no_needless_line_over_a_dot(cornered(seed *% 10 +% u64(index)))
   }
-}
-
-fn is_far(label: Label, site: Site, gap: Int) -> Bool {
-  label.rect.space_to(site.marker) > gap + 48
 }
 
 fn expect_no_needlessly_far_name(scene: Scene) {
@@ -455,11 +406,6 @@ test "an essential name is far only if essential or pinned names hold all its ro
   }
 }
 
-// Whether the site could push the other's name out. Among essential names, priority still counts.
-fn is_below(other: Site, site: Site) -> Bool {
-  other.pin is none and (other.is_essential, other.priority) < (site.is_essential, site.priority)
-}
-
 fn labels_not_below(site: Site, scene: Scene, labels: [Label?]) -> List<Label> {
   var kept = List<Label>()
   for index, other in scene.sites {
@@ -470,14 +416,8 @@ fn labels_not_below(site: Site, scene: Scene, labels: [Label?]) -> List<Label> {
 }
 
 fn expect_no_room_for_missing_names(scene: Scene) {
-  missing = match arrange(scene) {
-    :placed(_, omitted) => omitted
-    :failed(_, unplaced) => unplaced
-  }
-
-  // A failed width's outcome has no labels, so these come from the search.
-  labels = search.run(scene).board.chosen.map(spot => spot?.label)
-  for omission in missing {
+  labels = searched_labels(scene)
+  for omission in missing_from(scene) {
     site = scene.sites[omission.site]
     kept = labels_not_below(site, scene, labels)
     room = if site.is_essential {
@@ -516,13 +456,8 @@ test "a width doesn't fail for a name that has room anywhere in the frame" (seed
 }
 
 fn expect_enough_blockers(scene: Scene) {
-  missing = match arrange(scene) {
-    :placed(_, omitted) => omitted
-    :failed(_, unplaced) => unplaced
-  }
-
-  labels = search.run(scene).board.chosen.map(spot => spot?.label)
-  for omission in missing {
+  labels = searched_labels(scene)
+  for omission in missing_from(scene) {
     site = scene.sites[omission.site]
     var left = positions_of(site, scene)
     for blocker in omission.blockers {
@@ -544,7 +479,7 @@ test "a name's blockers alone leave it no room, even without the lesser names" (
 }
 
 test "the blockers on the earthquake map are enough" {
-  expect_enough_blockers(Scene.of(map_file.read(quake), each(280, 300)))
+  expect_enough_blockers(quake_at(each(280, 300)))
 }
 
 // The same map, except that every unpinned name below this priority is too wide to show in any
@@ -559,9 +494,16 @@ fn without_names_below(priority: Int, scene: Scene) -> Scene {
   Scene { ..scene, sites }
 }
 
-fn is_name_in_the_way(site: Size, label: Label, scene: Scene, labels: [Label?]) -> Bool {
-  is_in_the_way(:label(site), label, scene, labels)
-    or is_in_the_way(:pointer(site), label, scene, labels)
+// Whether the other site's label or line keeps this site from that position.
+fn is_name_in_the_way(
+  other: Size,
+  site: Size,
+  label: Label,
+  scene: Scene,
+  labels: [Label?],
+) -> Bool {
+  rules_out(:label(other), label, scene.sites[site], scene, labels)
+    or rules_out(:pointer(other), label, scene.sites[site], scene, labels)
 }
 
 // Whether a name that's shown `before` and not `after` gave way to a more important one. That has
@@ -570,7 +512,7 @@ fn is_name_in_the_way(site: Size, label: Label, scene: Scene, labels: [Label?]) 
 fn has_given_way(lost: Size, scene: Scene, before: [Label?], after: [Label?]) -> Bool {
   var betters = List<Size>()
   for index, site in scene.sites {
-    if is_above(site, scene.sites[lost]) and after[index] is not none { betters.push(index) }
+    if is_below(scene.sites[lost], site) and after[index] is not none { betters.push(index) }
   }
 
   var intruders = betters.filter(site => {
@@ -583,7 +525,7 @@ fn has_given_way(lost: Size, scene: Scene, before: [Label?], after: [Label?]) ->
     pushed = betters.first_where(site => {
       not intruders.has(site)
         and before[site] is some(had)
-        and intruders.any(other => is_name_in_the_way(other, had, scene, after))
+        and intruders.any(other => is_name_in_the_way(other, site, had, scene, after))
     }) else break
 
     intruders.push(pushed)
@@ -592,7 +534,7 @@ fn has_given_way(lost: Size, scene: Scene, before: [Label?], after: [Label?]) ->
   finished = search.run(scene)
   blockers.sample(finished, lost).any(label => {
     finished.board.fixed_obstacle(lost, label) is none
-      and intruders.any(site => is_name_in_the_way(site, label, scene, after))
+      and intruders.any(site => is_name_in_the_way(site, lost, label, scene, after))
   })
 }
 
@@ -700,9 +642,7 @@ test "with overrides, a missing name has true blockers, and no room that obeys" 
   set_time_limit(120s)
   scene = overruled(seed)
   expect_no_room_for_missing_names(scene)
-  match arrange(scene) {
-    :placed(_, missing) | :failed(_, missing) => expect_true_blockers(scene, missing)
-  }
+  expect_true_blockers(scene, missing_from(scene))
 }
 
 test "with overrides, a name takes the best step that obeys" (seed: u64) {
@@ -732,13 +672,7 @@ test "a pin doesn't move aside even for an essential name" {
 }
 
 test "a pinned label that holds the only gap is named, though no regular position is there" {
-  walls = [
-    Rect.at(0, 0, 100, 27),
-    Rect.at(0, 37, 100, 63),
-    Rect.at(0, 0, 23, 100),
-    Rect.at(63, 0, 37, 100),
-  ]
-  expect omissions_of(scene_of(100, 100, [pinned(town(50, 39), -27, -12), town(56, 39, 9)], walls))
+  expect omissions_of(walled_in([pinned(town(50, 39), -27, -12), town(56, 39, 9)]))
     is [Omission { site: 1, blockers: [:label(0), ..] }]
 }
 
@@ -759,8 +693,9 @@ fn expect_pins_kept_or_reported(scene: Scene) {
       for site in pins_in_turn(scene) {
         label = pins[site] else panic("the site is pinned")
         match unplaced.first_where(omission => omission.site == site) {
-          some(omission) =>
-            expect omission.blockers.all(blocker => is_in_the_way(blocker, label, scene, kept))
+          some(omission) => expect omission.blockers.all(
+            blocker => rules_out(blocker, label, scene.sites[site], scene, kept)
+          )
           none => kept[site] = label
         }
       }
@@ -819,7 +754,7 @@ test "any of a result's labels can be pinned where they are, and keep their line
 }
 
 test "the earthquake map's labels can be pinned where they are" {
-  scene = Scene.of(map_file.read(quake), each(300, 320, 480, 760))
+  scene = quake_at(each(300, 320, 480, 760))
   expect_result_can_be_pinned(scene, 0x5555_5555_5555)
 }
 

@@ -1,7 +1,7 @@
 // Scenes for the tests to arrange.
 import random
 import ./geometry { Rect }
-import ./map_file { Pin, Side }
+import ./map_file { Pin, Pixels, Side }
 import ./scene { Area, Form, Scene, Site }
 import ./slow_model
 
@@ -25,6 +25,22 @@ pub fn scene_of(width: Int, height: Int, sites: [Site], areas: [Rect] = []) -> S
     areas: areas.map(rect => Area { name: "Legend", rect }),
   }
 }
+
+// Areas cover all but one gap, at (23, 27). It fits a town's name exactly, and none of the regular
+// positions of the towns that the tests put near it.
+pub fn walled_in(sites: [Site]) -> Scene {
+  walls = [
+    Rect.at(0, 0, 100, 27),
+    Rect.at(0, 37, 100, 63),
+    Rect.at(0, 0, 23, 100),
+    Rect.at(63, 0, 37, 100),
+  ]
+  scene_of(100, 100, sites, walls)
+}
+
+const quake: [u8] = embed "../examples/quake.json"
+
+pub fn quake_at(width: Pixels) -> Scene { Scene.of(map_file.read(quake), width) }
 
 // A map that's known to hold all of its places, which are all essential: labels are scattered until
 // no more fit, each with its marker somewhere along one of its sides.

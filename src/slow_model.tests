@@ -151,6 +151,15 @@ pub fn is_doubtful(label: Label, site: Site, scene: Scene) -> Bool {
   })
 }
 
+pub fn is_far(label: Label, site: Site, gap: Int) -> Bool {
+  label.rect.space_to(site.marker) > gap + 48
+}
+
+// Whether the site could push the other's name out. Among essential names, priority still counts.
+pub fn is_below(other: Site, site: Site) -> Bool {
+  other.pin is none and (other.is_essential, other.priority) < (site.is_essential, site.priority)
+}
+
 // The owner's step, from 1 for the best, and then the form in the steps where that counts.
 pub fn step_of(label: Label, site: Site, scene: Scene) -> (Int, Int) {
   match (is_doubtful(label, site, scene), label.pointer) {
