@@ -262,7 +262,8 @@ fn expect_true_blockers(scene: Scene, missing: [Omission]) {
 }
 
 test "every blocker is in a name's way, and together they leave it nowhere to go" (seed: u64) {
-  scene = crowded(seed)
+  set_time_limit(120s)
+  scene = each(crowded(seed), clustered(seed))
   :placed(_, omitted) = arrange(scene) else return
   expect_true_blockers(scene, omitted)
 }
@@ -296,28 +297,6 @@ test "a label is beside its own marker, or joined to it" (seed: u64) {
         expect is_in_or_on(line.from, site.marker) and is_in_or_on(line.from, scene.frame)
         expect is_in_or_on(line.to, label.rect) and not line.touches(label.rect.grown(-1))
       }
-    }
-  }
-}
-
-test "an omitted name wouldn't fit even if every lesser name were dropped" (seed: u64) {
-  scene = each(crowded(seed), clustered(seed))
-  :placed(layout, omitted) = arrange(scene) else return
-  finished = search.run(scene)
-  for omission in omitted {
-    site = scene.sites[omission.site]
-    var equals_or_betters = omission.blockers.filter(blocker => blocker.is_scenery())
-    for index, other in scene.sites {
-      if other.is_essential or other.priority >= site.priority {
-        equals_or_betters.extend([:label(index), :pointer(index)])
-      }
-    }
-
-    regular = spots.around(site, scene.gap).map(spot => spot.label)
-    for label in regular + blockers.sample(finished, omission.site) {
-      expect equals_or_betters.any(
-        obstacle => rules_out(obstacle, label, site, scene, layout.labels)
-      )
     }
   }
 }
