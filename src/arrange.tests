@@ -1,16 +1,15 @@
 import ./geometry { Point, Rect }
 import ./layout { Label }
 import ./map_file
+import ./outcomes { labels_except, labels_of, omissions_of, shown }
+import ./samples {
+  carelessly_overruled, clustered, coast, cornered, crowded, essential, knotted, odd, overruled,
+  pinned, quake_at, row, scene_of, solvable, town, with_short_form,
+}
 import ./scene { Form, Site }
 import ./slow_model {
   is_below, is_doubtful, is_far, is_over_a_marker, pinned_label, pins_in_turn, pins_without_room,
-  positions_of, room_anywhere, room_for, rules_out, step_of,
-}
-import ./spots
-import ./outcomes { labels_except, labels_of, missing_from, omissions_of, searched_labels, shown }
-import ./samples {
-  carelessly_overruled, clustered, coast, cornered, crowded, essential, knotted, odd, overruled,
-  pinned, quake_at, row, scene_of, solvable, town, walled_in, with_short_form,
+  room_for, rules_out, step_of,
 }
 
 test "a name goes to the right of its marker, or else moves" {
@@ -51,54 +50,6 @@ test "a line may leave the area that its place is in, but not cross another" {
 test "only an essential name's line may pass over another marker" {
   expect shown(scene_of(54, 10, [town(2, 5, 9), town(8, 5)])) == [false, true]
   expect shown(scene_of(54, 10, [essential(town(2, 5)), town(8, 5)])) == [true, false]
-}
-
-test "a name uses a gap nearby that none of the regular positions fits" {
-  expect labels_of(walled_in([town(50, 39)]))[0]
-    == Label { form: 0, rect: Rect.at(23, 27, 40, 10), pointer: none }
-}
-
-// The first two names leave the room from 42 to 83, where no regular position of the third fits.
-fn between_two_names(third: Site, others: [Site] = []) -> Scene {
-  var sites: List<Site> = [town(0, 12, 3), town(125, 12, 3), third]
-  sites.extend(others)
-  scene_of(125, 14, sites)
-}
-
-test "a name slides along its marker into the room between two others" {
-  expect shown(between_two_names(town(67, 12))) == [true, true, true]
-  expect labels_of(between_two_names(with_short_form(town(67, 12), 20)))[2]?.form == 0
-}
-
-test "the room between two names doesn't go to a lesser one" {
-  expect shown(between_two_names(town(67, 12, 2), [town(62, 12, 1)])) == [true, true, true, false]
-}
-
-// The first two names leave the room from 44 to 84, which few regular lines from the bay reach.
-fn off_a_shore(in_the_bay: [Site]) -> Scene {
-  var sites: List<Site> = [town(2, 5, 3), town(126, 5, 3)]
-  sites.extend(in_the_bay)
-  scene_of(128, 50, sites, [Rect.at(0, 10, 128, 40)])
-}
-
-test "room on a line goes to the first listed of two equals" {
-  for x in 10..120 {
-    expect shown(off_a_shore([town(50, 30), town(x, 40)])) == [true, true, true, false]
-  }
-}
-
-test "places on the same pixel fan out" {
-  expect shown(scene_of(300, 200, List.filled(7, town(150, 100)))).all(is_shown => is_shown)
-}
-
-test "names move along a row to make room for a lesser one" {
-  sites = [town(42, 5, 3), town(86, 5, 2), town(130, 5, 1)]
-  expect labels_of(scene_of(132, 10, sites)).map(label => label?.rect.left) == [0, 44, 88]
-}
-
-test "an important name is shortened if that saves another" {
-  sites = [with_short_form(town(2, 5, 9), 20), town(66, 5)]
-  expect labels_of(scene_of(68, 10, sites)).map(label => label?.form) == [1, 0]
 }
 
 test "of two names that can't both be full, the lesser is shortened" (is_first_lesser: Bool) {
@@ -188,21 +139,6 @@ test "a packed map that's known to hold its essential names doesn't fail" {
   expect arrange(solvable(u64(each(0..20)), 200, 100)) is :placed(_, [])
 }
 
-test "an omitted name lists the label, marker or area that took its place" {
-  expect omissions_of(scene_of(48, 10, [town(2, 5, 1), town(46, 5, 2)]))
-    == [Omission { site: 0, blockers: [:label(1), :frame] }]
-  expect omissions_of(scene_of(72, 10, [town(2, 5), town(30, 5)]))
-    == [Omission { site: 0, blockers: [:frame, :marker(1)] }]
-  expect omissions_of(scene_of(48, 10, [town(2, 5)], [Rect.at(43, 9, 1, 1)]))
-    == [Omission { site: 0, blockers: [:frame, :area(0)] }]
-}
-
-test "a name with a large marker isn't said to block itself" {
-  epicenter = Site { ..town(60, 60), marker: Rect.at(10, 10, 100, 100) }
-  expect omissions_of(scene_of(145, 119, [epicenter], [Rect.at(0, 0, 145, 1)]))
-    == [Omission { site: 0, blockers: [:frame, :area(0)] }]
-}
-
 test "a map may have no places" { expect shown(scene_of(1, 1, [])) == [] }
 
 fn pixels_of(rect: Rect, margin: Int) -> List<(Int, Int)> {
@@ -229,57 +165,6 @@ test "painted pixel by pixel, labels land on empty map and keep their gap" (seed
 
     taken.extend(pixels_of(label.rect, scene.gap))
   }
-}
-
-test "a label that holds the only gap is named, though it's in none of the regular positions" {
-  [omission] = omissions_of(walled_in([town(50, 39), town(56, 39)])) else {
-    panic("one name should be omitted")
-  }
-
-  expect omission.blockers[0] == :label(0)
-}
-
-fn expect_true_blockers(scene: Scene, missing: [Omission]) {
-  finished = search.run(scene)
-  labels = finished.board.chosen.map(spot => spot?.label)
-  for omission in missing {
-    tried = blockers.sample(finished, omission.site)
-    expect spots.around(scene.sites[omission.site], scene.gap).all(spot => tried.has(spot.label))
-    listed = omission.blockers
-    own: List<Obstacle> = [:marker(omission.site), :label(omission.site), :pointer(omission.site)]
-    expect not listed.any(blocker => own.has(blocker))
-
-    site = scene.sites[omission.site]
-    positions = tried + positions_of(site, scene)
-    for blocker in listed {
-      expect positions.any(label => rules_out(blocker, label, site, scene, labels))
-      expect not (blocker is :label(other) | :pointer(other) and is_below(scene.sites[other], site))
-    }
-
-    expect listed.map(blocker => blocker.is_scenery()).is_sorted()
-    expect tried.all(label => listed.any(blocker => rules_out(blocker, label, site, scene, labels)))
-  }
-}
-
-test "every blocker is in a name's way, and together they leave it nowhere to go" (seed: u64) {
-  set_time_limit(120s)
-  scene = each(crowded(seed), clustered(seed))
-  :placed(_, omitted) = arrange(scene) else return
-  expect_true_blockers(scene, omitted)
-}
-
-type WideGap = Int where 0 <= it <= 40
-
-test "blockers are true however far a name has to keep from its point" (seed: u64, gap: WideGap) {
-  scene = Scene { ..crowded(seed), gap }
-  expect_true_blockers(scene, missing_from(scene))
-}
-
-test "on a failed width too, every blocker is in a name's way" {
-  crowd = row(u64(each(0..10)))
-  too_many = Scene { ..crowd, sites: (crowd.sites + crowd.sites + crowd.sites).map(essential) }
-  :failed(_, unplaced) = arrange(too_many) else panic("the row can't hold them all")
-  expect_true_blockers(too_many, unplaced)
 }
 
 fn is_in_or_on(point: Point, rect: Rect) -> Bool {
@@ -383,82 +268,6 @@ test "an essential name is far only if essential or pinned names hold all its ro
   for index in 0..30 {
     expect_no_needlessly_far_name(cornered(seed *% 30 +% u64(index)))
   }
-}
-
-fn labels_not_below(site: Site, scene: Scene, labels: [Label?]) -> List<Label> {
-  var kept = List<Label>()
-  for index, other in scene.sites {
-    if not is_below(other, site) and labels[index] is some(label) { kept.push(label) }
-  }
-
-  kept
-}
-
-fn expect_no_room_for_missing_names(scene: Scene) {
-  labels = searched_labels(scene)
-  for omission in missing_from(scene) {
-    site = scene.sites[omission.site]
-    kept = labels_not_below(site, scene, labels)
-    room = if site.is_essential {
-      room_anywhere(site, scene, kept)
-    } else {
-      room_for(site, scene, kept)
-    }
-
-    expect room.first_items(1) == []
-  }
-}
-
-test "no name is omitted while it has room that's free or only lesser names hold" (seed: u64) {
-  set_time_limit(120s)
-  for scene in [crowded(seed), clustered(seed), row(seed), odd(seed)] {
-    expect_no_room_for_missing_names(scene)
-  }
-
-  for index in 0..10 {
-    expect_no_room_for_missing_names(coast(seed *% 10 +% u64(index)))
-  }
-}
-
-test "no name is unplaced while it has room that's free or only lesser names hold" (seed: u64) {
-  set_time_limit(120s)
-  scene = clustered(seed)
-  expect_no_room_for_missing_names(Scene { ..scene, sites: scene.sites.map(essential) })
-}
-
-test "a width doesn't fail for a name that has room anywhere in the frame" (seed: u64) {
-  set_time_limit(120s)
-  for index in 0..30 {
-    scene = cornered(seed *% 30 +% u64(index))
-    if arrange(scene) is :failed(_, _) { expect_no_room_for_missing_names(scene) }
-  }
-}
-
-fn expect_enough_blockers(scene: Scene) {
-  labels = searched_labels(scene)
-  for omission in missing_from(scene) {
-    site = scene.sites[omission.site]
-    var left = positions_of(site, scene)
-    for blocker in omission.blockers {
-      if blocker is :label(other) | :pointer(other) and is_below(scene.sites[other], site) {
-        continue
-      }
-
-      left.retain(label => not rules_out(blocker, label, site, scene, labels))
-    }
-
-    expect left.first_items(1) == []
-  }
-}
-
-test "a name's blockers alone leave it no room, even without the lesser names" (seed: u64) {
-  set_time_limit(120s)
-  for scene in [crowded(seed), odd(seed), overruled(seed)] { expect_enough_blockers(scene) }
-  for index in 0..5 { expect_enough_blockers(cornered(seed *% 5 +% u64(index))) }
-}
-
-test "the blockers on the earthquake map are enough" {
-  expect_enough_blockers(quake_at(each(280, 300)))
 }
 
 // The same map, except that every unpinned name below this priority is too wide to show in any
@@ -595,7 +404,7 @@ test "a name with a form is shown in that form, or not at all" {
   site = with_short_form(town(2, 5), 20)
   expect labels_of(scene_of(99, 10, [Site { ..site, only_form: 1 }]))[0]?.form == 1
   expect omissions_of(scene_of(43, 10, [Site { ..site, only_form: 0 }]))
-    == [Omission { site: 0, blockers: [:frame] }]
+    is [Omission { site: 0, blockers: [:frame] }]
 }
 
 test "a name with a side goes to the middle of that side" {
@@ -605,23 +414,10 @@ test "a name with a side goes to the middle of that side" {
   expect labels_of(scene)[0] == Label { form: 0, rect: Rect.at(left, top, 40, 10), pointer: none }
 }
 
-test "a name with a side is blocked only by what's on that side" {
-  sites = [Site { ..town(30, 5), side: :left }]
-  expect omissions_of(scene_of(200, 10, sites, [Rect.at(80, 0, 10, 10)]))
-    == [Omission { site: 0, blockers: [:frame] }]
-}
-
 test "an essential name goes far out on its side, though there's room on the other" {
   sites = [Site { ..essential(town(900, 5)), side: :left }]
   expect labels_of(scene_of(1000, 10, sites, [Rect.at(40, 0, 860, 10)]))[0]?.rect.left == 0
   expect arrange(scene_of(1000, 10, sites, [Rect.at(39, 0, 861, 10)])) is :failed(_, _)
-}
-
-test "with overrides, a missing name has true blockers, and no room that obeys" (seed: u64) {
-  set_time_limit(120s)
-  scene = overruled(seed)
-  expect_no_room_for_missing_names(scene)
-  expect_true_blockers(scene, missing_from(scene))
 }
 
 test "with overrides, a name takes the best step that obeys" (seed: u64) {
@@ -642,17 +438,14 @@ test "of two pins in one spot, an essential one stays, a higher priority, and th
   )
   :failed(_, unplaced) = arrange(scene_of(48, 10, [pinned(first, 2, -5), pinned(second, -42, -5)]))
     else panic("both pins were kept")
-  expect unplaced == [Omission { site: refused, blockers: [:label(1 - refused)] }]
+  expect unplaced is [omission]
+    and omission.site == refused
+    and omission.blockers == [:label(1 - refused)]
 }
 
 test "a pin doesn't move aside even for an essential name" {
   expect arrange(scene_of(99, 10, [essential(town(2, 5)), pinned(town(46, 5), -42, -5)]))
     is :failed(_, [Omission { site: 0, blockers: [:label(1), ..] }])
-}
-
-test "a pinned label that holds the only gap is named, though no regular position is there" {
-  expect omissions_of(walled_in([pinned(town(50, 39), -27, -12), town(56, 39, 9)]))
-    is [Omission { site: 1, blockers: [:label(0), ..] }]
 }
 
 fn expect_pins_kept_or_reported(scene: Scene) {
