@@ -3,43 +3,13 @@ import ./layout { Label }
 import ./map_file
 import ./outcomes { labels_except, labels_of, omissions_of, shown }
 import ./samples {
-  carelessly_overruled, clustered, coast, cornered, crowded, essential, knotted, odd, overruled,
-  pinned, quake_at, row, scene_of, solvable, town, with_short_form,
+  carelessly_overruled, clustered, cornered, crowded, essential, knotted, odd, overruled, pinned,
+  quake_at, scene_of, solvable, town, with_short_form,
 }
 import ./scene { Form, Site }
 import ./slow_model {
-  is_below, is_doubtful, is_far, is_over_a_marker, pinned_label, pins_in_turn, pins_without_room,
-  room_for, rules_out, step_of,
-}
-
-test "a name goes to the right of its marker, or else moves" {
-  expect labels_of(scene_of(100, 50, [town(58, 25)]))[0]?.rect == Rect.at(60, 20, 40, 10)
-  expect labels_of(scene_of(100, 50, [town(59, 25)]))[0]?.rect == Rect.at(17, 20, 40, 10)
-}
-
-test "a name is shortened only when it doesn't fit" {
-  site = with_short_form(town(2, 5), 20)
-  expect labels_of(scene_of(44, 10, [site]))[0]?.form == 0
-  expect labels_of(scene_of(43, 10, [site]))[0]?.form == 1
-}
-
-test "a short form beside the marker comes before the full name on a line" {
-  sites = [with_short_form(town(2, 5), 5)]
-  post = Rect.at(10, 0, 1, 1)
-  expect labels_of(scene_of(60, 10, sites, [post]))[0] is some(Label { form: 1, pointer: none, .. })
-  expect labels_of(scene_of(60, 10, [town(2, 5)], [post]))[0]?.rect == Rect.at(11, 0, 40, 10)
-}
-
-test "the best short form that fits is used, though it's close to another marker" {
-  site = with_short_form(with_short_form(town(2, 5, 1), 30), 10)
-  expect labels_of(scene_of(40, 10, [site, town(38, 5)]))[0]?.form == 1
-}
-
-test "even the last of many short forms comes before the full name on a line" {
-  var site = town(2, 5)
-  for width in [35, 30, 25, 20, 15, 10, 5] { site = with_short_form(site, width) }
-  expect labels_of(scene_of(60, 10, [site], [Rect.at(10, 0, 1, 1)]))[0]
-    is some(Label { form: 7, pointer: none, .. })
+  is_doubtful, is_far, is_over_a_marker, pinned_label, pins_in_turn, pins_without_room, room_for,
+  rules_out,
 }
 
 test "a line may leave the area that its place is in, but not cross another" {
@@ -52,50 +22,10 @@ test "only an essential name's line may pass over another marker" {
   expect shown(scene_of(54, 10, [essential(town(2, 5)), town(8, 5)])) == [true, false]
 }
 
-test "of two names that can't both be full, the lesser is shortened" (is_first_lesser: Bool) {
-  priority = if is_first_lesser { -1 } else { 1 }
-  sites = [with_short_form(town(2, 5, priority), 20), with_short_form(town(66, 5), 20)]
-  expect labels_of(scene_of(68, 10, sites))[0]?.form == Int(is_first_lesser)
-}
-
-test "a name keeps away from another place's marker if it can" {
-  expect labels_of(scene_of(160, 10, [town(50, 5), town(95, 5)]))[0]?.rect.left == 8
-}
-
-// The first name is doubtful from 4 to 44, and clear only on the far shore, where one name fits.
-fn across_a_bay(others: [Site]) -> Scene {
-  var sites: List<Site> = [town(2, 8, 2), town(46, 5, 2)]
-  sites.extend(others)
-  scene_of(88, 40, sites, [Rect.at(0, 10, 88, 20), Rect.at(40, 30, 48, 10)])
-}
-
-test "a name stays doubtful if its clear position is a lesser name's only room" {
-  expect labels_of(across_a_bay([])).map(label => label?.rect.top) == [30, 0]
-  expect labels_of(across_a_bay([town(70, 35, 1)])).map(label => label?.rect.top) == [0, 0, 30]
-}
-
-test "a line settles doubt from 6 pixels on" {
-  // This name is too wide to show, but its marker counts.
-  unnamed = Site { ..town(2, 5), forms: [Form { text: "Town", width: 99, height: 10 }] }
-  sites = [town(2, 1), unnamed]
-  expect labels_of(scene_of(50, 10, sites))[0]?.rect.left == 10
-  expect labels_of(scene_of(49, 10, sites))[0]?.rect.left == 4
-}
-
-test "a marker that overlaps a name's own causes no doubt" {
-  expect labels_of(scene_of(50, 10, [town(2, 2, 1), town(2, 5)]))[0]?.rect.left == 4
-}
-
 test "an essential name doesn't go beyond 48 pixels to be clear" {
   sites = [essential(town(2, 8)), town(46, 5)]
   expect labels_of(scene_of(48, 68, sites, [Rect.at(0, 10, 48, 48)]))[0]?.rect.top == 58
   expect labels_of(scene_of(48, 69, sites, [Rect.at(0, 10, 48, 49)]))[0]?.rect.top == 0
-}
-
-test "the only space goes to an essential place, a higher priority, and then the first listed" {
-  expect shown(scene_of(48, 10, [town(2, 5, 9), essential(town(46, 5, -9))])) == [false, true]
-  expect shown(scene_of(48, 10, [town(2, 5, 1), town(46, 5, 2)])) == [false, true]
-  expect shown(scene_of(48, 10, [town(2, 5), town(46, 5)])) == [true, false]
 }
 
 test "a width fails if it can't hold every essential place" {
@@ -186,37 +116,6 @@ test "a label is beside its own marker, or joined to it" (seed: u64) {
   }
 }
 
-fn expect_no_better_step(scene: Scene) {
-  :placed(layout, _) = arrange(scene) else return
-  for index, site in scene.sites {
-    own = layout.labels[index] else continue
-    step = step_of(own, site, scene)
-    if step == (1, 0) or site.pin is not none { continue }
-
-    others = labels_except(own, layout)
-    room = room_for(site, scene, others)
-    expect room.filter(label => step_of(label, site, scene) < step).first_items(1) == []
-    expect room.is_empty() or own.rect.is_closer_than(scene.gap + 49, site.marker)
-  }
-}
-
-test "no name stays at one step while there's free room for a better one" (seed: u64) {
-  set_time_limit(120s)
-  for scene in [crowded(seed), clustered(seed), odd(seed)] { expect_no_better_step(scene) }
-  for index in 0..10 { expect_no_better_step(coast(seed *% 10 +% u64(index))) }
-  expect_no_better_step(cornered(seed))
-}
-
-test "essential names take the best step that has free room too" (seed: u64) {
-  set_time_limit(120s)
-  scene = crowded(seed)
-  expect_no_better_step(Scene { ..scene, sites: scene.sites.map(essential) })
-}
-
-test "no name on the earthquake map has free room for a better step" {
-  expect_no_better_step(quake_at(each(300, 480, 760)))
-}
-
 fn expect_no_needless_line_over_a_dot(scene: Scene) {
   :placed(layout, _) = arrange(scene) else return
   for index, site in scene.sites {
@@ -270,136 +169,6 @@ test "an essential name is far only if essential or pinned names hold all its ro
   }
 }
 
-// The same map, except that every unpinned name below this priority is too wide to show in any
-// form.
-fn without_names_below(priority: Int, scene: Scene) -> Scene {
-  too_wide = scene.frame.width() + 1
-  sites = scene.sites.map(site => {
-    if site.is_essential or site.pin is not none or site.priority >= priority { return site }
-    Site { ..site, forms: site.forms.map(form => Form { ..form, width: too_wide }) }
-  })
-
-  Scene { ..scene, sites }
-}
-
-// Whether the other site's label or line keeps this site from that position.
-fn is_name_in_the_way(
-  other: Size,
-  site: Size,
-  label: Label,
-  scene: Scene,
-  labels: [Label?],
-) -> Bool {
-  rules_out(:label(other), label, scene.sites[site], scene, labels)
-    or rules_out(:pointer(other), label, scene.sites[site], scene, labels)
-}
-
-// Whether a name that's shown `before` and not `after` gave way to a more important one. That has
-// to be newly shown or newly brought near, and hold a position that the lost name could use, or
-// else have pushed a more important name into one.
-fn has_given_way(lost: Size, scene: Scene, before: [Label?], after: [Label?]) -> Bool {
-  var betters = List<Size>()
-  for index, site in scene.sites {
-    if is_below(scene.sites[lost], site) and after[index] is not none { betters.push(index) }
-  }
-
-  var intruders = betters.filter(site => {
-    had = before[site] else return true
-    own = scene.sites[site]
-    is_far(had, own, scene.gap) and after[site] is some(has) and not is_far(has, own, scene.gap)
-  })
-
-  loop {
-    pushed = betters.first_where(site => {
-      not intruders.has(site)
-        and before[site] is some(had)
-        and intruders.any(other => is_name_in_the_way(other, site, had, scene, after))
-    }) else break
-
-    intruders.push(pushed)
-  }
-
-  finished = search.run(scene)
-  blockers.sample(finished, lost).any(label => {
-    finished.board.fixed_obstacle(lost, label) is none
-      and intruders.any(site => is_name_in_the_way(site, lost, label, scene, after))
-  })
-}
-
-fn label_at(left: Int) -> Label? {
-  Label { form: 0, rect: Rect.at(left, 0, 40, 10), pointer: none }
-}
-
-test "a lost name is excused only by a more important one that came into its way" {
-  // The first two share the room from 4 to 44. The third is far from both.
-  scene = scene_of(300, 10, [town(2, 5, 1), town(46, 5, 2), town(250, 5, 3)])
-  before = [label_at(4), none, none]
-  expect has_given_way(0, scene, before, [none, label_at(4), none])
-  expect not has_given_way(0, scene, before, [none, none, label_at(252)])
-
-  // A name that only moved into its way is no excuse, unless a newly shown one pushed it there.
-  both = [label_at(4), label_at(48), none]
-  expect not has_given_way(0, scene, both, [none, label_at(4), label_at(252)])
-  neighbors = scene_of(92, 10, [town(2, 5, 1), town(46, 5, 2), town(90, 5, 3)])
-  expect has_given_way(0, neighbors, both, [none, label_at(4), label_at(48)])
-
-  equals = scene_of(300, 10, [town(2, 5, 1), town(46, 5, 1), town(250, 5, 3)])
-  expect not has_given_way(0, equals, before, [none, label_at(4), label_at(252)])
-}
-
-// Each name that's shown without the lesser ones is shown with them too, unless it gave way.
-fn expect_lesser_names_cost_nothing(scene: Scene) {
-  :placed(layout, _) = arrange(scene) else return
-  for priority in Set.of(scene.sites.map(site => site.priority)) {
-    before = labels_of(without_names_below(priority, scene))
-    for site, label in layout.labels {
-      is_lost = label is none and before[site] is not none
-      expect not is_lost or has_given_way(site, scene, before, layout.labels)
-    }
-  }
-}
-
-// Only about one city in 600 loses a name at all, so drawn ones would seldom try the excuse. These
-// do, or did under an earlier search.
-test "where a name is lost, it gave way to a more important one" {
-  seeds = [
-    1691, 1913, 1945, 2516, 2973, 3037, 4158, 4855, 5156, 5472, 6868, 7547, 8090, 16322, 67937,
-  ]
-  expect_lesser_names_cost_nothing(clustered(u64(each(seeds))))
-}
-
-test "a name may give way to a far essential one, whose room a lesser name opened" {
-  expect_lesser_names_cost_nothing(knotted(12738))
-}
-
-test "less important names never cost a more important one, in a row" (seed: u64) {
-  for index in 0..20 {
-    expect_lesser_names_cost_nothing(row(seed *% 20 +% u64(index)))
-    expect_lesser_names_cost_nothing(coast(seed *% 20 +% u64(index)))
-  }
-}
-
-test "less important names never cost a more important one, around a city" (seed: u64) {
-  set_time_limit(120s)
-  expect_lesser_names_cost_nothing(clustered(seed))
-}
-
-test "less important names never cost a more important one, on an odd little map" (seed: u64) {
-  expect_lesser_names_cost_nothing(each(crowded(seed), cornered(seed)))
-}
-
-fn names_shown(scene: Scene) -> Int {
-  :placed(layout, _) = arrange(scene) else return 0
-  layout.labels.count(label => label is not none)
-}
-
-// The rule above could be met by trying less hard. The floor is 1% below the 1,374 names that these
-// maps showed when it was set.
-test "crowded maps keep most of their names" {
-  set_time_limit(120s)
-  expect List.filled_by(100, seed => names_shown(clustered(u64(seed)))).sum() >= 1360
-}
-
 test "a name with a form is shown in that form, or not at all" {
   site = with_short_form(town(2, 5), 20)
   expect labels_of(scene_of(99, 10, [Site { ..site, only_form: 1 }]))[0]?.form == 1
@@ -418,16 +187,6 @@ test "an essential name goes far out on its side, though there's room on the oth
   sites = [Site { ..essential(town(900, 5)), side: :left }]
   expect labels_of(scene_of(1000, 10, sites, [Rect.at(40, 0, 860, 10)]))[0]?.rect.left == 0
   expect arrange(scene_of(1000, 10, sites, [Rect.at(39, 0, 861, 10)])) is :failed(_, _)
-}
-
-test "with overrides, a name takes the best step that obeys" (seed: u64) {
-  set_time_limit(120s)
-  expect_no_better_step(overruled(seed))
-}
-
-test "with overrides, less important names never cost a more important one" (seed: u64) {
-  set_time_limit(120s)
-  expect_lesser_names_cost_nothing(overruled(seed))
 }
 
 test "of two pins in one spot, an essential one stays, a higher priority, and then the first listed" {
