@@ -2,31 +2,32 @@
 import server/scenarios { CommandResult, read_file, run_command, write_file }
 import ./geometry { Rect }
 import ./layout { Label }
+import ./maps { Area, MapSource, Override, Place, area, map_of, pin, place }
 
-// A strip that's just tall enough for one row of labels at width 100, and too low for any at 50.
-const strip = `
-  {
-    "map": {"width": 200, "height": 20}, "widths": [100], "gap": 0,
-    "places": [
-      {"name": "Ardbeg", "x": 4, "y": 10, "width": 90, "height": 10, "marker_radius": 2,
-        "short_forms": [{"text": "Ard.", "width": 70, "height": 10}], "essential": true},
-      {"name": "Kintra", "x": 196, "y": 10, "width": 30, "height": 10, "marker_radius": 2}
-    ],
-    "keep_clear": [{"name": "Scale", "x": 170, "y": 18, "width": 2, "height": 2}]
-  }
-  `
-
-fn with_map(source: Str, scene: fn()) {
+pub fn with_source(source: Str, scene: fn()) {
   scenarios.run(main, autostart: false, files: [("map.json", source)], scene)
 }
+
+pub fn with_map(map: MapSource, scene: fn()) { with_source(map.text(), scene) }
 
 fn saved(path: Str) -> Text { read_file(path) else panic("the file wasn't saved") }
 
 // layout.json without its spaces and line breaks.
 fn saved_layout() -> Text { saved("out/layout.json").words().list().join("") }
 
+const ardbeg: Place =
+  place("Ardbeg", x: 4, y: 10, width: 90, essential: true).or_short("Ard.", 70).with_radius(2)
+
+const kintra: Place = place("Kintra", x: 196, y: 10, width: 30).with_radius(2)
+const scale: Area = area("Scale", x: 170, y: 18, width: 2, height: 2)
+
+// A strip that's just tall enough for one row of labels at width 100, and too low for any at 50.
+fn strip(places: [Place] = [ardbeg, kintra]) -> MapSource {
+  map_of(200, 20, places).at([100]).with_gap(0).keeping_clear([scale])
+}
+
 test "a run saves the coordinates, and prints what's omitted" with scenarios {
-  with_map(strip, () => {
+  with_map(strip(), () => {
     expect run_command("map.json out") == CommandResult {
       stdout: "100 px: 1 of 2 names shown, 1 shortened, 0 on a line\n"
         + "  omitted Kintra: blocked by the label of Ardbeg, the frame, the area Scale\n",
@@ -44,8 +45,7 @@ test "a run saves the coordinates, and prints what's omitted" with scenarios {
 }
 
 test "the most important omitted name is printed first" with scenarios {
-  source = strip.replace("[100]", "[50]").replace(`"essential": true`, `"priority": -1`)
-  with_map(source, () => {
+  with_map(strip([Place { ..ardbeg, essential: none, priority: -1 }, kintra]).at([50]), () => {
     expect run_command("map.json out").stdout
       == "50 px: 0 of 2 names shown, 0 shortened, 0 on a line\n"
         + "  omitted Kintra: blocked by the frame\n"
@@ -54,9 +54,9 @@ test "the most important omitted name is printed first" with scenarios {
 }
 
 test "a pointer line is saved and drawn" with scenarios {
-  source =
-    strip.replace(`"x": 170, "y": 18`, `"x": 8, "y": 6`).replace(`"width": 90`, `"width": 99`)
-  with_map(source, () => {
+  map = strip([Place { ..ardbeg, width: 99.0 }, kintra])
+    .keeping_clear([Area { ..scale, x: 8, y: 6 }])
+  with_map(map, () => {
     expect run_command("map.json out").stdout.contains("1 shortened, 1 on a line")
     expect saved_layout().contains(
       `"x":5,"y":0,"width":70,"height":10,"pointer":{"from":{"x":4,"y":5},"to":{"x":5,"y":5}}}`
@@ -66,7 +66,7 @@ test "a pointer line is saved and drawn" with scenarios {
 }
 
 test "a failed width has no coordinates, exits with 1 and spares the others" with scenarios {
-  with_map(strip.replace("[100]", "[50, 400]"), () => {
+  with_map(strip().at([50, 400]), () => {
     expect run_command("map.json out") == CommandResult {
       exit_code: 1,
       stdout: "50 px: FAILED, no room found for 1 essential name\n"
@@ -82,7 +82,7 @@ test "a failed width has no coordinates, exits with 1 and spares the others" wit
 }
 
 test "the preview draws each width, and marks one that failed" with scenarios {
-  with_map(strip.replace("[100]", "[100, 50]"), () => {
+  with_map(strip().at([100, 50]), () => {
     _ = run_command("map.json out")
     picture = saved("out/preview.svg")
     expect picture.contains(`<rect class="box" x="4" y="0" width="70" height="10">`)
@@ -92,8 +92,45 @@ test "the preview draws each width, and marks one that failed" with scenarios {
   })
 }
 
+test "a hidden place is saved only as hidden, and the others keep their numbers" with scenarios {
+  oa = place("Oa", x: 50, y: 10, width: 9, height: 9).overruled([Override { hide: true }])
+  with_map(strip([oa, ardbeg, kintra]).at([100, 50]), () => {
+    expect run_command("map.json out").stdout.count("hidden") == 1
+    expect saved_layout()
+      == `{"widths":[{"status":"placed","width":100,"height":10,"markers":[`
+        + `{"place":1,"name":"Ardbeg","x":2,"y":5,"radius":2},`
+        + `{"place":2,"name":"Kintra","x":98,"y":5,"radius":2}],"labels":[`
+        + `{"place":1,"name":"Ardbeg","text":"Ard.","x":4,"y":0,"width":70,"height":10}],"omitted":[`
+        + `{"place":2,"name":"Kintra","blocked_by":[`
+        + `{"kind":"label","place":1,"name":"Ardbeg"},{"kind":"frame"},`
+        + `{"kind":"keep_clear","area":0,"name":"Scale"}]}],"hidden":[{"place":0,"name":"Oa"}]},`
+        + `{"status":"failed","width":50,"height":5,"unplaced":[`
+        + `{"place":1,"name":"Ardbeg","blocked_by":[{"kind":"frame"}]}],`
+        + `"hidden":[{"place":0,"name":"Oa"}]}]}`
+    expect not saved("out/preview.svg").contains("Oa")
+  })
+}
+
+test "a label is marked and outlined only at the width where it's pinned" with scenarios {
+  pinned = kintra.overruled([Override { ..pin(-132, -5), widths: [400] }])
+  with_map(strip([ardbeg, pinned]).at([400, 500]), () => {
+    expect run_command("map.json out").exit_code == 0
+    expect saved_layout().count("pinned") == 1
+      and saved_layout().contains(
+        `"text":"Kintra","x":260,"y":15,"width":30,"height":10,`
+          + `"pointer":{"from":{"x":390,"y":20},"to":{"x":290,"y":20}},"pinned":true}`
+      )
+
+    picture = saved("out/preview.svg")
+    expect picture.count(`class="pinned"`) == 1
+    expect picture.contains(
+      `class="pinned" x="260" y="15" width="30" height="10" fill="none" stroke=`
+    )
+  })
+}
+
 test "the preview escapes a name, and keeps its line breaks" with scenarios {
-  with_map(strip.replace("Ard.", `<A> & \u0001\uffff\nB`), () => {
+  with_map(strip([ardbeg.or_short("<A> & \u{1}\u{ffff}\nB", 70), kintra]), () => {
     _ = run_command("map.json out")
     picture = saved("out/preview.svg")
     expect picture.contains(">&lt;A&gt; &amp; \u{fffd}\u{fffd}</text>")
@@ -102,37 +139,39 @@ test "the preview escapes a name, and keeps its line breaks" with scenarios {
 }
 
 test "a name can't send commands to the terminal" with scenarios {
-  with_map(strip.replace("Kintra", `Kin\u001b[2Jtra`), () => {
+  with_map(strip([ardbeg, Place { ..kintra, name: "Kin\u{1b}[2Jtra" }]), () => {
     expect run_command("map.json out").stdout.contains("omitted Kin\u{fffd}[2Jtra:")
   })
 }
 
 test "a name on two lines is listed with a space" with scenarios {
-  with_map(strip.replace("Kintra", each(`Port\nEllen`, `Port\r\nEllen`)), () => {
+  with_map(strip([ardbeg, Place { ..kintra, name: each("Port\nEllen", "Port\r\nEllen") }]), () => {
     expect run_command("map.json out").stdout.contains("omitted Port Ellen:")
     expect saved("out/preview.svg").contains("<title>Port Ellen</title>")
   })
 }
 
 test "a right-to-left name keeps its direction mark in the preview" with scenarios {
-  with_map(strip.replace("Ard.", `\u05d0.\u200f`), () => {
+  with_map(strip([ardbeg.or_short("\u{5d0}.\u{200f}", 70), kintra]), () => {
     _ = run_command("map.json out")
     expect saved("out/preview.svg").contains(">\u{5d0}.\u{200f}</text>")
   })
 }
 
 // Unicode's White_Space and Bidi_Control characters.
-fn spaces_and_direction_marks() -> List<Int> {
-  List.filled_by(0x3001, code => Int(code)).filter(code => {
-    (Char.of(u32(code)) is some(char) and char.is_space())
-      or code is 0x61c | 0x200e | 0x200f | 0x202a..=0x202e | 0x2066..=0x2069
+fn spaces_and_direction_marks() -> List<Char> {
+  List.filled_by(0x3001, code => u32(code)).filter_map(code => Char.of(code)).filter(char => {
+    char.is_space() or Int(char) is 0x61c | 0x200e | 0x200f | 0x202a..=0x202e | 0x2066..=0x2069
   })
 }
 
 test "no space or direction mark garbles a name, or reaches the terminal raw" with scenarios {
-  odd = `\u` + each(spaces_and_direction_marks()).hex(4)
-  source = strip.replace("Ard", "A{odd}rd").replace("Kin", "K{odd}in").replace("Sca", "S{odd}ca")
-  with_map(source.replace("[100]", "[100, 50]"), () => {
+  odd = each(spaces_and_direction_marks())
+  map = strip([
+    Place { ..ardbeg, name: "A{odd}rdbeg" }.or_short("A{odd}rd.", 70),
+    Place { ..kintra, name: "K{odd}intra" },
+  ])
+  with_map(map.keeping_clear([Area { ..scale, name: "S{odd}cale" }]).at([100, 50]), () => {
     printed = run_command("map.json out").stdout
     expect printed.chars.filter(char => char.is_unsafe_to_print()) == ['\n', '\n', '\n', '\n']
     expect not printed.contains("\u{fffd}") and not saved("out/preview.svg").contains("\u{fffd}")
@@ -140,7 +179,7 @@ test "no space or direction mark garbles a name, or reaches the terminal raw" wi
 }
 
 test "bad input exits with 2, and saves nothing" with scenarios {
-  with_map(strip.replace("196", "201"), () => {
+  with_map(strip([ardbeg, Place { ..kintra, x: 201 }]), () => {
     expect run_command("map.json out") == CommandResult {
       exit_code: 2,
       stderr: "maplabels: map.json: places[1] (Kintra) is outside the map\n",
@@ -154,19 +193,19 @@ test "bad input exits with 2, and saves nothing" with scenarios {
 }
 
 test "the map file is never overwritten" with scenarios {
-  with_map(strip, () => {
-    write_file("layout.json", strip)
+  with_map(strip(), () => {
+    write_file("layout.json", strip().text())
     expect run_command("layout.json .") == CommandResult {
       exit_code: 2,
       stderr: "maplabels: the results would overwrite layout.json\n",
     }
 
-    expect saved("layout.json") == strip
+    expect saved("layout.json") == strip().text()
   })
 }
 
 test "results that can't be saved exit with 3" with scenarios {
-  with_map(strip, () => {
+  with_map(strip(), () => {
     write_file("out", "a file, and not a folder")
     result = run_command("map.json out")
     expect result.exit_code == 3 and result.stdout == ""
@@ -197,7 +236,7 @@ fn six_towns(bude_width: Int = 30, bude_priority: Int = 1, fife_priority: Int = 
 
 fn expect_exit(exit_code: u8, source: Str, lines: [Str]) {
   stdout = lines.join("\n") + "\n"
-  with_map(source, () => {
+  with_source(source, () => {
     expect run_command("map.json out") == CommandResult { exit_code, stdout }
   })
 }
@@ -276,7 +315,7 @@ test "a row shifts again to make room for its least important name" with scenari
 const quake: Str = embed "../examples/quake.json"
 
 test "the earthquake map keeps Emeryville ahead of names with no priority" with scenarios {
-  with_map(quake.replace("[300, 480, 760]", "[305]"), () => {
+  with_source(quake.replace("[300, 480, 760]", "[305]"), () => {
     expect run_command("map.json out").exit_code == 0
     expect saved_layout().contains(`"text":"Emeryville"`)
   })
@@ -408,25 +447,6 @@ test "a hidden place leaves its room to the others, at that width only" with sce
   ])
 }
 
-test "a hidden place is saved only as hidden, and the others keep their numbers" with scenarios {
-  oa = `{"name": "Oa", "x": 50, "y": 10, "width": 9, "height": 9, "overrides": [{"hide": true}]},`
-  with_map(strip.replace("[100]", "[100, 50]").replace(`"places": [`, `"places": [` + oa), () => {
-    expect run_command("map.json out").stdout.count("hidden") == 1
-    expect saved_layout()
-      == `{"widths":[{"status":"placed","width":100,"height":10,"markers":[`
-        + `{"place":1,"name":"Ardbeg","x":2,"y":5,"radius":2},`
-        + `{"place":2,"name":"Kintra","x":98,"y":5,"radius":2}],"labels":[`
-        + `{"place":1,"name":"Ardbeg","text":"Ard.","x":4,"y":0,"width":70,"height":10}],"omitted":[`
-        + `{"place":2,"name":"Kintra","blocked_by":[`
-        + `{"kind":"label","place":1,"name":"Ardbeg"},{"kind":"frame"},`
-        + `{"kind":"keep_clear","area":0,"name":"Scale"}]}],"hidden":[{"place":0,"name":"Oa"}]},`
-        + `{"status":"failed","width":50,"height":5,"unplaced":[`
-        + `{"place":1,"name":"Ardbeg","blocked_by":[{"kind":"frame"}]}],`
-        + `"hidden":[{"place":0,"name":"Oa"}]}]}`
-    expect not saved("out/preview.svg").contains("Oa")
-  })
-}
-
 test "a form applies at every width but the one that has its own entry" with scenarios {
   source = `
     {
@@ -454,7 +474,7 @@ test "hiding an essential place is refused" with scenarios {
       ]
     }
     `
-  with_map(source, () => {
+  with_source(source, () => {
     expect run_command("map.json out") == CommandResult {
       exit_code: 2,
       stderr: "maplabels: map.json: places[0] (Newcastle) is essential, so it can't be hidden\n",
@@ -557,24 +577,6 @@ test "the lesser of two crossing pins has no room, and nor has one on its own ma
     "  no room for Ayr: blocked by the line of Bude",
     "  no room for Cork: blocked by the marker of Cork",
   ])
-}
-
-test "a label is marked and outlined only at the width where it's pinned" with scenarios {
-  pin = `"Kintra", "overrides": [{"widths": [400], "pin": {"x": -132, "y": -5}}]`
-  with_map(strip.replace("[100]", "[400, 500]").replace(`"Kintra"`, pin), () => {
-    expect run_command("map.json out").exit_code == 0
-    expect saved_layout().count("pinned") == 1
-      and saved_layout().contains(
-        `"text":"Kintra","x":260,"y":15,"width":30,"height":10,`
-          + `"pointer":{"from":{"x":390,"y":20},"to":{"x":290,"y":20}},"pinned":true}`
-      )
-
-    picture = saved("out/preview.svg")
-    expect picture.count(`class="pinned"`) == 1
-    expect picture.contains(
-      `class="pinned" x="260" y="15" width="30" height="10" fill="none" stroke=`
-    )
-  })
 }
 
 test "hide_below hides lower priorities at its width, and keeps an equal one" with scenarios {
@@ -698,7 +700,7 @@ test "an unlisted or repeated width in hide_below is refused" with scenarios {
       "places": [{"name": "Alma", "x": 40, "y": 5, "width": 20, "height": 10, "priority": 5}]
     }
     `
-  with_map(source.replace("ENTRIES", entries), () => {
+  with_source(source.replace("ENTRIES", entries), () => {
     expect run_command("map.json out") == CommandResult {
       exit_code: 2,
       stderr: "maplabels: map.json: hide_below has the width {mistake}\n",
@@ -774,8 +776,8 @@ test "a pin has no room if the line to its nearest point crosses a marker" with 
 
 test "a label can be pinned where the program put it" {
   cork = labels_in(top_edge(""))[2] else panic("Cork has room")
-  pin = "\{\"pin\": \{\"x\": {cork.rect.left - 74}, \"y\": {cork.rect.top - 3}}}"
-  expect labels_in(top_edge(pin))[2] == cork
+  entry = "\{\"pin\": \{\"x\": {cork.rect.left - 74}, \"y\": {cork.rect.top - 3}}}"
+  expect labels_in(top_edge(entry))[2] == cork
 }
 
 test "an essential name's line misses another dot if it can" with scenarios {
@@ -902,7 +904,7 @@ test "a lesser name isn't blamed for what a more important one did" with scenari
       "keep_clear": [{"name": "Fire", "x": 3, "y": 3, "width": 92, "height": 48}]
     }
     `
-  with_map(source, () => {
+  with_source(source, () => {
     printed = run_command("map.json out").stdout
     expect printed.contains(
       "omitted Cork: blocked by the label of Alma, the frame, the area Fire and 1 more\n"
