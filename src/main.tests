@@ -10,10 +10,10 @@ pub fn with_source(source: Str, scene: fn()) {
 
 pub fn with_map(map: MapSource, scene: fn()) { with_source(map.text(), scene) }
 
-fn saved(path: Str) -> Text { read_file(path) else panic("the file wasn't saved") }
+pub fn saved(path: Str) -> Text { read_file(path) else panic("the file wasn't saved") }
 
 // layout.json without its spaces and line breaks.
-fn saved_layout() -> Text { saved("out/layout.json").words().list().join("") }
+pub fn saved_layout() -> Text { saved("out/layout.json").words().list().join("") }
 
 const ardbeg: Place =
   place("Ardbeg", x: 4, y: 10, width: 90, essential: true).or_short("Ard.", 70).with_radius(2)
@@ -212,28 +212,6 @@ test "results that can't be saved exit with 3" with scenarios {
   })
 }
 
-// A map that's one label tall. Each town is a name, its x, its label's width and its priority.
-fn row_of(width: Int, towns: [(Str, Int, Int, Int)]) -> Text {
-  places = towns.map(((name, x, label_width, priority)) => {
-    `{"marker_radius": 5, "y": 5, "height": 10, `
-      + "\"name\": \"{name}\", \"x\": {x}, \"width\": {label_width}, \"priority\": {priority}}"
-  })
-
-  `{"gap": 0, "map": {"height": 10, "width": `
-    + "{width}}, \"widths\": [{width}], \"places\": [{places.join(", ")}]}"
-}
-
-fn six_towns(bude_width: Int = 30, bude_priority: Int = 1, fife_priority: Int = 2) -> Text {
-  row_of(270, [
-    ("Ayr", 5, 30, 3),
-    ("Bude", 55, bude_width, bude_priority),
-    ("Cork", 105, 40, 3),
-    ("Deal", 155, 30, 2),
-    ("Ely", 215, 30, 2),
-    ("Fife", 255, 20, fife_priority),
-  ])
-}
-
 fn expect_exit(exit_code: u8, source: Str, lines: [Str]) {
   stdout = lines.join("\n") + "\n"
   with_source(source, () => {
@@ -242,193 +220,6 @@ fn expect_exit(exit_code: u8, source: Str, lines: [Str]) {
 }
 
 fn expect_printed(source: Str, lines: [Str]) { expect_exit(0, source, lines) }
-
-test "a lesser name doesn't keep the room that a row needs to shift" with scenarios {
-  expect_printed(six_towns(), [
-    "270 px: 5 of 6 names shown, 0 shortened, 0 on a line",
-    "  omitted Bude: blocked by the label of Cork, the label of Ayr, the frame and 2 more",
-  ])
-}
-
-test "a row shifts past a name that's too wide to show" with scenarios {
-  expect_printed(six_towns(bude_width: 999), [
-    "270 px: 5 of 6 names shown, 0 shortened, 0 on a line",
-    "  omitted Bude: blocked by the frame",
-  ])
-}
-
-test "a row doesn't shift if that would cost a more important name" with scenarios {
-  expect_printed(six_towns(bude_priority: 3, fife_priority: 1), [
-    "270 px: 5 of 6 names shown, 0 shortened, 0 on a line",
-    "  omitted Fife: blocked by the label of Ely, the frame, the marker of Ely",
-  ])
-}
-
-test "a name is shortened to save a lesser one, after the row has shifted" with scenarios {
-  short_form = `"Ayr", "short_forms": [{"text": "A.", "width": 10, "height": 10}]`
-  expect_printed(six_towns().replace(`"Ayr"`, short_form), [
-    "270 px: 6 of 6 names shown, 1 shortened, 0 on a line",
-  ])
-}
-
-test "the least important name goes, in whatever order a row is listed" with scenarios {
-  source = row_of(320, [
-    ("Deal", 165, 40, 2),
-    ("Ely", 215, 30, 3),
-    ("Goole", 305, 10, 3),
-    ("Bude", 45, 40, 1),
-    ("Cork", 105, 20, 3),
-    ("Ayr", 5, 30, 3),
-    ("Fife", 265, 40, 2),
-  ])
-  expect_printed(source, [
-    "320 px: 6 of 7 names shown, 0 shortened, 0 on a line",
-    "  omitted Bude: blocked by the label of Cork, the frame, the marker of Cork and 1 more",
-  ])
-}
-
-test "lesser names find room after a row has shifted" with scenarios {
-  source = row_of(320, [
-    ("Deal", 195, 30, 2),
-    ("Ayr", 45, 10, 1),
-    ("Bude", 85, 30, 1),
-    ("Ely", 255, 40, 2),
-    ("Cork", 145, 30, 3),
-    ("Fife", 305, 40, 2),
-  ])
-  expect_printed(source, ["320 px: 6 of 6 names shown, 0 shortened, 0 on a line"])
-}
-
-test "a row shifts again to make room for its least important name" with scenarios {
-  source = row_of(330, [
-    ("Bude", 85, 30, 1),
-    ("Cork", 125, 30, 2),
-    ("Ayr", 45, 10, 3),
-    ("Ely", 215, 30, 3),
-    ("Deal", 165, 20, 2),
-    ("Fife", 255, 30, 2),
-    ("Goole", 285, 20, 2),
-  ])
-  expect_printed(source, ["330 px: 7 of 7 names shown, 0 shortened, 0 on a line"])
-}
-
-const quake: Str = embed "../examples/quake.json"
-
-test "the earthquake map keeps Emeryville ahead of names with no priority" with scenarios {
-  with_source(quake.replace("[300, 480, 760]", "[305]"), () => {
-    expect run_command("map.json out").exit_code == 0
-    expect saved_layout().contains(`"text":"Emeryville"`)
-  })
-}
-
-// Ayr and Bude leave just enough of the shore for Cork, whose point is out in the bay.
-fn bay_with_cork_at(y: Int, height: Int) -> Text {
-  `
-    {
-      "map": {"width": 130, "height": HEIGHT}, "widths": [130], "gap": 0,
-      "places": [
-        {"name": "Ayr", "x": 5, "y": 5, "width": 33, "height": 10, "marker_radius": 5, "priority": 3},
-        {"name": "Bude", "x": 125, "y": 5, "width": 37, "height": 10, "marker_radius": 5,
-          "priority": 3},
-        {"name": "Cork", "x": 50, "y": CORK, "width": 40, "height": 10, "priority": 2}
-      ],
-      "keep_clear": [{"name": "Bay", "x": 0, "y": 10, "width": 130, "height": BAY}]
-    }
-    `
-    .replace("HEIGHT", "{height}")
-    .replace("CORK", "{y}")
-    .replace("BAY", "{height - 10}")
-}
-
-test "a name goes on a line to the room between two others" with scenarios {
-  expect_printed(bay_with_cork_at(30, height: 40), [
-    "130 px: 3 of 3 names shown, 0 shortened, 1 on a line",
-  ])
-}
-
-test "a line reaches room that's 48 pixels beyond the gap" with scenarios {
-  expect_printed(bay_with_cork_at(61, height: 70), [
-    "130 px: 3 of 3 names shown, 0 shortened, 1 on a line",
-  ])
-}
-
-test "a line doesn't reach room that's 49 pixels beyond the gap" with scenarios {
-  expect_printed(bay_with_cork_at(62, height: 70), [
-    "130 px: 2 of 3 names shown, 0 shortened, 0 on a line",
-    "  omitted Cork: blocked by the frame, the area Bay",
-  ])
-}
-
-test "room on a line doesn't go to a lesser name" with scenarios {
-  source = `
-    {
-      "map": {"width": 130, "height": 60}, "widths": [130], "gap": 0,
-      "places": [
-        {"name": "Ayr", "x": 5, "y": 5, "width": 33, "height": 10, "marker_radius": 5,
-          "priority": 3},
-        {"name": "Bude", "x": 125, "y": 5, "width": 37, "height": 10, "marker_radius": 5,
-          "priority": 3},
-        {"name": "Cork", "x": 50, "y": 30, "width": 40, "height": 10, "priority": 2},
-        {"name": "Deal", "x": 63, "y": 30, "width": 40, "height": 10, "priority": 1,
-          "short_forms": [{"text": "D.", "width": 10, "height": 10}]}
-      ],
-      "keep_clear": [
-        {"name": "Bay", "x": 0, "y": 10, "width": 130, "height": 40},
-        {"name": "Key", "x": 0, "y": 50, "width": 58, "height": 10},
-        {"name": "Scale", "x": 68, "y": 50, "width": 62, "height": 10}
-      ]
-    }
-    `
-  expect_printed(source, ["130 px: 4 of 4 names shown, 1 shortened, 2 on a line"])
-}
-
-// Ayr's name runs along the top edge toward Bude's dot. There's more room beyond the bay.
-fn shore(width: Int, gap: Int, ayr_width: Int, bude_width: Int) -> Text {
-  `
-    {
-      "map": {"width": WIDTH, "height": 40}, "widths": [WIDTH], "gap": GAP,
-      "places": [
-        {"name": "Ayr", "x": 5, "y": 5, "width": AYR, "height": 10, "marker_radius": 5},
-        {"name": "Bude", "x": 55, "y": 5, "width": BUDE, "height": 10, "marker_radius": 5}
-      ],
-      "keep_clear": [{"name": "Bay", "x": 0, "y": 10, "width": WIDTH, "height": 20}]
-    }
-    `
-    .replace("WIDTH", "{width}")
-    .replace("GAP", "{gap}")
-    .replace("AYR", "{ayr_width}")
-    .replace("BUDE", "{bude_width}")
-}
-
-fn with_short_ayr(source: Str) -> Text {
-  source.replace(`"Ayr"`, `"Ayr", "short_forms": [{"text": "A.", "width": 10, "height": 10}]`)
-}
-
-test "a name that would read as another dot's goes on a line" with scenarios {
-  expect_printed(shore(90, gap: 0, ayr_width: 40, bude_width: 30), [
-    "90 px: 2 of 2 names shown, 0 shortened, 1 on a line",
-  ])
-}
-
-test "a name that would read as another dot's is shortened before it goes on a line"
-    with scenarios {
-  expect_printed(with_short_ayr(shore(112, gap: 2, ayr_width: 36, bude_width: 50)), [
-    "112 px: 2 of 2 names shown, 1 shortened, 0 on a line",
-  ])
-}
-
-test "no name is dropped, and no width fails, to avoid doubt" with scenarios {
-  source = row_of(165, [("Ayr", 5, 40, 0), ("Bude", 55, 45, 0), ("Cork", 110, 50, 0)])
-  expect_printed(source.replace(`"Ayr"`, `"Ayr", "essential": true`), [
-    "165 px: 3 of 3 names shown, 0 shortened, 0 on a line",
-  ])
-}
-
-test "a name that's one pixel nearer to its own dot stays whole" with scenarios {
-  expect_printed(with_short_ayr(shore(110, gap: 0, ayr_width: 39, bude_width: 50)), [
-    "110 px: 2 of 2 names shown, 0 shortened, 0 on a line",
-  ])
-}
 
 test "a hidden place leaves its room to the others, at that width only" with scenarios {
   source = `
