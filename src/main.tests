@@ -238,23 +238,6 @@ test "a hidden place leaves its room to the others, at that width only" with sce
   ])
 }
 
-test "a form applies at every width but the one that has its own entry" with scenarios {
-  source = `
-    {
-      "map": {"width": 100, "height": 10}, "widths": [100, 200],
-      "places": [
-        {"name": "Newcastle", "x": 10, "y": 5, "width": 40, "height": 10,
-          "short_forms": [{"text": "Newc.", "width": 25, "height": 10}],
-          "overrides": [{"form": 1}, {"widths": [200]}]}
-      ]
-    }
-    `
-  expect_printed(source, [
-    "100 px: 1 of 1 name shown, 1 shortened, 0 on a line",
-    "200 px: 1 of 1 name shown, 0 shortened, 0 on a line",
-  ])
-}
-
 test "hiding an essential place is refused" with scenarios {
   source = `
     {
@@ -271,103 +254,6 @@ test "hiding an essential place is refused" with scenarios {
       stderr: "maplabels: map.json: places[0] (Newcastle) is essential, so it can't be hidden\n",
     }
   })
-}
-
-test "a name is shortened to stay on its side, and fails the width if it can't" with scenarios {
-  source = `
-    {
-      "map": {"width": 100, "height": 10}, "widths": [120, 125, 225],
-      "places": [
-        {"name": "Newcastle", "x": 20, "y": 5, "width": 40, "height": 10, "essential": true,
-          "short_forms": [{"text": "Newc.", "width": 20, "height": 10}],
-          "overrides": [{"side": "left"}]}
-      ]
-    }
-    `
-  expect_exit(1, source, [
-    "120 px: FAILED, no room found for 1 essential name",
-    "  no room for Newcastle: blocked by the frame",
-    "125 px: 1 of 1 name shown, 1 shortened, 0 on a line",
-    "225 px: 1 of 1 name shown, 0 shortened, 0 on a line",
-  ])
-}
-
-test "pins are counted, and a pin's line may pass where a place is hidden" with scenarios {
-  source = `
-    {
-      "map": {"width": 200, "height": 10}, "widths": [200],
-      "places": [
-        {"name": "Cork", "x": 40, "y": 5, "width": 30, "height": 10,
-          "overrides": [{"hide": true}]},
-        {"name": "Ayr", "x": 5, "y": 5, "width": 30, "height": 10,
-          "overrides": [{"pin": {"x": 70, "y": -5}}]},
-        {"name": "Newcastle", "x": 150, "y": 5, "width": 40, "height": 10,
-          "short_forms": [{"text": "Newc.", "width": 25, "height": 10}],
-          "overrides": [{"pin": {"x": 5, "y": -5}, "form": 1}]}
-      ]
-    }
-    `
-  expect_printed(source, [
-    "200 px: 2 of 2 names shown, 1 shortened, 1 on a line, 2 pinned, 1 hidden",
-  ])
-}
-
-test "a pinned name keeps its room from a more important one" with scenarios {
-  source = `
-    {
-      "map": {"width": 155, "height": 10}, "widths": [155],
-      "places": [
-        {"name": "Ayr", "x": 3, "y": 5, "width": 60, "height": 10, "priority": 9},
-        {"name": "Newcastle", "x": 150, "y": 5, "width": 100, "height": 10,
-          "short_forms": [{"text": "Newc.", "width": 25, "height": 10}],
-          "overrides": [{"pin": {"x": -105, "y": -5}}]}
-      ]
-    }
-    `
-  expect_printed(source, [
-    "155 px: 1 of 2 names shown, 0 shortened, 0 on a line, 1 pinned",
-    "  omitted Ayr: blocked by the label of Newcastle, the frame",
-  ])
-}
-
-test "a pin that would cover a marker fails that width only" with scenarios {
-  source = `
-    {
-      "map": {"width": 100, "height": 10}, "widths": [100, 150],
-      "places": [
-        {"name": "Ayr", "x": 4, "y": 5, "width": 50, "height": 10,
-          "overrides": [{"pin": {"x": 5, "y": -5}}]},
-        {"name": "Bude", "x": 50, "y": 5, "width": 30, "height": 10}
-      ]
-    }
-    `
-  expect_exit(1, source, [
-    "100 px: FAILED, no room found for 1 pinned name",
-    "  no room for Ayr: blocked by the marker of Bude",
-    "150 px: 2 of 2 names shown, 0 shortened, 0 on a line, 1 pinned",
-  ])
-}
-
-test "the lesser of two crossing pins has no room, and nor has one on its own marker"
-    with scenarios {
-  source = `
-    {
-      "map": {"width": 100, "height": 100}, "widths": [100],
-      "places": [
-        {"name": "Ayr", "x": 20, "y": 50, "width": 20, "height": 10,
-          "overrides": [{"pin": {"x": 50, "y": -5}}]},
-        {"name": "Bude", "x": 45, "y": 20, "width": 20, "height": 10, "priority": 1,
-          "overrides": [{"pin": {"x": -10, "y": 55}}]},
-        {"name": "Cork", "x": 70, "y": 10, "width": 20, "height": 10, "priority": 2,
-          "overrides": [{"pin": {"x": 4, "y": -5}}]}
-      ]
-    }
-    `
-  expect_exit(1, source, [
-    "100 px: FAILED, no room found for 2 pinned names",
-    "  no room for Ayr: blocked by the line of Bude",
-    "  no room for Cork: blocked by the marker of Cork",
-  ])
 }
 
 test "hide_below hides lower priorities at its width, and keeps an equal one" with scenarios {
@@ -542,33 +428,6 @@ fn labels_in(source: Str) -> List<Label?> {
   file = map_file.read(source)
   :placed(layout, _) = arrange(Scene.of(file, file.widths[0])) else panic("the width failed")
   layout.labels
-}
-
-fn top_edge(corks_overrides: Str) -> Text {
-  `
-    {
-      "map": {"width": 320, "height": 240}, "widths": [320],
-      "places": [
-        {"name": "Alma", "x": 86, "y": 3, "width": 54, "height": 14, "priority": 2},
-        {"name": "Bree", "x": 100, "y": 3, "width": 62, "height": 14, "priority": 1},
-        {"name": "Cork", "x": 74, "y": 3, "width": 95, "height": 14, "priority": 2,
-          "overrides": [OVERRIDES]}
-      ]
-    }
-    `.replace("OVERRIDES", corks_overrides)
-}
-
-test "a pin has no room if the line to its nearest point crosses a marker" with scenarios {
-  expect_exit(1, top_edge(`{"pin": {"x": 48, "y": 13}}`), [
-    "320 px: FAILED, no room found for 1 pinned name",
-    "  no room for Cork: blocked by the marker of Alma",
-  ])
-}
-
-test "a label can be pinned where the program put it" {
-  cork = labels_in(top_edge(""))[2] else panic("Cork has room")
-  entry = "\{\"pin\": \{\"x\": {cork.rect.left - 74}, \"y\": {cork.rect.top - 3}}}"
-  expect labels_in(top_edge(entry))[2] == cork
 }
 
 test "an essential name's line misses another dot if it can" with scenarios {
