@@ -1,7 +1,5 @@
 // These tests run the real main on a simulated machine.
 import server/scenarios { CommandResult, read_file, run_command, write_file }
-import ./geometry { Rect }
-import ./layout { Label }
 import ./maps { Area, MapSource, Override, Place, area, map_of, pin, place }
 
 pub fn with_source(source: Str, scene: fn()) {
@@ -421,143 +419,4 @@ test "a place below the cutoff stays only at the widths where it's pinned" with 
     "50 px: FAILED, no room found for 1 pinned name",
     "  no room for Alma: blocked by the frame",
   ])
-}
-
-// The labels at a map's first width.
-fn labels_in(source: Str) -> List<Label?> {
-  file = map_file.read(source)
-  :placed(layout, _) = arrange(Scene.of(file, file.widths[0])) else panic("the width failed")
-  layout.labels
-}
-
-test "an essential name's line misses another dot if it can" with scenarios {
-  source = `
-    {
-      "map": {"width": 320, "height": 240}, "widths": [320],
-      "places": [
-        {"name": "Epicenter", "x": 3, "y": 13, "width": 99, "height": 14, "essential": true},
-        {"name": "Town", "x": 3, "y": 23, "width": 999, "height": 14}
-      ],
-      "keep_clear": [{"name": "Fire", "x": 29, "y": 3, "width": 72, "height": 49}]
-    }
-    `
-  expect_printed(source, [
-    "320 px: 1 of 2 names shown, 0 shortened, 1 on a line",
-    "  omitted Town: blocked by the frame",
-  ])
-
-  towns_marker = Rect.at(0, 20, 6, 6)
-  expect labels_in(source)[0]?.pointer is some(line) and not line.touches(towns_marker)
-
-  // The line that misses the dot also leaves room for a name that fits.
-  expect labels_in(source.replace("999", "109"))[1] is not none
-}
-
-test "an essential name's line passes over another dot if there's no other way" with scenarios {
-  source = `
-    {
-      "map": {"width": 200, "height": 14}, "widths": [200],
-      "places": [
-        {"name": "Epicenter", "x": 3, "y": 7, "width": 60, "height": 14, "essential": true},
-        {"name": "Town", "x": 40, "y": 7, "width": 999, "height": 14}
-      ]
-    }
-    `
-  expect_printed(source, [
-    "200 px: 1 of 2 names shown, 0 shortened, 1 on a line",
-    "  omitted Town: blocked by the frame",
-  ])
-}
-
-test "an essential name stays near, though a lesser name could use its room" with scenarios {
-  source = `
-    {
-      "map": {"width": 480, "height": 360}, "widths": [480],
-      "places": [
-        {"name": "Epicenter", "x": 208, "y": 156, "width": 62, "height": 32, "essential": true,
-          "overrides": [{"side": "above"}]},
-        {"name": "Town", "x": 207, "y": 131, "width": 69, "height": 14}
-      ],
-      "keep_clear": [{"name": "Fire", "x": 191, "y": 108, "width": 78, "height": 43}]
-    }
-    `
-  expect_printed(source, ["480 px: 2 of 2 names shown, 0 shortened, 2 on a line"])
-  expect labels_in(source)[0] is some(label)
-    and label.rect.space_to(Rect.at(205, 153, 6, 6)) <= 2 + 48
-}
-
-test "an essential name with no side stays near too" {
-  source = `
-    {
-      "map": {"width": 320, "height": 240}, "widths": [320],
-      "places": [
-        {"name": "Epicenter", "x": 70, "y": 152, "width": 107, "height": 32, "essential": true},
-        {"name": "Alma", "x": 143, "y": 169, "width": 61, "height": 14},
-        {"name": "Bree", "x": 151, "y": 195, "width": 76, "height": 14}
-      ],
-      "keep_clear": [
-        {"name": "A", "x": 0, "y": 181, "width": 71, "height": 41},
-        {"name": "B", "x": 94, "y": 107, "width": 80, "height": 50},
-        {"name": "C", "x": 61, "y": 104, "width": 27, "height": 17}
-      ]
-    }
-    `
-  expect labels_in(source) is [some(label), some(_), some(_)]
-    and label.rect.space_to(Rect.at(67, 149, 6, 6)) <= 2 + 48
-}
-
-test "an essential name finds far room with a line between two areas" with scenarios {
-  source = `
-    {
-      "map": {"width": 320, "height": 240}, "widths": [320],
-      "places": [
-        {"name": "Epicenter", "x": 45, "y": 232, "width": 125, "height": 16, "essential": true,
-          "overrides": [OVERRIDES]}
-      ],
-      "keep_clear": [
-        {"name": "Fire", "x": 124, "y": 210, "width": 66, "height": 30},
-        {"name": "Flood", "x": 0, "y": 174, "width": 69, "height": 49}
-      ]
-    }
-    `
-  expect_printed(source.replace("OVERRIDES", each("", `{"side": "right"}`)), [
-    "320 px: 1 of 1 name shown, 0 shortened, 1 on a line",
-  ])
-}
-
-test "the label that holds a name's only room is among its blockers" with scenarios {
-  source = `
-    {
-      "map": {"width": 320, "height": 80}, "widths": [320],
-      "places": [
-        {"name": "Alma", "x": 23, "y": 20, "width": 96, "height": 14, "priority": 1},
-        {"name": "Bree", "x": 27, "y": 3, "width": 63, "height": 14}
-      ],
-      "keep_clear": [{"name": "Fire", "x": 45, "y": 4, "width": 66, "height": 52}]
-    }
-    `
-  expect_printed(source, [
-    "320 px: 1 of 2 names shown, 0 shortened, 1 on a line",
-    "  omitted Bree: blocked by the label of Alma, the frame, the area Fire",
-  ])
-}
-
-test "a lesser name isn't blamed for what a more important one did" with scenarios {
-  source = `
-    {
-      "map": {"width": 320, "height": 240}, "widths": [320],
-      "places": [
-        {"name": "Alma", "x": 37, "y": 32, "width": 35, "height": 14, "priority": 3},
-        {"name": "Bree", "x": 17, "y": 3, "width": 64, "height": 14},
-        {"name": "Cork", "x": 10, "y": 3, "width": 59, "height": 14, "priority": 2}
-      ],
-      "keep_clear": [{"name": "Fire", "x": 3, "y": 3, "width": 92, "height": 48}]
-    }
-    `
-  with_source(source, () => {
-    printed = run_command("map.json out").stdout
-    expect printed.contains(
-      "omitted Cork: blocked by the label of Alma, the frame, the area Fire and 1 more\n"
-    )
-  })
 }

@@ -1,6 +1,6 @@
 // These tests run the real main, on maps whose names compete for room.
 import server/scenarios { run_command }
-import ./main { saved_layout, with_source }
+import ./main { saved_layout, with_map, with_source }
 import ./maps { MapSource, Place, area, map_of, place }
 import ./runs { expect_printed }
 
@@ -178,4 +178,27 @@ test "a name that's one pixel nearer to its own dot stays whole" with scenarios 
   expect_printed(with_short_ayr(shore(110, gap: 0, ayr_width: 39, bude_width: 50)), [
     "110 px: 2 of 2 names shown, 0 shortened, 0 on a line",
   ])
+}
+
+test "the label that holds a name's only room is among its blockers" with scenarios {
+  map = map_of(320, 80, [
+    place("Alma", x: 23, y: 20, width: 96, height: 14, priority: 1),
+    place("Bree", x: 27, y: 3, width: 63, height: 14),
+  ]).keeping_clear([area("Fire", x: 45, y: 4, width: 66, height: 52)])
+  expect_printed(map, [
+    "320 px: 1 of 2 names shown, 0 shortened, 1 on a line",
+    "  omitted Bree: blocked by the label of Alma, the frame, the area Fire",
+  ])
+}
+
+test "a lesser name isn't blamed for what a more important one did" with scenarios {
+  map = map_of(320, 240, [
+    place("Alma", x: 37, y: 32, width: 35, height: 14, priority: 3),
+    place("Bree", x: 17, y: 3, width: 64, height: 14),
+    place("Cork", x: 10, y: 3, width: 59, height: 14, priority: 2),
+  ]).keeping_clear([area("Fire", x: 3, y: 3, width: 92, height: 48)])
+  with_map(map, () => {
+    expect run_command("map.json out").stdout
+      .contains("omitted Cork: blocked by the label of Alma, the frame, the area Fire and 1 more\n")
+  })
 }
