@@ -1,4 +1,5 @@
-// These tests run the real main on a simulated machine.
+// These tests run the real main on a simulated machine, and check what it prints, saves and exits
+// with. The files main_*.tests do so for the rules of the arrangement.
 import server/scenarios { CommandResult, read_file, run_command, write_file }
 import ./maps { Area, MapSource, Override, Place, area, map_of, pin, place }
 
@@ -208,215 +209,4 @@ test "results that can't be saved exit with 3" with scenarios {
     result = run_command("map.json out")
     expect result.exit_code == 3 and result.stdout == ""
   })
-}
-
-fn expect_exit(exit_code: u8, source: Str, lines: [Str]) {
-  stdout = lines.join("\n") + "\n"
-  with_source(source, () => {
-    expect run_command("map.json out") == CommandResult { exit_code, stdout }
-  })
-}
-
-fn expect_printed(source: Str, lines: [Str]) { expect_exit(0, source, lines) }
-
-test "a hidden place leaves its room to the others, at that width only" with scenarios {
-  source = `
-    {
-      "map": {"width": 100, "height": 10}, "widths": [100, 150],
-      "places": [
-        {"name": "Bude", "x": 50, "y": 5, "width": 60, "height": 10,
-          "overrides": [{"widths": [100], "hide": true}]},
-        {"name": "Ayr", "x": 4, "y": 5, "width": 50, "height": 10}
-      ]
-    }
-    `
-  expect_printed(source, [
-    "100 px: 1 of 1 name shown, 0 shortened, 0 on a line, 1 hidden",
-    "150 px: 2 of 2 names shown, 0 shortened, 0 on a line",
-  ])
-}
-
-test "hiding an essential place is refused" with scenarios {
-  source = `
-    {
-      "map": {"width": 100, "height": 10}, "widths": [100, 200],
-      "places": [
-        {"name": "Newcastle", "x": 10, "y": 5, "width": 40, "height": 10, "essential": true,
-          "overrides": [{"widths": [100], "hide": true}]}
-      ]
-    }
-    `
-  with_source(source, () => {
-    expect run_command("map.json out") == CommandResult {
-      exit_code: 2,
-      stderr: "maplabels: map.json: places[0] (Newcastle) is essential, so it can't be hidden\n",
-    }
-  })
-}
-
-test "hide_below hides lower priorities at its width, and keeps an equal one" with scenarios {
-  source = `
-    {
-      "map": {"width": 400, "height": 10}, "widths": [400, 410],
-      "hide_below": [{"width": 400, "priority": 3}],
-      "places": [
-        {"name": "Alma", "x": 40, "y": 5, "width": 20, "height": 10, "priority": 5},
-        {"name": "Bree", "x": 140, "y": 5, "width": 20, "height": 10, "priority": 3},
-        {"name": "Cole", "x": 240, "y": 5, "width": 20, "height": 10, "priority": 2},
-        {"name": "Dunn", "x": 340, "y": 5, "width": 20, "height": 10}
-      ]
-    }
-    `
-  expect_printed(source, [
-    "400 px: 2 of 2 names shown, 0 shortened, 0 on a line, 2 hidden",
-    "410 px: 4 of 4 names shown, 0 shortened, 0 on a line",
-  ])
-}
-
-test "a place below the cutoff leaves its marker's room to the others" with scenarios {
-  source = `
-    {
-      "map": {"width": 100, "height": 10}, "widths": [100, 101],
-      "hide_below": [{"width": 100, "priority": 2}],
-      "places": [
-        {"name": "Bree", "x": 45, "y": 5, "width": 20, "height": 10, "priority": 1},
-        {"name": "Almaville", "x": 3, "y": 5, "width": 60, "height": 10, "priority": 4,
-          "short_forms": [{"text": "Alma", "width": 20, "height": 10}]}
-      ]
-    }
-    `
-  expect_printed(source, [
-    "100 px: 1 of 1 name shown, 0 shortened, 0 on a line, 1 hidden",
-    "101 px: 2 of 2 names shown, 1 shortened, 0 on a line",
-  ])
-}
-
-test "cutoffs may be zero or negative, and come in any order" with scenarios {
-  source = `
-    {
-      "map": {"width": 300, "height": 10}, "widths": [300, 303, 306],
-      "hide_below": [{"width": 306, "priority": -2}, {"width": 300, "priority": 0},
-        {"width": 303, "priority": -1}],
-      "places": [
-        {"name": "Alma", "x": 40, "y": 5, "width": 20, "height": 10},
-        {"name": "Bree", "x": 140, "y": 5, "width": 20, "height": 10, "priority": -1},
-        {"name": "Cole", "x": 240, "y": 5, "width": 20, "height": 10, "priority": -2}
-      ]
-    }
-    `
-  expect_printed(source, [
-    "300 px: 1 of 1 name shown, 0 shortened, 0 on a line, 2 hidden",
-    "303 px: 2 of 2 names shown, 0 shortened, 0 on a line, 1 hidden",
-    "306 px: 3 of 3 names shown, 0 shortened, 0 on a line",
-  ])
-}
-
-test "a place is hidden once, and no form, side or false hide brings it back" with scenarios {
-  source = `
-    {
-      "map": {"width": 500, "height": 10}, "widths": [500],
-      "hide_below": [{"width": 500, "priority": 2}],
-      "places": [
-        {"name": "Alma", "x": 40, "y": 5, "width": 20, "height": 10, "priority": 9,
-          "overrides": [{"hide": true}]},
-        {"name": "Bree", "x": 140, "y": 5, "width": 20, "height": 10, "priority": 1,
-          "overrides": [{"widths": [500], "hide": true}]},
-        {"name": "Cole", "x": 240, "y": 5, "width": 20, "height": 10, "priority": 1,
-          "overrides": [{"form": 0, "side": "left"}]},
-        {"name": "Dunn", "x": 340, "y": 5, "width": 20, "height": 10, "priority": 1,
-          "overrides": [{"widths": [500], "hide": false}]},
-        {"name": "Erie", "x": 440, "y": 5, "width": 20, "height": 10, "priority": 2}
-      ]
-    }
-    `
-  expect_printed(source, ["500 px: 1 of 1 name shown, 0 shortened, 0 on a line, 4 hidden"])
-}
-
-test "a place at the cutoff may be omitted, and a width with nothing left is placed"
-    with scenarios {
-  source = `
-    {
-      "map": {"width": 100, "height": 10}, "widths": [100, 101],
-      "hide_below": [{"width": 100, "priority": 4}, {"width": 101, "priority": 5}],
-      "places": [
-        {"name": "Bree", "x": 20, "y": 5, "width": 20, "height": 10, "priority": 1},
-        {"name": "Alma", "x": 50, "y": 5, "width": 120, "height": 10, "priority": 4}
-      ]
-    }
-    `
-  expect_printed(source, [
-    "100 px: 0 of 1 name shown, 0 shortened, 0 on a line, 1 hidden",
-    "  omitted Alma: blocked by the frame",
-    "101 px: 0 of 0 names shown, 0 shortened, 0 on a line, 2 hidden",
-  ])
-}
-
-test "an empty hide_below hides nothing" with scenarios {
-  source = `
-    {
-      "map": {"width": 200, "height": 10}, "widths": [200], "hide_below": [],
-      "places": [
-        {"name": "Alma", "x": 40, "y": 5, "width": 20, "height": 10, "priority": -7},
-        {"name": "Bree", "x": 140, "y": 5, "width": 20, "height": 10}
-      ]
-    }
-    `
-  expect_printed(source, ["200 px: 2 of 2 names shown, 0 shortened, 0 on a line"])
-}
-
-test "an unlisted or repeated width in hide_below is refused" with scenarios {
-  (entries, mistake) = each(
-    (`{"width": 777, "priority": 1}`, "777, which the map doesn't list"),
-    (`{"width": 200, "priority": 1}, {"width": 200, "priority": 1}`, "200 twice"),
-  )
-  source = `
-    {
-      "map": {"width": 200, "height": 10}, "widths": [200], "hide_below": [ENTRIES],
-      "places": [{"name": "Alma", "x": 40, "y": 5, "width": 20, "height": 10, "priority": 5}]
-    }
-    `
-  with_source(source.replace("ENTRIES", entries), () => {
-    expect run_command("map.json out") == CommandResult {
-      exit_code: 2,
-      stderr: "maplabels: map.json: hide_below has the width {mistake}\n",
-    }
-  })
-}
-
-test "an essential place below the cutoff is shown, or else fails the width" with scenarios {
-  source = `
-    {
-      "map": {"width": 100, "height": 10}, "widths": [100, 50],
-      "hide_below": [{"width": 100, "priority": 3}, {"width": 50, "priority": 3}],
-      "places": [
-        {"name": "Alma", "x": 4, "y": 5, "width": 60, "height": 10, "essential": true},
-        {"name": "Bree", "x": 50, "y": 5, "width": 20, "height": 10, "priority": 2}
-      ]
-    }
-    `
-  expect_exit(1, source, [
-    "100 px: 1 of 1 name shown, 0 shortened, 0 on a line, 1 hidden",
-    "50 px: FAILED, no room found for 1 essential name",
-    "  no room for Alma: blocked by the frame",
-  ])
-}
-
-test "a place below the cutoff stays only at the widths where it's pinned" with scenarios {
-  source = `
-    {
-      "map": {"width": 100, "height": 10}, "widths": [100, 101, 50],
-      "hide_below": [{"width": 100, "priority": 3}, {"width": 101, "priority": 3},
-        {"width": 50, "priority": 3}],
-      "places": [
-        {"name": "Alma", "x": 4, "y": 5, "width": 60, "height": 10,
-          "overrides": [{"pin": {"x": 5, "y": -5}, "form": 0}, {"widths": [101]}]}
-      ]
-    }
-    `
-  expect_exit(1, source, [
-    "100 px: 1 of 1 name shown, 0 shortened, 0 on a line, 1 pinned",
-    "101 px: 0 of 0 names shown, 0 shortened, 0 on a line, 1 hidden",
-    "50 px: FAILED, no room found for 1 pinned name",
-    "  no room for Alma: blocked by the frame",
-  ])
 }

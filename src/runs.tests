@@ -14,6 +14,13 @@ pub fn expect_exit(exit_code: u8, map: MapSource, lines: [Str]) {
 
 pub fn expect_printed(map: MapSource, lines: [Str]) { expect_exit(0, map, lines) }
 
+pub fn expect_refused(map: MapSource, mistake: Str) {
+  with_map(map, () => {
+    expect run_command("map.json out")
+      == CommandResult { exit_code: 2, stderr: "maplabels: map.json: {mistake}\n" }
+  })
+}
+
 data SavedLayout { widths: List<SavedWidth> }
 data SavedWidth { labels: List<SavedLabel> }
 
