@@ -2,6 +2,7 @@
 // with. The files main_*.tests do so for the rules of the arrangement.
 import server/scenarios { CommandResult, read_file, run_command, write_file }
 import ./maps { Area, MapSource, Override, Place, area, map_of, pin, place }
+import ./runs { expect_printed }
 
 pub fn with_source(source: Str, scene: fn()) {
   scenarios.run(main, autostart: false, files: [("map.json", source)], scene)
@@ -50,6 +51,20 @@ test "the most important omitted name is printed first" with scenarios {
         + "  omitted Kintra: blocked by the frame\n"
         + "  omitted Ardbeg: blocked by the frame\n"
   })
+}
+
+test "a name with no priority is printed between a higher and a negative one" with scenarios {
+  map = map_of(100, 10, [
+    place("Alma", x: 20, width: 101, priority: -1),
+    place("Port\nEllen", x: 50, width: 101, priority: 2),
+    place("Cork", x: 80, width: 101),
+  ])
+  expect_printed(map, [
+    "100 px: 0 of 3 names shown, 0 shortened, 0 on a line",
+    "  omitted Port Ellen: blocked by the frame",
+    "  omitted Cork: blocked by the frame",
+    "  omitted Alma: blocked by the frame",
+  ])
 }
 
 test "a pointer line is saved and drawn" with scenarios {
@@ -188,6 +203,19 @@ test "bad input exits with 2, and saves nothing" with scenarios {
       == CommandResult { exit_code: 2, stderr: "maplabels: \"x\": no such file or folder\n" }
     expect run_command("map.json").exit_code == 2
     expect read_file("out/layout.json") is none
+  })
+}
+
+test "a misspelled field is refused by name" with scenarios {
+  source = `
+    {
+      "map": {"width": 100, "height": 10}, "widths": [100],
+      "places": [{"name": "Alma", "x": 3, "y": 5, "width": 60, "height": 10, "esential": true}]
+    }
+    `
+  with_source(source, () => {
+    result = run_command("map.json out")
+    expect result.exit_code == 2 and result.stdout == "" and result.stderr.contains("esential")
   })
 }
 

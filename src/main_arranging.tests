@@ -1,7 +1,7 @@
 // These tests run the real main, on maps whose names compete for room.
 import server/scenarios { run_command }
 import ./main { saved_layout, with_map, with_source }
-import ./maps { MapSource, Place, area, map_of, place }
+import ./maps { Area, MapSource, Place, area, map_of, place }
 import ./runs { expect_printed }
 
 // A place on the map's top edge, whose marker is as tall as its label.
@@ -177,6 +177,24 @@ test "no name is dropped, and no width fails, to avoid doubt" with scenarios {
 test "a name that's one pixel nearer to its own dot stays whole" with scenarios {
   expect_printed(with_short_ayr(shore(110, gap: 0, ayr_width: 39, bude_width: 50)), [
     "110 px: 2 of 2 names shown, 0 shortened, 0 on a line",
+  ])
+}
+
+test "a legend stays in its corner, so one more pixel of width makes room" with scenarios {
+  legend = Area { name: "Legend", corner: "top_right", x: 0, y: 0, width: 34, height: 10 }
+  map = map_of(100, 10, [place("Alma", x: 3, width: 60)]).keeping_clear([legend])
+  expect_printed(map.at([101, 102]), [
+    "101 px: 0 of 1 name shown, 0 shortened, 0 on a line",
+    "  omitted Alma: blocked by the frame, the area Legend",
+    "102 px: 1 of 1 name shown, 0 shortened, 0 on a line",
+  ])
+}
+
+test "a name that's a tenth of a pixel too wide is shortened" with scenarios {
+  newcastle = Place { ..place("Newcastle", x: 3), width: 92.1 }.or_short("Newc.", 30)
+  expect_printed(map_of(100, 10, [newcastle]).at([100, 101]), [
+    "100 px: 1 of 1 name shown, 1 shortened, 0 on a line",
+    "101 px: 1 of 1 name shown, 0 shortened, 0 on a line",
   ])
 }
 

@@ -104,6 +104,24 @@ test "an essential place below the cutoff is shown, or else fails the width" wit
   ])
 }
 
+test "hiding a minor place doesn't save a width that's too narrow for an essential name"
+    with scenarios {
+  places = [place("Epicenter", x: 4, width: 89, essential: true), place("Bree", x: 50, priority: 2)]
+  expect_exit(1, map_of(100, 10, places).at([100, 96]).hiding_below([(100, 3), (96, 3)]), [
+    "100 px: 1 of 1 name shown, 0 shortened, 0 on a line, 1 hidden",
+    "96 px: FAILED, no room found for 1 essential name",
+    "  no room for Epicenter: blocked by the frame",
+  ])
+}
+
+test "a pin for one width keeps a place below the cutoff only there" with scenarios {
+  alma = place("Alma", x: 4, width: 60).overruled([Override { ..pin(5, -5), widths: [100] }])
+  expect_printed(map_of(100, 10, [alma]).at([100, 101]).hiding_below([(100, 1), (101, 1)]), [
+    "100 px: 1 of 1 name shown, 0 shortened, 0 on a line, 1 pinned",
+    "101 px: 0 of 0 names shown, 0 shortened, 0 on a line, 1 hidden",
+  ])
+}
+
 test "a place below the cutoff stays only at the widths where it's pinned" with scenarios {
   alma = place("Alma", x: 4, width: 60)
     .overruled([Override { ..pin(5, -5), form: 0 }, Override { widths: [101] }])

@@ -47,6 +47,17 @@ test "a pinned name keeps its room from a more important one" with scenarios {
   ])
 }
 
+test "a pinned name keeps its room from an essential one, and the width fails" with scenarios {
+  map = map_of(100, 10, [
+    place("Epicenter", x: 3, width: 60, essential: true),
+    place("Bree", x: 97, width: 60).pinned(-65, -5),
+  ])
+  expect_exit(1, map, [
+    "100 px: FAILED, no room found for 1 essential name",
+    "  no room for Epicenter: blocked by the label of Bree, the frame, the marker of Bree",
+  ])
+}
+
 test "a pin that would cover a marker fails that width only" with scenarios {
   places = [place("Ayr", x: 4, width: 50).pinned(5, -5), place("Bude", x: 50, width: 30)]
   expect_exit(1, map_of(100, 10, places).at([100, 150]), [
