@@ -1,7 +1,6 @@
 #!/usr/bin/env python3
 """Tries 10,000 places in clusters, where thousands of markers lie around each name."""
 import random
-import resource
 
 from checks import run, scattered
 
@@ -14,7 +13,5 @@ for index, place in enumerate(source["places"]):
     x, y = (250, 250) if index % 5 else (750, 450)
     place.update(x=round(rng.gauss(x, 40)), y=round(rng.gauss(y, 40)))
 
-phone, tablet, desktop = run(source, exit_code=0)
+phone, tablet, desktop = run(source, exit_code=0, most_cpu_seconds=MOST_CPU_SECONDS)
 assert 15 <= len(phone["labels"]) < len(tablet["labels"]) < len(desktop["labels"])
-seconds = resource.getrusage(resource.RUSAGE_CHILDREN).ru_utime
-assert seconds < MOST_CPU_SECONDS, f"it took {seconds:.0f} seconds"

@@ -93,57 +93,78 @@ def saved():
     return [Path("out", name).read_bytes() for name in ("layout.json", "preview.svg")]
 
 
-seeds = range(int(sys.argv[1]) if sys.argv[1:] else 500)
-results = []
-for seed in seeds:
-    print("seed", seed)
-    source = odd_map(random.Random(seed))
-    first, second = run(source)
-    results += [first, second]
+def check_repeatable(source, second):
+    """The file that was just run gives the same results again, and its second width does so alone."""
+    before = saved()
+    run(source)
+    assert saved() == before
+    assert run(dict(source, widths=source["widths"][1:])) == [second]
 
-    # The same file gives the same results, and a width's don't depend on the other widths.
-    if seed % 5 == 0:
-        before = saved()
-        run(source)
-        assert saved() == before
-        assert run(dict(source, widths=source["widths"][1:])) == [second]
 
-    if seed % 5 == 1 and first["status"] == "placed":
-        check_can_be_pinned(source, first)
+def labels_in(results):
+    return [label for result in results for label in result.get("labels", [])]
 
-# A program that placed nothing would pass the checks, so see that they had work to do.
-labels = [label for result in results for label in result.get("labels", [])]
-assert sum("pointer" in label for label in labels) >= 100 and len(labels) >= 1000
-assert any(result.get("omitted") for result in results)
-assert any(result["status"] == "failed" for result in results)
 
-results = []
-for seed in seeds:
-    print("seed", seed, "with overrides")
-    rng = random.Random(seed)
-    source = overrule(odd_map(rng), rng)
-    first, second = run(source)
-    results += [first, second]
-    check_as_if_deleted(source, first)
+def try_plain_maps(seeds):
+    results = []
+    for seed in seeds:
+        print("seed", seed)
+        source = odd_map(random.Random(seed))
+        first, second = run(source)
+        results += [first, second]
+        if seed % 5 == 0:
+            check_repeatable(source, second)
+        if seed % 5 == 1 and first["status"] == "placed":
+            check_can_be_pinned(source, first)
 
-pins = [label for result in results for label in result.get("labels", []) if "pinned" in label]
-assert sum("pointer" in pin for pin in pins) >= 20 and sum("pointer" not in pin for pin in pins) >= 20
-assert sum("hidden" in result for result in results) >= 100
+    # A program that placed nothing would pass the checks, so see that they had work to do.
+    labels = labels_in(results)
+    assert sum("pointer" in label for label in labels) >= 100 and len(labels) >= 1000
+    assert any(result.get("omitted") for result in results)
+    assert any(result["status"] == "failed" for result in results)
 
-spared = []
-for seed in seeds[::2]:
-    print("seed", seed, "with hide_below")
-    rng = random.Random(seed)
-    plain = overrule(odd_map(rng), rng)
-    named, cutoff = rng.randrange(2), rng.randrange(-2, 4)
-    source = dict(plain, hide_below=[{"width": plain["widths"][named], "priority": cutoff}])
-    results = run(source)
-    check_as_if_deleted(source, results[named])
-    labels = results[named].get("labels", [])
-    spared += [label for label in labels if source["places"][label["place"]]["priority"] < cutoff]
 
-    # The width that isn't named gives the same results as without the setting.
-    assert results[1 - named] == run(plain)[1 - named]
+def try_overrides(seeds):
+    results = []
+    for seed in seeds:
+        print("seed", seed, "with overrides")
+        rng = random.Random(seed)
+        source = overrule(odd_map(rng), rng)
+        first, second = run(source)
+        results += [first, second]
+        check_as_if_deleted(source, first)
 
-# Both pinned and essential names were shown from below a cutoff.
-assert sum("pinned" in label for label in spared) >= 5 and sum("pinned" not in label for label in spared) >= 5
+    pins = [label for label in labels_in(results) if "pinned" in label]
+    assert sum("pointer" in pin for pin in pins) >= 20 and sum("pointer" not in pin for pin in pins) >= 20
+    assert sum("hidden" in result for result in results) >= 100
+
+
+def try_hide_below(seeds):
+    spared = []
+    for seed in seeds:
+        print("seed", seed, "with hide_below")
+        rng = random.Random(seed)
+        plain = overrule(odd_map(rng), rng)
+        named, cutoff = rng.randrange(2), rng.randrange(-2, 4)
+        source = dict(plain, hide_below=[{"width": plain["widths"][named], "priority": cutoff}])
+        results = run(source)
+        check_as_if_deleted(source, results[named])
+        labels = results[named].get("labels", [])
+        spared += [label for label in labels if source["places"][label["place"]]["priority"] < cutoff]
+
+        # The width that isn't named gives the same results as without the setting.
+        assert results[1 - named] == run(plain)[1 - named]
+
+    # Both pinned and essential names were shown from below a cutoff.
+    assert sum("pinned" in label for label in spared) >= 5 and sum("pinned" not in label for label in spared) >= 5
+
+
+def main():
+    seeds = range(int(sys.argv[1]) if sys.argv[1:] else 500)
+    try_plain_maps(seeds)
+    try_overrides(seeds)
+    try_hide_below(seeds[::2])
+
+
+if __name__ == "__main__":
+    main()
