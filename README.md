@@ -1,21 +1,37 @@
 # maplabels
 
-Arranges the place names on a news map at several screen widths. It moves a name, shortens it or
-connects it by a line, and drops it only if it finds no room in any of those ways.
+maplabels arranges the place names on a news map at several screen widths, so that a map that reads
+well on a desktop doesn't become a heap of names on a phone. You give it the points, the size of each
+name, your approved short forms and your priorities. It moves a name, shortens it or connects it by a
+line, and drops it only if it finds no room in any of those ways. It never drops a place that you call
+essential, and reports the width as failed instead.
+
+## Running it
+
+The command takes a map file and a folder for the results. From the top of this project, build it and
+try it on a map of an earthquake:
 
     stet build -o tmp/maplabels
     tmp/maplabels examples/quake.json tmp/quake
 
-That saves `layout.json` and `preview.svg` in tmp/quake, and prints what was omitted:
+The second command prints how each width went, and what blocked each name that it omitted:
 
     300 px: 36 of 38 names shown, 5 shortened, 13 on a line
       omitted San Bruno: blocked by the label of San Mateo, the label of South San Francisco, the label of Daly City and 17 more
-      …
+      omitted Orinda: blocked by the label of Piedmont, the label of Berkeley, the label of San Rafael and 20 more
+    480 px: 38 of 38 names shown, 0 shortened, 0 on a line
+    760 px: 38 of 38 names shown, 0 shortened, 0 on a line
 
-It exits with 0 if every width holds its essential places and pins, 1 if a width failed (the others
-are still saved), 2 for a mistake in the input, and 3 if the results couldn't be written.
+It also saves two files in tmp/quake. `layout.json` has the coordinates for your page to draw, and
+`preview.svg` is a picture that you can open in a browser.
+
+It exits with 0 if every width holds its essential places and the labels that you pinned, and with 1 if
+a width failed, though the others are still saved. It exits with 2 for a mistake in the input, and with
+3 if the results couldn't be written.
 
 ## The map file
+
+The map file is JSON. This one has two places, and two areas that labels have to keep clear of.
 
 ```json
 {
@@ -47,6 +63,26 @@ are still saved), 2 for a mistake in the input, and 3 if the results couldn't be
 | `gap` | The pixels that a label keeps from markers and other labels. The default is 2. |
 | `hide_below` | Hides the minor places at some widths, as below. Optional. |
 
+## The results
+
+`layout.json` has an entry in `widths` for each width, in whole pixels from the frame's top left.
+
+- With `"status": "placed"`, the entry has `markers` (`x`, `y`, `radius`), `labels` (`text`, `x`, `y`,
+  `width`, `height`, and for some a `pointer` with `from` and `to`, or `"pinned": true`) and `omitted`.
+- With `"status": "failed"`, it has no coordinates, and `unplaced` lists the pins that have no room,
+  or else the essential names that found none.
+- With either, `hidden` lists any hidden places by `place` and `name`. They appear nowhere else.
+- Each omitted or unplaced name has `blocked_by`, whose kinds are `label`, `pointer`, `marker`,
+  `keep_clear` and `frame`. `place` and `area` are positions in your lists, counted from 0.
+- Except for a pin, which has one blocker, the listed things alone leave the name no room. Labels and
+  lines come first, and those of less important, unpinned names aren't listed.
+
+`preview.svg` shows every width at its real size. Essential places are red, places without their
+names are gray, and on a failed width a ring marks each name that found no room. Pinned labels have a
+blue outline, and hidden places are left out.
+
+## How names are chosen
+
 Less important names never cost you a more important one, unless you pin them. A name that would be
 shown if all the lesser, unpinned ones were too wide to show is shown with them too, unless it gave
 way to a more important name. It may still be moved, shortened, put on a line or made doubtful to
@@ -68,6 +104,8 @@ An unpinned essential name has two freedoms that others don't:
   avoids that.
 
 ## Overruling the arrangement
+
+A place's `overrides` can choose its form or its side, pin its label or hide it.
 
 ```json
 "overrides": [{"side": "left"},
@@ -101,7 +139,7 @@ goes from the dot's rim to the label's point nearest the dot's center, pinned or
 
 ## Hiding the minor places
 
-At the top level of the map file:
+To hide the minor places at some widths, add this at the top level of the map file:
 
 ```json
 "hide_below": [{"width": 300, "priority": 3}, {"width": 480, "priority": 1}]
@@ -113,30 +151,12 @@ at exactly that priority stays. Each width has to be one of the map's, and may b
 **Essential places stay, and so do places that are pinned at that width,** whatever their priority. A
 `form`, a `side` or `"hide": false` doesn't bring a place back.
 
-## The results
-
-`layout.json` has an entry in `widths` for each width, in whole pixels from the frame's top left.
-
-- With `"status": "placed"`, it has `markers` (`x`, `y`, `radius`), `labels` (`text`, `x`, `y`,
-  `width`, `height`, and for some a `pointer` with `from` and `to`, or `"pinned": true`) and `omitted`.
-- With `"status": "failed"`, it has no coordinates, and `unplaced` lists the pins that have no room,
-  or else the essential names that found none.
-- With either, `hidden` lists any hidden places by `place` and `name`. They appear nowhere else.
-- Each omitted or unplaced name has `blocked_by`, whose kinds are `label`, `pointer`, `marker`,
-  `keep_clear` and `frame`. `place` and `area` are positions in your lists, counted from 0.
-- Except for a pin, which has one blocker, the listed things alone leave the name no room. Labels and
-  lines come first, and those of less important, unpinned names aren't listed.
-
-`preview.svg` shows every width at its real size. Essential places are red, places without their
-names are gray, and on a failed width a ring marks each name that found no room. Pinned labels have a
-blue outline, and hidden places are left out.
-
-## What's certain
+## What is proved and what is only tested
 
 Here a label is a box of the size that you gave, since the program never measures text. A marker is
 the square around its dot.
 
-**Checked on every run, by a check that's proved to miss nothing.** If a placed width ever broke one
+**These rules are checked on every run, by a check that's proved to miss nothing.** If a placed width ever broke one
 of these rules, the program would stop with an error and save nothing.
 
 - No label overlaps another label, a marker or an area to keep clear, or leaves the frame, by even one
@@ -153,7 +173,7 @@ of these rules, the program would stop with an error and save nothing.
   exactly when it's beyond the gap.
 - Each label has the size of the name or short form that it shows.
 
-**Proved,** from the map as it was read to the text that's saved as `layout.json`.
+**The following is proved,** from the map as it was read to the text that's saved as `layout.json`.
 
 - Each of your widths is saved, in your order. A placed one was checked against your own map: every
   area, your gap, and every place that isn't hidden there, with its short forms and its override.
@@ -175,30 +195,32 @@ of these rules, the program would stop with an error and save nothing.
 The proofs cover only what's saved. They don't say that a name had to be omitted, that a width had to
 fail, or that the program never stops with an error.
 
-**Only tested.**
+**The rest is only tested.** The tests check these things on examples, and most of them on randomly
+drawn maps too, but nothing proves them.
 
-- Reading the file's JSON and refusing mistakes, where the results go, and the exit codes.
-- The preview, which is compared with `layout.json`, and what's printed.
-- That each blocker listed is really in the way, and that together they leave the name no room.
-- That a pin fails a width only if it has no room, taken in order of importance.
-- That every line goes from the dot's rim to the label's nearest point, that an unpinned label at
-  exactly the gap has none, and that labels can be pinned where they are.
-- That an essential name goes far away, or has its line over another dot, only as described above.
-- That hiding a place arranges the others just as deleting it would, and that `hide_below` changes
-  nothing at a width that it doesn't name.
-- That less important names never cost a more important one. The tests excuse a lost name only if a
-  more important one that's newly shown, or newly within 48 pixels, is in its way, or has pushed another
-  such name into its way.
-- That the same file gives the same results, and that a width's don't depend on the other widths.
-- That no name is omitted or unplaced while it has room, at any pixel beside its marker or on a line,
-  that's free or held only by lesser names. For an essential name, that's anywhere in the frame.
-- That no unpinned label is doubtful while there's free room where it would be clear.
-- That an unpinned name is beside its marker, in the best form that fits there, if it has free room
-  there that's no less clear.
-- That avoiding doubt costs no name. Room is found without regard to doubt, and labels are made clear
+- The program reads the file's JSON, refuses mistakes, saves the results in your folder and exits with
+  the right code.
+- The preview shows what `layout.json` says, and the printed summary is right.
+- Each blocker that's listed is really in the way, and together they leave the name no room.
+- A pin fails a width only if it has no room when the pins are taken in order of importance.
+- Every line goes from the dot's rim to the label's nearest point, and an unpinned label at exactly the
+  gap has none. Labels can be pinned where they are.
+- An essential name goes far away, or has its line over another dot, only as described above.
+- Hiding a place arranges the others just as deleting it would, and `hide_below` changes nothing at a
+  width that it doesn't name.
+- Less important names never cost a more important one. The tests excuse a lost name only if a more
+  important one that's newly shown, or newly within 48 pixels, is in its way, or has pushed another such
+  name into its way.
+- The same file always gives the same results, and one width's results don't depend on the other widths.
+- No name is omitted or unplaced while it has room that's free or held only by lesser names, at any pixel
+  beside its marker or on a line. For an essential name, that means anywhere in the frame.
+- No unpinned label is doubtful while there's free room where it would be clear.
+- An unpinned name is beside its marker, in the best form that fits there, if it has free room there
+  that's no less clear.
+- Avoiding doubt costs no name. Room is found without regard to doubt, and labels are made clear
   afterward.
-- That the search finds room, prefers the better positions, and passes the check. It solves all of the
-  tests' packed maps that are built to have a solution.
+- The search finds room, prefers the better positions and passes the check. It solves all of the tests'
+  packed maps that are built to have a solution.
 
 ## Limits
 
@@ -208,6 +230,8 @@ fail, or that the program never stops with an error.
   list can decide whether a width fails, and a failed width can report names that might have fitted.
 - A link that leads out of the results folder is refused, whether it's the map file or a result.
 - Crowded essential names with large labels are slow, as the table below shows.
+- Many essential places on one point are very slow on a huge width. A map with 60 of them, at a width of
+  1,000,000 px, ran for over three minutes before it was stopped.
 
 ## How long it takes
 
